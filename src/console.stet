@@ -1,0 +1,44 @@
+// Answers a training console, which sends one command on each line of a TCP connection.
+import net
+import tasks
+import server/listener
+import ./radar { Network }
+
+const max_line_size = 256
+
+pub const options: listener.Options = listener.Options {
+  shutdown_timeout: 4s,
+  files_per_connection: 0,
+  limits: tasks.Limits { cpu: :per_slice(10s), memory: 4 << 20 },
+}
+
+type Command = radars
+
+fn parse_command(line: [u8]) -> Command? { Command.from_name((try line.utf8()).trim()) }
+
+pub fn handle_connection(edit connection: listener.Connection, network: Network) {
+  loop {
+    connection.mark_idle()
+    line = connection.read_line(max_line_size)
+
+    // A bad line closes the connection, since the client may be speaking some other protocol.
+    command = parse_command(line) else return connection.send("error unknown command\n")
+    connection.send(match command {
+      :radars => radars_reply(network)
+    })
+  }
+}
+
+fn radars_reply(network: Network) -> Text {
+  var reply = ""
+  for radar in network.radars { reply.add("radar {radar.name}\n") }
+  reply + "end\n"
+}
+
+pub fn send_goodbye(socket: net.Conn, reason: listener.EndReason) {
+  match reason {
+    :full => _ = Net.write(socket, "error too many consoles\n")
+    :too_long => _ = Net.write(socket, "error line too long\n")
+    :draining | :idle | :stopped(_) | :closed | :aborted => {}
+  }
+}

@@ -1,0 +1,19 @@
+// What several modules' tests share.
+import ./plot { Plot }
+import ./radar { Network, Radar }
+
+pub const hill = 0
+pub const coast = 1
+
+pub const two_radars: Network = Network {
+  radars: [
+    Radar { name: "hill", east: 0.0, north: 0.0, period: 4s },
+    Radar { name: "coast", east: 60_000.0, north: 0.0, period: 6s, sweep_offset: 1s },
+  ],
+}
+
+pub fn at(elapsed: Duration) -> Moment { Moment.epoch() + elapsed }
+
+pub fn polar_plot(radar: Size, time: Duration, range: F64, bearing: F64) -> Plot {
+  Plot.of(two_radars, radar, at(time), range, bearing) else panic("the plot is out of bounds")
+}

@@ -1,0 +1,43 @@
+// Datagrams arrive late, out of order and twice. The inbox holds their plots for a while, and then
+// releases each one once, in order of time.
+import ./plot { Plot }
+
+// The quota is for each radar, so that one can't crowd out the others.
+const max_waiting = 2000
+const max_lead = 60s
+
+pub type Verdict = accepted | duplicate | late | early | overflow
+
+pub type Inbox {
+  pub readonly closed_until: Moment,  // Every plot from before this has been released or refused.
+  waiting: Set<Plot> = Set(),
+  counts: Map<Size, Int> = Map(),  // how many of each radar's plots are waiting
+}
+
+pub fn Inbox.new(start: Moment) -> Inbox { Inbox { closed_until: start } }
+
+pub fn Inbox.add(edit self, plot: Plot, now: Moment) -> Verdict {
+  if plot.time < @closed_until { return :late }
+  if plot.time > now + max_lead { return :early }
+  if @waiting.has(plot) { return :duplicate }
+  if (@counts.get(plot.radar) else 0) >= max_waiting { return :overflow }
+  @waiting.add(plot)
+  @counts.increment(plot.radar)
+  :accepted
+}
+
+// Removes the plots from before `end`, and refuses any more of those.
+pub fn Inbox.release(edit self, end: Moment) -> List<Plot> {
+  due = @peek(end)
+  @waiting.retain(plot => plot.time >= end)
+  for plot in due { @counts.get_or_insert(plot.radar, 0) -= 1 }
+  @closed_until = max(@closed_until, end)
+  due
+}
+
+// Returns the waiting plots from before `end`. Their order doesn't depend on how they arrived.
+pub fn Inbox.peek(self, end: Moment) -> List<Plot> {
+  @waiting.keys()
+    .filter(plot => plot.time < end)
+    .sorted_by(plot => (plot.time, plot.radar, plot.bearing, plot.range))
+}

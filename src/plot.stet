@@ -1,0 +1,42 @@
+// A plot is one echo, which a radar reports as a line of text: `RADAR TIME RANGE BEARING`.
+import ./radar { Network, Period }
+
+type Meters = Int where 0 <= it <= 1_000_000
+type Millidegrees = Int where 0 <= it < 360_000
+
+// The numbers are whole, so that a plot that's delivered twice is exactly equal to itself.
+pub type Plot {
+  pub readonly radar: Size,  // its position in the network's list
+  pub readonly time: Moment,
+  pub readonly range: Meters,
+  pub readonly bearing: Millidegrees,  // clockwise from north
+  pub readonly period: Period,         // the radar's
+  pub readonly sweep: Int,             // which of the radar's sweeps it belongs to
+}
+
+// Takes a range in meters and a bearing in degrees, and returns none if either is out of bounds.
+pub fn Plot.of(network: Network, radar: Size, time: Moment, range: F64, bearing: F64) -> Plot? {
+  require radar < network.radars.size
+
+  source = network.radars[radar]
+  millidegrees = try (bearing * 1000.0).round().to_int(0, 360_000)
+  Plot {
+    radar,
+    time,
+    range: try Meters.of(try range.round().to_int()),
+    bearing: millidegrees % 360_000,
+    period: source.period,
+    sweep: (time.micros() - source.sweep_offset.micros()).floor_div(source.period.micros()),
+  }
+}
+
+pub fn parse(network: Network, line: [u8]) -> Plot? {
+  [name, time, range, bearing] = (try line.utf8()).words().list() else return none
+  index = try network.radars.find_where(radar => radar.name == name)
+  Plot.of(network, index, try parse_time(time), try range.to_float(), try bearing.to_float())
+}
+
+// Reads Unix time in seconds, to the nearest millisecond.
+fn parse_time(text: Str) -> Moment? {
+  Moment.checked_from_ms(try ((try text.to_float()) * 1000.0).round().to_int())
+}
