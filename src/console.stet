@@ -2,7 +2,7 @@
 import net
 import tasks
 import server/listener
-import ./radar { Network }
+import ./picture { Picture }
 
 const max_line_size = 256
 
@@ -12,11 +12,20 @@ pub const options: listener.Options = listener.Options {
   limits: tasks.Limits { cpu: :per_slice(10s), memory: 4 << 20 },
 }
 
+// The collector posts each picture here. Consoles only read it.
+pub shared port Board = Latest { post, picture }
+
+pub type Latest { current: Frozen<Picture> }
+
+pub fn Latest.new(take first: Picture) -> Latest { Latest { current: Frozen.of(first) } }
+fn Latest.post(edit self, take next: Picture) { @current = Frozen.of(next) }
+fn Latest.picture(self) -> Frozen<Picture> { @current }
+
 type Command = radars
 
 fn parse_command(line: [u8]) -> Command? { Command.from_name((try line.utf8()).trim()) }
 
-pub fn handle_connection(edit connection: listener.Connection, network: Network) {
+pub fn handle_connection(edit connection: listener.Connection) {
   loop {
     connection.mark_idle()
     line = connection.read_line(max_line_size)
@@ -24,15 +33,9 @@ pub fn handle_connection(edit connection: listener.Connection, network: Network)
     // A bad line closes the connection, since the client may be speaking some other protocol.
     command = parse_command(line) else return connection.send("error unknown command\n")
     connection.send(match command {
-      :radars => radars_reply(network)
+      :radars => Board.picture().radars_reply()
     })
   }
-}
-
-fn radars_reply(network: Network) -> Text {
-  var reply = ""
-  for radar in network.radars { reply.add("radar {radar.name}\n") }
-  reply + "end\n"
 }
 
 pub fn send_goodbye(socket: net.Conn, reason: listener.EndReason) {

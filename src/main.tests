@@ -1,5 +1,5 @@
 // These tests run the real main on a simulated network and clock.
-import server/scenarios { checkpoint, send_sigterm, write_bytes }
+import server/scenarios { checkpoint, send_sigterm, udp_connect_to, wait, write_bytes }
 
 with scenarios
 
@@ -13,7 +13,9 @@ const radar_file = """
 fn with_server(scenario: fn()) {
   scenarios.run(
     main,
-    settings: ["--radars", "radars.json", "--listen", "127.0.0.1:8090"],
+    settings: [
+      "--radars", "radars.json", "--plots", "127.0.0.1:7000", "--listen", "127.0.0.1:8090",
+    ],
     files: [("radars.json", radar_file)],
     scenario,
   )
@@ -24,8 +26,30 @@ fn ask(command: Str, connection: Str = "console") -> Text {
   write_bytes(connection, "{command}\n", 1s).bytes().utf8_lossy()
 }
 
-test "a console can list the radars" {
-  with_server(() => { expect ask("radars") == "radar hill\nradar coast\nend\n" })
+fn send_datagram(bytes: [u8], sender: Str = "radar") {
+  udp_connect_to(sender, 7000)
+  expect write_bytes(sender, bytes, 10ms).bytes().is_empty()
+}
+
+// The time on the server's clock, after `later` more has passed, as a plot gives it.
+fn stamp(later: Duration = 0s) -> Text {
+  (Clock.now() + later - Moment.epoch()).float_seconds().to_fixed(3)
+}
+
+test "a console can see what became of each radar's plots" {
+  with_server(() => {
+    echo = "hill {stamp()} 9000 45"
+    send_datagram("{echo}\nnonsense\n\ncoast {stamp(-2s)} 100 1\ncoast {stamp(1h)} 100 1\n")
+    send_datagram(echo)
+    send_datagram([0xff, 0, 0xfe])
+    wait(1s)
+    expect ask("radars").lines() == [
+      "radar hill accepted 1 duplicate 1 late 0 early 0 overflow 0",
+      "radar coast accepted 0 duplicate 0 late 1 early 1 overflow 0",
+      "unreadable 2",
+      "end",
+    ]
+  })
 }
 
 test "a bad line closes the connection" {

@@ -8,7 +8,9 @@ fn main() {
   program = Env.get("PROGRAM") else panic("PROGRAM isn't set")
   port = settings.port("PORT") else panic("PORT isn't set")
   io.save("radars.json", `{"radars": [{"name": "hill", "east": 0, "north": 0, "period": 1}]}`)
-  command = exec.any_program(program, ["--radars", "radars.json", "--listen", "127.0.0.1:{port}"])
+  address = "127.0.0.1:{port}"
+  command =
+    exec.any_program(program, ["--radars", "radars.json", "--plots", address, "--listen", address])
   :started(server) = exec.start(command, exec.Start { output: :pipe, error: :inherit })
     else panic("the server didn't start")
   if Exec.stream(server, :output)?.next() is none { panic("the server didn't start") }
