@@ -1,4 +1,5 @@
 // What several modules' tests share.
+import ./geometry { Vector }
 import ./plot { Plot }
 import ./radar { Network, Radar }
 
@@ -16,4 +17,11 @@ pub fn at(elapsed: Duration) -> Moment { Moment.epoch() + elapsed }
 
 pub fn polar_plot(radar: Size, time: Duration, range: F64, bearing: F64) -> Plot {
   Plot.of(two_radars, radar, at(time), range, bearing) else panic("the plot is out of bounds")
+}
+
+// An exact plot of something at this place in the shared coordinates.
+pub fn plot_of(east: F64, north: F64, time: Duration, radar: Size = hill) -> Plot {
+  site = two_radars.radars[radar]
+  offset = Vector { east: east - site.east, north: north - site.north }
+  polar_plot(radar, time, offset.length(), offset.bearing())
 }
