@@ -1,7 +1,5 @@
 import random
-import ./helpers { at, coast, hill, plot_of, polar_plot, two_radars }
-
-fn measure(plot: Plot) -> Measurement { Measurement(two_radars.radars[plot.radar], plot) }
+import ./helpers { at, coast, hill, measure, plot_of, polar_plot }
 
 fn is_within(meters: F64, found: Vector, east: F64, north: F64) -> Bool {
   found.minus(Vector { east, north }).length() <= meters

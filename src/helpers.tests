@@ -1,4 +1,5 @@
 // What several modules' tests share.
+import ./filter { Measurement }
 import ./geometry { Vector }
 import ./plot { Plot }
 import ./radar { Network, Radar }
@@ -25,3 +26,5 @@ pub fn plot_of(east: F64, north: F64, time: Duration, radar: Size = hill) -> Plo
   offset = Vector { east: east - site.east, north: north - site.north }
   polar_plot(radar, time, offset.length(), offset.bearing())
 }
+
+pub fn measure(plot: Plot) -> Measurement { Measurement(two_radars.radars[plot.radar], plot) }
