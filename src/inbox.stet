@@ -41,3 +41,5 @@ pub fn Inbox.peek(self, end: Moment) -> List<Plot> {
     .filter(plot => plot.time < end)
     .sorted_by(plot => (plot.time, plot.radar, plot.bearing, plot.range))
 }
+
+pub fn Inbox.earliest(self) -> Moment? { @waiting.map(plot => plot.time).min() }

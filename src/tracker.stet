@@ -1,0 +1,60 @@
+// Takes plots in any order, and turns them into tracks, one short slice of time after another.
+import ./association { Sighting }
+import ./filter { Measurement }
+import ./inbox { Inbox, Verdict }
+import ./plot { Plot }
+import ./radar { Network }
+import ./roster { Roster }
+
+// Two slices have to fit in half of the shortest sweep.
+const slice = 250ms
+
+pub type Tracker {
+  pub readonly network: Network,
+  inbox: Inbox,
+  pub readonly roster: Roster = Roster(),
+}
+
+pub fn Tracker.new(take network: Network, start: Moment) -> Tracker {
+  Tracker { network, inbox: Inbox(start.round_down(slice)) }
+}
+
+// The tracks account for every plot from before this time.
+pub fn Tracker.time(self) -> Moment { @inbox.closed_until }
+
+pub fn Tracker.add(edit self, plot: Plot, now: Moment) -> Verdict { @inbox.add(plot, now) }
+
+// Works through the whole slices before `until`. How often it's called makes no difference.
+pub fn Tracker.advance(edit self, until: Moment) {
+  while @inbox.earliest() is some(time) and time.round_down(slice) + slice <= until {
+    @roster.drop_lost(time.round_down(slice))
+    @close(time.round_down(slice) + slice)
+  }
+
+  @close(until.round_down(slice))
+}
+
+// Two aircraft that pass close by can fall on either side of a slice's end. So the next slice's
+// plots compete for the tracks too, though they aren't given to one until their own turn.
+fn Tracker.close(edit self, end: Moment) {
+  due = @inbox.release(end)
+  upcoming = @inbox.peek(end + slice)
+  for index, radar in @network.radars {
+    plots = due.filter(plot => plot.radar == index)
+    if plots.is_empty() { continue }
+    sightings = (plots + upcoming.filter(plot => plot.radar == index)).map(plot => Sighting {
+      plot,
+      measurement: Measurement(radar, plot),
+    })
+
+    owners = association.associate(@roster.tracks, sightings)
+    for at, plot in plots {
+      match owners[at] {
+        some(owner) => @roster.feed(owner, plot, sightings[at].measurement)
+        none => @roster.start(plot, sightings[at].measurement)
+      }
+    }
+  }
+
+  @roster.drop_lost(end)
+}

@@ -1,0 +1,91 @@
+import ./geometry { Vector }
+import ./helpers { at, coast, hill, plot_of, polar_plot, two_radars }
+import ./track { Status }
+
+// Delivers the plots, and then lets the tracker catch up to `until`.
+fn Tracker.run(edit self, plots: [Plot], until: Duration) {
+  for plot in plots { expect @add(plot, plot.time) == :accepted }
+  @advance(at(until))
+}
+
+fn tracked(plots: [Plot], until: Duration) -> Tracker {
+  var tracker = Tracker(two_radars, at(0s))
+  tracker.run(plots, until)
+  tracker
+}
+
+fn Tracker.statuses(self) -> List<(Int, Status)> {
+  @roster.tracks.map(track => (track.number, track.status(@time())))
+}
+
+// An aircraft that flies east at 200 m/s, seen at these seconds.
+fn eastbound(seconds: [Int], radar: Size = hill, north: F64 = 40_000.0) -> List<Plot> {
+  seconds.map(second => plot_of(200.0 * F64(second), north, second * 1s, radar))
+}
+
+test "an aircraft's track is tentative, confirmed, coasting, confirmed again and lost" {
+  var tracker = tracked(eastbound([0, 4, 8]), 9s)
+  expect tracker.statuses() == [(1, :tentative)]
+  tracker.run(eastbound([12]), 13s)
+  expect tracker.statuses() == [(1, :confirmed)]
+  tracker.run([], 27s)
+  expect tracker.statuses() == [(1, :coasting)]
+  tracker.run(eastbound([28]), 29s)
+  expect tracker.statuses() == [(1, :confirmed)]
+  tracker.run([], 55s)
+  expect tracker.statuses().is_empty()
+}
+
+test "an aircraft that comes back after its track was lost gets a new number" {
+  expect tracked(eastbound([0, 4, 8, 12, 60]), 61s).statuses() == [(2, :tentative)]
+}
+
+test "two radars feed one track" {
+  plots = eastbound([0, 4, 8, 12]) + eastbound([0, 6, 12, 18, 24], coast)
+  expect tracked(plots, 25s).statuses() == [(1, :confirmed)]
+}
+
+test "a lone echo stays tentative and fades, even if it's split and both radars see it" {
+  plots = [3.98s, 3.99s, 4s, 4.01s].flat_map(time => {
+    [hill, coast].map(radar => plot_of(9000.0, 9000.0, time, radar))
+  })
+
+  var tracker = tracked(plots, 5s)
+  expect tracker.statuses().map(((_, status)) => status) == List.filled(4, Status.tentative)
+  tracker.run([], 14s)
+  expect tracker.statuses().is_empty()
+}
+
+test "one plot between two tracks feeds only one of them" {
+  pair = eastbound([0, 4, 8, 12]) + eastbound([0, 4, 8, 12], north: 40_300.0)
+  statuses = tracked(pair + eastbound([16], north: 40_150.0), 19s).statuses()
+  expect Set.of(statuses.map(((_, status)) => status)) == Set.of([Status.confirmed, :coasting])
+}
+
+test "a false echo at the end of one slice doesn't beat the true plot at the start of the next" {
+  plots = eastbound([1, 5, 9, 13, 17]) + [plot_of(3400.0, 40_400.0, 16.99s)]
+  tracks = tracked(plots, 18s).roster.tracks
+  expect tracks.map(track => track.estimate.position.north.round_to(0)).first() == 40_000.0
+  expect tracks.size == 2
+}
+
+test "an established track wins a plot from a nearer new one" {
+  plots =
+    eastbound([0, 4, 8, 12, 16]) + [plot_of(4000.0, 40_200.0, 16s), plot_of(4000.0, 40_200.0, 20s)]
+  expect tracked(plots, 23s).statuses() == [(1, :confirmed)]
+}
+
+test "when there's no room for more tracks, those that exist carry on" {
+  var tracker = tracked(eastbound([0, 4, 8, 12]), 13s)
+  for batch in 0..3 {
+    echoes = List.filled_by(2000, i => {
+      polar_plot(hill, 13s + batch * 250ms, 100_000.0 + 400.0 * F64(i), 100.0 + 30.0 * F64(batch))
+    })
+
+    tracker.run(echoes, 13.25s + batch * 250ms)
+  }
+
+  expect tracker.roster.tracks.size == roster.max_tracks
+  tracker.run(eastbound([16, 20]), 21s)
+  expect tracker.statuses() == [(1, :confirmed)]
+}
