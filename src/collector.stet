@@ -3,36 +3,45 @@
 import net
 import tasks
 import ./console { Board }
-import ./inbox { Inbox }
 import ./picture { Picture, Tally }
 import ./plot
 import ./radar { Network }
+import ./tracker { Tracker }
 
 const max_datagram_size = 65_536
 const refresh_interval = 250ms
 
 pub type Collector {
-  network: Network,
+  start: Moment,
   max_delay: Duration,  // how long a plot has to arrive
-  inbox: Inbox,
+  tracker: Tracker,
   tallies: List<Tally>,  // one for each radar
   unreadable: Int = 0,
 }
 
 pub fn Collector.new(take network: Network, max_delay: Duration, now: Moment) -> Collector {
   tallies = network.radars.map(radar => Tally { radar: radar.name })
-  Collector { network, max_delay, inbox: Inbox.new(now - max_delay), tallies }
+  Collector { start: now, max_delay, tracker: Tracker(network, now - max_delay), tallies }
 }
 
 // Runs until it's canceled, or the socket fails.
 pub fn Collector.run(edit self, socket: net.Socket) {
   while tasks.limit_waits(refresh_interval, () => @receive(socket)) and not tasks.is_canceled() {
-    _ = @inbox.release(Clock.now() - @max_delay)
-    Board.post(@picture())
+    now = Clock.now()
+    @tracker.advance(now - @max_delay)
+    Board.post(@picture(now))
   }
 }
 
-pub fn Collector.picture(self) -> Picture { Picture { tallies: @tallies, unreadable: @unreadable } }
+pub fn Collector.picture(self, now: Moment) -> Picture {
+  Picture {
+    exercise: @start,
+    time: now,
+    tracks: @tracker.reports(now),
+    tallies: @tallies,
+    unreadable: @unreadable,
+  }
+}
 
 // Takes datagrams until its time is up. Returns false if the socket has failed. Nothing is ever
 // sent in reply, since a sender's address can be forged.
@@ -51,13 +60,13 @@ fn Collector.receive(edit self, socket: net.Socket) -> Bool {
 // Only the first problem of each kind is logged, so that a broken radar can't fill the log.
 fn Collector.take_line(edit self, line: [u8], now: Moment) {
   if line.trim().is_empty() { return }
-  echo = plot.parse(@network, line) else {
+  echo = plot.parse(@tracker.network, line) else {
     if @unreadable == 0 { Log.line("ignoring a line that isn't a known radar's plot") }
     @unreadable += 1
     return
   }
 
-  verdict = @inbox.add(echo, now)
+  verdict = @tracker.add(echo, now)
   edit tally = @tallies[echo.radar]
   if verdict is not :accepted and tally.count(verdict) == 0 {
     Log.line("ignoring a plot from {tally.radar}: {verdict.name}, with the time {echo.time}")

@@ -21,7 +21,7 @@ pub fn Latest.new(take first: Picture) -> Latest { Latest { current: Frozen.of(f
 fn Latest.post(edit self, take next: Picture) { @current = Frozen.of(next) }
 fn Latest.picture(self) -> Frozen<Picture> { @current }
 
-type Command = radars
+type Command = tracks | radars
 
 fn parse_command(line: [u8]) -> Command? { Command.from_name((try line.utf8()).trim()) }
 
@@ -33,6 +33,7 @@ pub fn handle_connection(edit connection: listener.Connection) {
     // A bad line closes the connection, since the client may be speaking some other protocol.
     command = parse_command(line) else return connection.send("error unknown command\n")
     connection.send(match command {
+      :tracks => Board.picture().tracks_reply()
       :radars => Board.picture().radars_reply()
     })
   }

@@ -27,7 +27,7 @@ fn main() {
   _serving = serving.begin()
   socket = net.listen_udp(plots.host, plots.port)
   start = Clock.now()
-  with Board = Latest.new(Collector.new(network, max_delay, start).picture()) {
+  with Board = Latest.new(Collector.new(network, max_delay, start).picture(start)) {
     has_listened = listener.serve(
       listen.host,
       listen.port,

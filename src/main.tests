@@ -1,5 +1,7 @@
 // These tests run the real main on a simulated network and clock.
-import server/scenarios { checkpoint, send_sigterm, udp_connect_to, wait, write_bytes }
+import tasks
+import server/scenarios { checkpoint, kill, send_sigterm, start, udp_connect_to, wait, write_bytes }
+import ./picture
 
 with scenarios
 
@@ -32,9 +34,7 @@ fn send_datagram(bytes: [u8], sender: Str = "radar") {
 }
 
 // The time on the server's clock, after `later` more has passed, as a plot gives it.
-fn stamp(later: Duration = 0s) -> Text {
-  (Clock.now() + later - Moment.epoch()).float_seconds().to_fixed(3)
-}
+fn stamp(later: Duration = 0s) -> Text { picture.unix_time(Clock.now() + later) }
 
 test "a console can see what became of each radar's plots" {
   with_server(() => {
@@ -49,6 +49,77 @@ test "a console can see what became of each radar's plots" {
       "unreadable 2",
       "end",
     ]
+  })
+}
+
+// The lines of a poll, between its header and its end.
+fn poll(connection: Str = "console") -> List<Text> {
+  lines = ask("tracks", connection).lines().map(line => copy line)
+  expect lines[0].starts_with("exercise ") and lines.last() == "end"
+  copy lines[1..lines.size - 1]
+}
+
+// The hill's radar sees an aircraft fly east from 20 km out, at 200 m/s. Each plot is sent twice.
+fn fly_east(sweeps: Int) {
+  departure = Clock.now()
+  for sweep in 0..sweeps {
+    time = departure + sweep * 4s
+    wait(time - Clock.now())
+    for _ in 0..2 {
+      send_datagram("hill {picture.unix_time(time)} {20_000 + 800 * sweep} 90")
+    }
+  }
+
+  wait(1.5s)
+}
+
+test "a console follows an aircraft, which coasts and is dropped when the radars fall silent" {
+  with_server(() => {
+    expect poll().is_empty()
+    departure = Clock.now()
+    fly_east(5)
+    [header, line, "end"] = ask("tracks").lines() else panic("there isn't just one track")
+    ["exercise", _, "time", time] = header.words().list() else panic("the header is wrong")
+    ["track", "1", "confirmed", east, "0", "90.0", "200"] = line.words().list() else panic("{line}")
+    elapsed = (time.to_float() else panic("{time}")) - F64(departure.ms()) / 1000.0
+    expect ((east.to_float() else panic("{east}")) - (20_000.0 + 200.0 * elapsed)).abs() < 2.0
+
+    wait(7s)
+    expect poll().map(each => each.starts_with("track 1 coasting ")) == [true]
+    wait(20s)
+    expect poll().is_empty()
+
+    fly_east(1)
+    expect poll() == ["track 2 tentative 20000 0 - -"]
+  })
+}
+
+test "several radars and consoles can act at once" {
+  with_server(() => {
+    lines = ["hill {stamp()} 30000 90", "coast {stamp()} 30000 270", "hill {stamp()} 30000 90"]
+    simulate(only: [], () => tasks.each_index(6, i => {
+      if i < 3 {
+        send_datagram(lines[i], "radar-{i}")
+      } else {
+        expect poll("console-{i}").is_empty()
+      }
+    }))
+
+    wait(2s)
+    tasks.each_index(3, i => {
+      expect poll("console-{i}") == ["track 1 tentative 30000 0 - -"]
+    })
+  })
+}
+
+test "a restart begins another exercise" {
+  with_server(() => {
+    fly_east(1)
+    before = ask("tracks")
+    kill()
+    start([])
+    expect ask("tracks", "b").words().get(1) != before.words().get(1)
+    expect poll("b").is_empty()
   })
 }
 

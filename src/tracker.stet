@@ -2,6 +2,7 @@
 import ./association { Sighting }
 import ./filter { Measurement }
 import ./inbox { Inbox, Verdict }
+import ./picture { TrackReport }
 import ./plot { Plot }
 import ./radar { Network }
 import ./roster { Roster }
@@ -23,6 +24,17 @@ pub fn Tracker.new(take network: Network, start: Moment) -> Tracker {
 pub fn Tracker.time(self) -> Moment { @inbox.closed_until }
 
 pub fn Tracker.add(edit self, plot: Plot, now: Moment) -> Verdict { @inbox.add(plot, now) }
+
+// Positions are predicted for `now`. A status is for the tracker's own time, since a later plot may
+// still be on its way.
+pub fn Tracker.reports(self, now: Moment) -> List<TrackReport> {
+  @roster.tracks.map(track => TrackReport {
+    number: track.number,
+    status: track.status(@time()),
+    position: track.estimate.predicted(now).position,
+    velocity: if track.has_velocity() { track.estimate.velocity } else { none },
+  })
+}
 
 // Works through the whole slices before `until`. How often it's called makes no difference.
 pub fn Tracker.advance(edit self, until: Moment) {

@@ -1,4 +1,3 @@
-import ./geometry { Vector }
 import ./helpers { at, coast, hill, plot_of, polar_plot, two_radars }
 import ./track { Status }
 
@@ -15,7 +14,7 @@ fn tracked(plots: [Plot], until: Duration) -> Tracker {
 }
 
 fn Tracker.statuses(self) -> List<(Int, Status)> {
-  @roster.tracks.map(track => (track.number, track.status(@time())))
+  @reports(@time()).map(report => (report.number, report.status))
 }
 
 // An aircraft that flies east at 200 m/s, seen at these seconds.
