@@ -37,7 +37,7 @@ fn links_for(index: Size, sighting: Sighting, tracks: [Track], rivals: [Int]) ->
   var links = List<Link>()
   for rival in rivals {
     track = tracks[rival]
-    misfit = track.estimate.misfit(sighting.measurement) else continue
+    misfit = track.misfit(sighting.measurement) else continue
     if track.can_take(sighting.plot) {
       links.push(Link { plot: index, track: rival, gain: gain(misfit) })
     }

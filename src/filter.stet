@@ -2,7 +2,7 @@
 //
 // Fixed gains need evenly spaced plots of equal accuracy, and several radars that miss sweeps give
 // neither. So the filter also keeps how uncertain it is, and works out alpha and beta for each plot
-// from that. On a steady run of sweeps they settle to constants.
+// from that. On a steady run of sweeps they settle to constants, and in a turn they rise.
 import ./geometry { Vector }
 import ./plot { Plot }
 import ./radar { Radar }
@@ -10,16 +10,36 @@ import ./radar { Radar }
 // The standard deviation of a new track's unknown velocity on each axis, in m/s.
 const initial_speed_error = 130.0
 
-// How fast the variance of a velocity grows between plots, in m²/s³.
-const agility = 30.0
+// An agility is how fast the variance of a velocity grows between plots, in m²/s³. A low one gives
+// steady headings, and a high one follows turns.
+const calm_agility = 10.0
+const max_agility = 600.0
 
-// A plot fits a track if it's within this many standard deviations of the prediction.
-const gate = 4.0
+// Plots that keep falling on one side of the prediction mean a turn. The drift adds up their
+// surprises, and the agility rises once its square is more than noise would explain.
+const drift_memory = 0.6
+const calm_drift = 5.0
+const agility_per_drift = 60.0
+
+// A plot fits if it's within this many standard deviations of the prediction.
+const gate_size = 4.0
+
+// A gate allows for a turn that began after the last plot. The narrow one is for a track that may
+// be made of false echoes, and the wide one for an aircraft that mustn't be lost.
+pub table Gate | min_agility: F64 {
+  narrow       | 30.0
+  wide         | 500.0
+}
+
+// While a track coasts, the wide gate's standard deviation stops growing at this many meters for
+// each second of the radar's period. Beyond that it would mostly catch false echoes.
+const max_spread = 150.0
 
 // A plot in the shared coordinates. Its error is an ellipse, which far from the radar is much wider
 // across the beam than along it.
 pub type Measurement {
   time: Moment,
+  period: Duration,  // the radar's
   pub readonly position: Vector,
   beam: Vector,  // a unit vector, from the radar toward the plot
   along_variance: F64,
@@ -34,6 +54,7 @@ pub fn Measurement.new(radar: Radar, plot: Plot) -> Measurement {
   across_error = max(range * radar.bearing_error.to_radians(), radar.range_error)
   Measurement {
     time: plot.time,
+    period: plot.period,
     position: Vector { east: radar.east, north: radar.north }.plus(beam.times(range)),
     beam,
     along_variance: radar.range_error.powi(2),
@@ -46,6 +67,7 @@ pub type Estimate {
   time: Moment,
   pub readonly position: Vector,
   pub readonly velocity: Vector = Vector {},  // in m/s
+  drift: Vector = Vector {},
   position_variance: F64,
   covariance: F64 = 0.0,
   velocity_variance: F64 = initial_speed_error.powi(2),
@@ -56,13 +78,17 @@ pub fn Estimate.new(first: Measurement) -> Estimate {
 }
 
 // The time may be a little in the past, since two radars' plots of one moment come in either order.
-pub fn Estimate.predicted(self, time: Moment) -> Estimate {
+pub fn Estimate.position_at(self, time: Moment) -> Vector {
+  @position.plus(@velocity.times((time - @time).float_seconds()))
+}
+
+fn Estimate.predicted(self, time: Moment, agility: F64) -> Estimate {
   seconds = (time - @time).float_seconds()
   noise = agility * seconds.abs()
   Estimate {
+    ..self,
     time,
-    position: @position.plus(@velocity.times(seconds)),
-    velocity: @velocity,
+    position: @position_at(time),
     position_variance: @position_variance
       + seconds * (2.0 * @covariance + seconds * (@velocity_variance + noise / 3.0)),
     covariance: @covariance + seconds * (@velocity_variance + noise / 2.0),
@@ -70,8 +96,25 @@ pub fn Estimate.predicted(self, time: Moment) -> Estimate {
   }
 }
 
+fn agility_for(drift: Vector) -> F64 {
+  (calm_agility + agility_per_drift * (drift.dot(drift) - calm_drift)).clamp(
+    calm_agility, max_agility,
+  )
+}
+
+// How far a plot is from this position, in standard deviations.
+fn Estimate.surprise(self, measurement: Measurement) -> Vector {
+  residual = measurement.position.minus(@position)
+  along = measurement.beam.times(residual.dot(measurement.beam))
+  across = residual.minus(along)
+  along.times(1.0 / (@position_variance + measurement.along_variance).sqrt())
+    .plus(across.times(1.0 / (@position_variance + measurement.across_variance).sqrt()))
+}
+
 pub fn Estimate.updated(self, measurement: Measurement) -> Estimate {
-  prior = @predicted(measurement.time)
+  surprise = @predicted(measurement.time, calm_agility).surprise(measurement)
+  drift = @drift.times(drift_memory).plus(surprise)
+  prior = @predicted(measurement.time, agility_for(drift))
   residual = measurement.position.minus(prior.position)
   residual_variance = prior.position_variance + measurement.across_variance
   alpha = prior.position_variance / residual_variance
@@ -82,6 +125,7 @@ pub fn Estimate.updated(self, measurement: Measurement) -> Estimate {
     time: prior.time,
     position: prior.position.plus(residual.times(alpha)),
     velocity: prior.velocity.plus(residual.times(beta_per_second)),
+    drift,
     position_variance: (1.0 - alpha) * prior.position_variance,
     covariance: (1.0 - alpha) * prior.covariance,
     velocity_variance: prior.velocity_variance - beta_per_second * prior.covariance,
@@ -90,12 +134,17 @@ pub fn Estimate.updated(self, measurement: Measurement) -> Estimate {
 
 // Says how badly a plot fits, as twice its negative log likelihood, or none if it's outside the
 // gate. So of two tracks that are equally near, it favors the one that's surer of its position.
-pub fn Estimate.misfit(self, measurement: Measurement) -> F64? {
-  prior = @predicted(measurement.time)
-  residual = measurement.position.minus(prior.position)
+pub fn Estimate.misfit(self, measurement: Measurement, gate: Gate) -> F64? {
+  var prior = @predicted(measurement.time, max(agility_for(@drift), gate.min_agility))
+  if gate is :wide {
+    spread = max_spread * measurement.period.float_seconds()
+    prior.position_variance =
+      min(prior.position_variance, spread.powi(2) + measurement.across_variance)
+  }
+
+  surprise = prior.surprise(measurement)
+  if surprise.length() > gate_size { return none }
   along = prior.position_variance + measurement.along_variance
   across = prior.position_variance + measurement.across_variance
-  distance_squared = residual.dot(measurement.beam).powi(2) / along
-    + residual.cross(measurement.beam).powi(2) / across
-  if distance_squared <= gate * gate { distance_squared + (along * across).ln() } else { none }
+  surprise.dot(surprise) + (along * across).ln()
 }

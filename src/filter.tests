@@ -27,7 +27,7 @@ test "two radars' plots of one place get the same coordinates" {
 
 test "the filter learns a steady velocity, and predicts from it" {
   expect is_within(0.5, settled().velocity, 200.0, 0.0)
-  expect is_within(10.0, settled().predicted(at(70s)).position, 14_000.0, 80_000.0)
+  expect is_within(10.0, settled().position_at(at(70s)), 14_000.0, 80_000.0)
 }
 
 test "on steady sweeps it's an alpha-beta filter, with gains in the usual ratio" {
@@ -62,7 +62,13 @@ test "a second radar's plot of nearly the same moment doesn't jolt the velocity"
 }
 
 test "the gate is wider across the beam than along it, and grows while a track coasts" {
-  expect settled().misfit(measure(plot_of(13_800.0, 80_000.0, 64s))) is not none
-  expect settled().misfit(measure(plot_of(12_800.0, 81_000.0, 64s))) is none
-  expect settled().misfit(measure(plot_of(15_200.0, 81_000.0, 76s))) is not none
+  expect settled().misfit(measure(plot_of(13_800.0, 80_000.0, 64s)), :narrow) is not none
+  expect settled().misfit(measure(plot_of(12_800.0, 81_000.0, 64s)), :narrow) is none
+  expect settled().misfit(measure(plot_of(15_200.0, 81_000.0, 76s)), :narrow) is not none
+}
+
+test "the wide gate allows for a sudden turn, but stops growing" {
+  swerved = measure(plot_of(13_600.0, 81_300.0, 68s))
+  expect settled().misfit(swerved, :narrow) is none and settled().misfit(swerved, :wide) is not none
+  expect settled().misfit(measure(plot_of(16_800.0, 83_000.0, 84s)), :wide) is none
 }

@@ -4,10 +4,32 @@ import ./plot { Plot }
 
 const sweeps_to_confirm = 4
 
+// A track may miss only as many sweeps as its plots have earned, so that it can't live on a false
+// echo now and then.
+const credit_per_plot = 2
+const max_credit = 6
+const max_early_credit = 2  // until the radar has seen it on enough sweeps to confirm it
+
 pub type Status = tentative | confirmed | coasting
 
 // What a track has had from one radar.
-type Contact { latest: Plot, sweeps: Int }
+type Contact {
+  latest: Plot,
+  sweeps: Int = 1,  // how many have given it a plot
+  credit: Int = 1,  // how many missed sweeps in a row end the contact
+}
+
+// A sweep counts as missed once it's half a period overdue.
+fn Contact.missed(self, now: Moment) -> Int {
+  max((now - @latest.time - @latest.period / 2) / @latest.period, 0)
+}
+
+fn Contact.renewed(self, plot: Plot) -> Contact {
+  sweeps = @sweeps + 1
+  limit = if sweeps >= sweeps_to_confirm { max_credit } else { max_early_credit }
+  credit = (@credit - @missed(plot.time) + credit_per_plot).clamp(1, limit)
+  Contact { latest: plot, sweeps, credit }
+}
 
 pub type Track {
   pub readonly number: Int,
@@ -17,7 +39,7 @@ pub type Track {
 
 pub fn Track.new(number: Int, plot: Plot, measurement: Measurement) -> Track {
   var contacts = Map<Size, Contact>()
-  contacts[plot.radar] = Contact { latest: plot, sweeps: 1 }
+  contacts[plot.radar] = Contact { latest: plot }
   Track { number, estimate: Estimate(measurement), contacts }
 }
 
@@ -28,11 +50,15 @@ pub fn Track.can_take(self, plot: Plot) -> Bool {
   plot.sweep > contact.latest.sweep and plot.time - contact.latest.time >= plot.period / 2
 }
 
+// Says how badly a plot fits, or none if it's too far from the prediction.
+pub fn Track.misfit(self, measurement: Measurement) -> F64? {
+  @estimate.misfit(measurement, if @is_established() { :wide } else { :narrow })
+}
+
 pub fn Track.feed(edit self, plot: Plot, measurement: Measurement) {
   require @can_take(plot)
 
-  sweeps = (@contacts.get(plot.radar)?.sweeps else 0) + 1
-  @contacts[plot.radar] = Contact { latest: plot, sweeps }
+  @contacts[plot.radar] = @contacts.get(plot.radar)?.renewed(plot) else Contact { latest: plot }
   @estimate = @estimate.updated(measurement)
 }
 
@@ -44,21 +70,11 @@ fn Track.was_seen_on(self, sweeps: Int) -> Bool {
 pub fn Track.is_established(self) -> Bool { @was_seen_on(sweeps_to_confirm) }
 pub fn Track.has_velocity(self) -> Bool { @was_seen_on(2) }
 
-// Whether each radar that has seen it has since missed it this many times in a row. A sweep counts
-// as missed once it's half a period overdue.
-fn Track.has_missed(self, sweeps: Int, now: Moment) -> Bool {
-  @contacts.all((_, contact) => {
-    now - contact.latest.time > contact.latest.period * sweeps + contact.latest.period / 2
-  })
-}
-
 pub fn Track.status(self, now: Moment) -> Status {
   if not @is_established() { return :tentative }
-  if @has_missed(1, now) { :coasting } else { :confirmed }
+  if @contacts.any((_, contact) => contact.missed(now) == 0) { :confirmed } else { :coasting }
 }
 
-// The less that's known of a track, the sooner it's given up, since its wide gate collects false
-// echoes.
 pub fn Track.is_lost(self, now: Moment) -> Bool {
-  @has_missed(if @is_established() { 6 } else if @has_velocity() { 2 } else { 1 }, now)
+  @contacts.all((_, contact) => contact.missed(now) >= contact.credit)
 }

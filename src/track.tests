@@ -35,17 +35,26 @@ test "an echo that's split across the start of a sweep counts once" {
 
 test "a track coasts once a sweep is missed, until it's seen again" {
   var track = seen_at([0s, 4s, 8s, 12s])
-  expect track.status(at(18s)) == :confirmed
-  expect track.status(at(18.001s)) == :coasting
+  expect track.status(at(17.999s)) == :confirmed
+  expect track.status(at(18s)) == :coasting
 
   track.see(echo(20s, each(hill, coast)))
   expect track.status(at(21s)) == :confirmed
 }
 
-test "a track is lost after one, two or six missed sweeps" {
-  expect not seen_at([0s]).is_lost(at(6s)) and seen_at([0s]).is_lost(at(6.001s))
-  expect not seen_at([0s, 4s]).is_lost(at(14s)) and seen_at([0s, 4s]).is_lost(at(14.001s))
+fn Track.is_lost_at(self, time: Duration) -> Bool {
+  not @is_lost(at(time - 1ms)) and @is_lost(at(time))
+}
 
-  established = seen_at([0s, 4s, 8s, 12s])
-  expect not established.is_lost(at(38s)) and established.is_lost(at(38.001s))
+test "a track may miss more sweeps as it's seen more often, up to six" {
+  expect seen_at([0s]).is_lost_at(6s)
+  expect seen_at([0s, 4s]).is_lost_at(14s)
+  expect seen_at([0s, 4s, 8s]).is_lost_at(18s)
+  expect seen_at([0s, 4s, 8s, 12s]).is_lost_at(30s)
+  expect seen_at([0s, 4s, 8s, 12s, 16s]).is_lost_at(42s)
+  expect seen_at([0s, 4s, 8s, 12s, 16s, 20s]).is_lost_at(46s)
+}
+
+test "one plot after a long coast doesn't earn another as long" {
+  expect seen_at([0s, 4s, 8s, 12s, 16s, 40s]).is_lost_at(54s)
 }

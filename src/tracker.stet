@@ -31,7 +31,7 @@ pub fn Tracker.reports(self, now: Moment) -> List<TrackReport> {
   @roster.tracks.map(track => TrackReport {
     number: track.number,
     status: track.status(@time()),
-    position: track.estimate.predicted(now).position,
+    position: track.estimate.position_at(now),
     velocity: if track.has_velocity() { track.estimate.velocity } else { none },
   })
 }

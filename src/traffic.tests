@@ -1,0 +1,177 @@
+// Flies aircraft past imperfect radars, and compares the tracks with where they really were.
+import random
+import ./geometry { Vector }
+import ./helpers { at, two_radars }
+import ./picture { TrackReport }
+import ./plot { Plot }
+import ./radar { Network }
+import ./tracker { Tracker }
+
+const step = 250ms
+const coverage = 150_000.0
+const chance_of_detection = 0.9
+const false_echoes_per_sweep = 50.0
+
+// The aircraft should have their tracks after a minute. They land after four, and the radars run
+// on.
+const settling_time = 1m
+const landing_time = 4m
+const end_time = 5m
+
+const one_radar: Network = Network { radars: [two_radars.radars[0]] }
+
+data Aircraft {
+  position: Vector,
+  heading: F64,
+  speed: F64,
+  turn_rate: F64,  // in degrees a second, during the first minute and the third
+}
+
+fn Aircraft.velocity(self) -> Vector { Vector.toward(@heading).times(@speed) }
+
+fn Aircraft.fly(edit self, now: Duration) {
+  @position = @position.plus(@velocity().times(step.float_seconds()))
+  if now < 1m or 2m <= now < 3m { @heading += @turn_rate * step.float_seconds() }
+}
+
+// Returns the plots that one radar makes in the step that begins now.
+fn scan(
+  network: Network,
+  index: Size,
+  fleet: [Aircraft],
+  now: Duration,
+  edit rng: random.Rng,
+) -> List<Plot> {
+  radar = network.radars[index]
+  degrees_per_second = 360.0 / radar.period.float_seconds()
+  beam = (now - radar.sweep_offset).float_seconds() * degrees_per_second
+  arc = step.float_seconds() * degrees_per_second
+  var echoes = List<(F64, F64, F64)>()  // how far ahead of the beam, the range and the bearing
+  for aircraft in fleet {
+    offset = aircraft.position.minus(Vector { east: radar.east, north: radar.north })
+    ahead = (offset.bearing() - beam).floor_mod(360.0)
+    if ahead >= arc or not rng.chance(chance_of_detection) { continue }
+    seen = offset.plus(aircraft.velocity().times(ahead / degrees_per_second))
+    range = (seen.length() + radar.range_error * rng.normal()).abs()
+    echoes.push((ahead, range, seen.bearing() + radar.bearing_error * rng.normal()))
+  }
+
+  false_echoes = false_echoes_per_sweep * arc / 360.0  // on average
+  while rng.chance(false_echoes / (1.0 + false_echoes)) {
+    ahead = arc * rng.float()
+    echoes.push((ahead, coverage * rng.float(), beam + ahead))
+  }
+
+  echoes.map(((ahead, range, bearing)) => {
+    delay = Duration.from_float_seconds(ahead / degrees_per_second) else panic("it's under a step")
+    Plot.of(network, index, at(now + delay), range, bearing.floor_mod(360.0))
+      else panic("out of bounds")
+  })
+}
+
+data Score {
+  looks: Int = 0,         // one for each aircraft, each second
+  absences: Int = 0,      // the looks at which it had no established track
+  kept: Int = 0,          // the aircraft that ended with the track they began with
+  extra_tracks: Int = 0,  // the established tracks beyond one for each aircraft
+  lingering: Int = 0,     // the established tracks that were left at the end
+  position_errors: F64 = 0.0,
+  heading_errors: F64 = 0.0,
+}
+
+fn Score.position_error(self) -> F64 { @position_errors / F64(@looks - @absences) }
+fn Score.heading_error(self) -> F64 { @heading_errors / F64(@looks - @absences) }
+
+// Returns the number of the aircraft's track.
+fn Score.look(edit self, aircraft: Aircraft, reports: [TrackReport]) -> Int? {
+  @looks += 1
+  near = reports.filter(report => report.position.minus(aircraft.position).length() < 3000.0)
+  report = near.min_by(each => each.position.minus(aircraft.position).length()) else {
+    @absences += 1
+    return none
+  }
+
+  heading = (report.velocity else panic("an established track has a velocity")).bearing()
+  @position_errors += report.position.minus(aircraft.position).length()
+  @heading_errors += ((heading - aircraft.heading + 180.0).floor_mod(360.0) - 180.0).abs()
+  report.number
+}
+
+// Runs an exercise, and adds its results. Each plot is delivered twice.
+fn Score.run(edit self, network: Network, take fleet: List<Aircraft>, seed: Int) {
+  var rng = random.new(seed), tracker = Tracker(network, at(0s)), established = Set<Int>()
+  var first = List<Int?>(), latest = List<Int?>()
+  for tick in 0..=end_time / step {
+    now = step * tick
+    tracker.advance(at(now - 1s))
+    if now == landing_time { fleet.clear() }
+    if now.round_down(1s) == now {
+      reports = tracker.reports(at(now)).filter(report => report.status is not :tentative)
+      for report in reports { established.add(report.number) }
+      if settling_time <= now < landing_time { latest = fleet.map(each => @look(each, reports)) }
+      if now == settling_time { first = latest }
+      if now == end_time { @lingering += reports.size }
+    }
+
+    for index in 0..network.radars.size {
+      plots = scan(network, index, fleet, now, edit rng)
+      for plot in plots + plots { _ = tracker.add(plot, at(now)) }
+    }
+
+    for edit aircraft in fleet { aircraft.fly(now) }
+  }
+
+  for i, number in first {
+    if number is not none and number == latest[i] { @kept += 1 }
+  }
+
+  @extra_tracks += max(established.size - first.size, 0)
+}
+
+// Runs five exercises, so there are a hundred aircraft in all.
+fn score_of(network: Network, fleet: fn(Int) -> List<Aircraft>) -> Score {
+  var score = Score {}
+  for seed in 0..5 { score.run(network, fleet(seed), seed) }
+  score
+}
+
+// Twenty aircraft that fly every which way, up to 80 km out at first.
+fn scattered(seed: Int, turn_rate: F64 = 0.0, speed: F64 = 240.0) -> List<Aircraft> {
+  var rng = random.stream(seed, 1)
+  List.filled_by(20, _ => Aircraft {
+    position: Vector.toward(360.0 * rng.float()).times(80_000.0 * rng.float().sqrt()),
+    heading: 360.0 * rng.float(),
+    speed,
+    turn_rate,
+  })
+}
+
+// Ten pairs of aircraft, in which both reach the same spot after two and a half minutes.
+fn crossing(seed: Int, angle: F64) -> List<Aircraft> {
+  scattered(seed)[..10]
+    .flat_map(lead => [lead, Aircraft { ..lead, heading: lead.heading + angle }])
+    .map(each => Aircraft { ..each, position: each.position.minus(each.velocity().times(150.0)) })
+}
+
+test "straight flights get steady tracks, which end after the aircraft land" {
+  score = score_of(each(one_radar, two_radars), seed => scattered(seed))
+  expect score.kept == 100 and score.absences == 0
+  expect score.position_error() < 120.0 and score.heading_error() < 1.2
+  expect score.extra_tracks <= 5 and score.lingering <= 3
+}
+
+test "aircraft keep their tracks through standard turns" {
+  score =
+    score_of(each(one_radar, two_radars), seed => scattered(seed, turn_rate: 3.0, speed: 130.0))
+  expect score.kept >= 99 and score.position_error() < 200.0
+}
+
+test "aircraft that cross at one spot don't swap tracks" {
+  angle = each(30.0, 90.0, 180.0)
+  score = score_of(each(one_radar, two_radars), seed => crossing(seed, angle))
+  expect score.kept == 100 and score.absences == 0
+}
+
+test "false echoes alone seldom confirm a track" {
+  expect score_of(one_radar, _ => []).extra_tracks <= 3
+}
