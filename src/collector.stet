@@ -11,6 +11,9 @@ import ./tracker { Tracker }
 const max_datagram_size = 65_536
 const refresh_interval = 250ms
 
+// If the clock is set back, every plot is late until it catches up. Tracks can ride out this much.
+const max_setback = 2s
+
 pub type Collector {
   start: Moment,
   max_delay: Duration,  // how long a plot has to arrive
@@ -28,9 +31,18 @@ pub fn Collector.new(take network: Network, max_delay: Duration, now: Moment) ->
 pub fn Collector.run(edit self, socket: net.Socket) {
   while tasks.limit_waits(refresh_interval, () => @receive(socket)) and not tasks.is_canceled() {
     now = Clock.now()
-    @tracker.advance(now - @max_delay)
+    @catch_up(now - @max_delay)
     Board.post(@picture(now))
   }
+}
+
+fn Collector.catch_up(edit self, until: Moment) {
+  if until < @tracker.time() - max_setback {
+    Log.line("the clock was set back, so all tracks are dropped")
+    @tracker.restart(until)
+  }
+
+  @tracker.advance(until)
 }
 
 pub fn Collector.picture(self, now: Moment) -> Picture {

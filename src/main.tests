@@ -1,6 +1,8 @@
 // These tests run the real main on a simulated network and clock.
 import tasks
-import server/scenarios { checkpoint, kill, send_sigterm, start, udp_connect_to, wait, write_bytes }
+import server/scenarios {
+  checkpoint, kill, move_clock, send_sigterm, start, udp_connect_to, wait, write_bytes,
+}
 import ./picture
 
 with scenarios
@@ -109,6 +111,17 @@ test "several radars and consoles can act at once" {
     tasks.each_index(3, i => {
       expect poll("console-{i}") == ["track 1 tentative 30000 0 - -"]
     })
+  })
+}
+
+test "tracking carries on with new numbers after the clock jumps either way" {
+  with_server(() => {
+    fly_east(4)
+    move_clock(each(-1h, 1h))
+    wait(1s)
+    expect poll().is_empty()
+    fly_east(1)
+    expect poll() == ["track 2 tentative 20000 0 - -"]
   })
 }
 

@@ -26,3 +26,5 @@ pub fn Roster.feed(edit self, index: Size, plot: Plot, measurement: Measurement)
 }
 
 pub fn Roster.drop_lost(edit self, now: Moment) { @tracks.retain(track => not track.is_lost(now)) }
+
+pub fn Roster.clear(edit self) { @tracks.clear() }

@@ -36,6 +36,12 @@ pub fn Tracker.reports(self, now: Moment) -> List<TrackReport> {
   })
 }
 
+// Forgets every plot and track, and goes on from `time`. The numbering carries on.
+pub fn Tracker.restart(edit self, time: Moment) {
+  @inbox = Inbox(time.round_down(slice))
+  @roster.clear()
+}
+
 // Works through the whole slices before `until`. How often it's called makes no difference.
 pub fn Tracker.advance(edit self, until: Moment) {
   while @inbox.earliest() is some(time) and time.round_down(slice) + slice <= until {
