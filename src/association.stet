@@ -1,10 +1,13 @@
 // Works out which track each of a radar's plots most likely came from.
 import ./assignment { Link }
 import ./filter { Measurement }
+import ./geometry { Disc }
 import ./plot { Plot }
 import ./track { Track }
 
-// In a crowd, a plot competes only for the tracks that it fits best.
+// These bound the work that a flood can cause. A plot is compared with only so many of the tracks
+// that are near it, oldest first, and competes for the few that it fits best.
+const max_nearby_tracks = 64
 const max_links_per_plot = 8
 
 // A plot with this misfit is as likely to be a false echo as the track's own. It's for radars that
@@ -13,16 +16,26 @@ const even_misfit = 37.5
 
 pub data Sighting { plot: Plot, measurement: Measurement }
 
+// A track that competes for plots, by its position in the list.
+type Rival { track: Size, reach: Disc }
+
 // Returns a position in `tracks` for each sighting, or none if it belongs to no track. No position
-// is given twice, so the sightings should span less than half a sweep.
+// is given twice, so the sightings should span less than half a sweep. They're in order of time.
 pub fn associate(tracks: [Track], sightings: [Sighting]) -> List<Size?> {
   var owners = List.filled<Size?>(sightings.size, none)
+  if sightings.is_empty() { return owners }
+  from = sightings[0].plot.time
+  to = sightings[sightings.size - 1].plot.time
 
   // Established tracks choose first, so that a false echo's new track can't steal an aircraft.
   for is_established in [true, false] {
-    rivals =
-      List.filled_by(tracks.size, i => i).filter(i => tracks[i].is_established() == is_established)
-    var links = List<Link>()
+    var rivals = List<Rival>(), links = List<Link>()
+    for index, track in tracks {
+      if track.is_established() == is_established {
+        rivals.push(Rival { track: index, reach: track.estimate.reach(from, to, track.gate()) })
+      }
+    }
+
     for index, sighting in sightings {
       if owners[index] is none { links.append(links_for(index, sighting, tracks, rivals)) }
     }
@@ -33,14 +46,17 @@ pub fn associate(tracks: [Track], sightings: [Sighting]) -> List<Size?> {
   owners
 }
 
-fn links_for(index: Size, sighting: Sighting, tracks: [Track], rivals: [Int]) -> List<Link> {
-  var links = List<Link>()
+fn links_for(index: Size, sighting: Sighting, tracks: [Track], rivals: [Rival]) -> List<Link> {
+  reach = sighting.measurement.reach()
+  var links = List<Link>(), nearby = 0
   for rival in rivals {
-    track = tracks[rival]
-    misfit = track.misfit(sighting.measurement) else continue
-    if track.can_take(sighting.plot) {
-      links.push(Link { plot: index, track: rival, gain: gain(misfit) })
-    }
+    if not rival.reach.touches(reach) { continue }
+    nearby += 1
+    if nearby > max_nearby_tracks { break }
+    track = tracks[rival.track]
+    if not track.can_take(sighting.plot) { continue }
+    misfit = track.estimate.misfit(sighting.measurement, track.gate()) else continue
+    links.push(Link { plot: index, track: rival.track, gain: gain(misfit) })
   }
 
   links.sort_by_int(link => -Int(link.gain))

@@ -3,7 +3,7 @@
 // Fixed gains need evenly spaced plots of equal accuracy, and several radars that miss sweeps give
 // neither. So the filter also keeps how uncertain it is, and works out alpha and beta for each plot
 // from that. On a steady run of sweeps they settle to constants, and in a turn they rise.
-import ./geometry { Vector }
+import ./geometry { Disc, Vector }
 import ./plot { Plot }
 import ./radar { Radar }
 
@@ -102,6 +102,8 @@ fn agility_for(drift: Vector) -> F64 {
   )
 }
 
+fn Estimate.agility_in(self, gate: Gate) -> F64 { max(agility_for(@drift), gate.min_agility) }
+
 // How far a plot is from this position, in standard deviations.
 fn Estimate.surprise(self, measurement: Measurement) -> Vector {
   residual = measurement.position.minus(@position)
@@ -135,7 +137,7 @@ pub fn Estimate.updated(self, measurement: Measurement) -> Estimate {
 // Says how badly a plot fits, as twice its negative log likelihood, or none if it's outside the
 // gate. So of two tracks that are equally near, it favors the one that's surer of its position.
 pub fn Estimate.misfit(self, measurement: Measurement, gate: Gate) -> F64? {
-  var prior = @predicted(measurement.time, max(agility_for(@drift), gate.min_agility))
+  var prior = @predicted(measurement.time, @agility_in(gate))
   if gate is :wide {
     spread = max_spread * measurement.period.float_seconds()
     prior.position_variance =
@@ -147,4 +149,20 @@ pub fn Estimate.misfit(self, measurement: Measurement, gate: Gate) -> F64? {
   along = prior.position_variance + measurement.along_variance
   across = prior.position_variance + measurement.across_variance
   surprise.dot(surprise) + (along * across).ln()
+}
+
+// A plot from between these times can only fit if its own reach touches this, which is far quicker
+// to test.
+pub fn Estimate.reach(self, from: Moment, to: Moment, gate: Gate) -> Disc {
+  first = @predicted(from, @agility_in(gate))
+  last = @predicted(to, @agility_in(gate))
+  error = max(first.position_variance, last.position_variance).sqrt()
+  Disc {
+    center: first.position,
+    radius: gate_size * error + last.position.minus(first.position).length(),
+  }
+}
+
+pub fn Measurement.reach(self) -> Disc {
+  Disc { center: @position, radius: gate_size * @across_variance.sqrt() }
 }

@@ -72,3 +72,17 @@ test "the wide gate allows for a sudden turn, but stops growing" {
   expect settled().misfit(swerved, :narrow) is none and settled().misfit(swerved, :wide) is not none
   expect settled().misfit(measure(plot_of(16_800.0, 83_000.0, 84s)), :wide) is none
 }
+
+test "a plot that fits is always within reach" {
+  gate = each(Gate.all)
+  from = each(59.75s, 64s, 80s)
+  time = from + each(0ms, 250ms, 500ms)
+  estimate = settled()
+  reach = estimate.reach(at(from), at(from + 500ms), gate)
+  for east in 0..200 {
+    for north in 0..100 {
+      measurement = measure(plot_of(50.0 * F64(east + 200), 50.0 * F64(north + 1550), time))
+      expect estimate.misfit(measurement, gate) is none or reach.touches(measurement.reach())
+    }
+  }
+}

@@ -20,6 +20,14 @@ pub fn Vector.length(self) -> F64 { @dot(self).sqrt() }
 // In degrees clockwise from north.
 pub fn Vector.bearing(self) -> F64 { @east.atan2(@north).to_degrees().floor_mod(360.0) }
 
+pub data Disc { center: Vector, radius: F64 }
+
+pub fn Disc.touches(self, other: Disc) -> Bool {
+  gap = @center.minus(other.center)
+  reach = @radius + other.radius
+  gap.dot(gap) <= reach * reach
+}
+
 test "a bearing turns clockwise from north" {
   expect Vector.toward(0.0).north == 1.0 and Vector.toward(90.0).east == 1.0
   degrees = each(0.0, 30.0, 135.0, 180.0, 269.5, 359.0)

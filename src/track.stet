@@ -1,5 +1,5 @@
 // The life of one track: which plots it may take, when it's confirmed, and when it's lost.
-import ./filter { Estimate, Measurement }
+import ./filter { Estimate, Gate, Measurement }
 import ./plot { Plot }
 
 const sweeps_to_confirm = 4
@@ -50,9 +50,8 @@ pub fn Track.can_take(self, plot: Plot) -> Bool {
   plot.sweep > contact.latest.sweep and plot.time - contact.latest.time >= plot.period / 2
 }
 
-// Says how badly a plot fits, or none if it's too far from the prediction.
-pub fn Track.misfit(self, measurement: Measurement) -> F64? {
-  @estimate.misfit(measurement, if @is_established() { :wide } else { :narrow })
+pub fn Track.gate(self) -> Gate {
+  if @is_established() { :wide } else { :narrow }
 }
 
 pub fn Track.feed(edit self, plot: Plot, measurement: Measurement) {

@@ -1,13 +1,99 @@
-// Checks the built server on real sockets.
+// Checks the built server on real sockets, with heavy traffic and then the largest flood that it
+// takes in.
 import exec
 import io
 import net
 import settings
+import tasks
+
+const radar_count = 32
+const aircraft_count = 1000
+const sweeps = 6
+const max_waiting = 2000
+const max_tracks = 5000
+
+type Client { plots: net.Socket, console: net.Conn }
+
+fn Client.ask(self, command: Str) -> Text {
+  @console.add("{command}\n".bytes)
+  var reply = List<u8>()
+  while not reply.ends_with("end\n") {
+    reply.extend(@console.next() else panic("the console was cut off"))
+  }
+
+  reply.utf8_lossy()
+}
+
+// The pause keeps the server's socket from overflowing.
+fn Client.send(self, lines: [Text]) {
+  for chunk in lines.chunks(1000) {
+    if Udp.write(@plots, chunk.join("\n")) is not :sent { panic("a datagram wasn't sent") }
+    _ = tasks.sleep(10ms)
+  }
+}
+
+// Polls until the picture is from this time or later.
+fn Client.tracks_at(self, time: Moment) -> Text {
+  loop {
+    reply = @ask("tracks")
+    seconds = reply.words().get(3)?.to_float() else panic("the picture has no time")
+    if seconds * 1000.0 >= F64(time.ms()) { return reply }
+    if Clock.now() > time + 30s { panic("the picture is frozen") }
+    _ = tasks.sleep(100ms)
+  }
+}
+
+fn line(radar: Int, time: Moment, range: Int, bearing: F64) -> Text {
+  "r{radar} {(F64(time.ms()) / 1000.0).to_fixed(3)} {range} {bearing.to_fixed(2)}"
+}
+
+// The aircraft fly outward at 200 m/s, and two radars see them.
+fn check_traffic(client: Client) {
+  start = Clock.now().round_down(1s) + 1.1s
+  for sweep in 0..sweeps {
+    time = start + sweep * 1s
+    _ = tasks.sleep(time - Clock.now())
+    for radar in 0..2 {
+      client.send(List.filled_by(aircraft_count, i => {
+        line(radar, time, 50_000 + 5000 * (i / 100) + 200 * sweep, 3.6 * F64(i % 100))
+      }))
+    }
+  }
+
+  reply = client.tracks_at(start + (sweeps - 1) * 1s + 1.3s)
+  if reply.count("track ") != aircraft_count or reply.count("tentative") > 0 {
+    panic("the aircraft don't have one established track each")
+  }
+}
+
+// Every radar fills its quota with plots of one moment. With a small `spacing` they all fit every
+// track, and with a large one each has to be compared with them all.
+fn check_flood(client: Client, spacing: Int) {
+  time = Clock.now() + 2s
+  for radar in 0..radar_count {
+    client.send(List.filled_by(max_waiting, i => {
+      line(radar, time, 9000 + spacing * (40 * (i / 50) + radar), F64(spacing * (i % 50)) / 100.0)
+    }))
+  }
+
+  count = client.tracks_at(time + 1.3s).count("track ")
+  Console.print("{count} tracks, {Clock.now() - time} after the flood's time")
+  if count > max_tracks { panic("the flood made too many tracks") }
+  if client.tracks_at(Clock.now() + 4s).contains("track ") { panic("the flood didn't fade") }
+  counts = client.ask("radars")
+  if counts.count("overflow 0") != radar_count or not counts.contains("unreadable 0") {
+    panic("the flood wasn't taken in")
+  }
+}
 
 fn main() {
   program = Env.get("PROGRAM") else panic("PROGRAM isn't set")
   port = settings.port("PORT") else panic("PORT isn't set")
-  io.save("radars.json", `{"radars": [{"name": "hill", "east": 0, "north": 0, "period": 1}]}`)
+  radars = List.filled_by(radar_count, i => {
+    "\{\"name\": \"r{i}\", \"east\": 0, \"north\": 0, \"period\": 1}"
+  })
+
+  io.save("radars.json", "\{\"radars\": [{radars.join(", ")}]}")
   address = "127.0.0.1:{port}"
   command =
     exec.any_program(program, ["--radars", "radars.json", "--plots", address, "--listen", address])
@@ -15,8 +101,10 @@ fn main() {
     else panic("the server didn't start")
   if Exec.stream(server, :output)?.next() is none { panic("the server didn't start") }
 
-  console = net.connect("127.0.0.1", port)
-  console.add("radars\n".bytes)
-  if not (console.next() else []).starts_with("radar hill") { panic("the radar isn't listed") }
+  :ok(plots) = Udp.connect("127.0.0.1", port) else panic("there's no socket for plots")
+  client = Client { plots, console: net.connect("127.0.0.1", port) }
+  check_traffic(client)
+  _ = client.tracks_at(Clock.now() + 7s)  // The aircraft's tracks are lost by then.
+  for spacing in [1, 600] { check_flood(client, spacing) }
   if exec.stop(server, :term, 10s) is not :exited(0) { panic("the server didn't stop cleanly") }
 }
