@@ -18,6 +18,16 @@ pub type Plot {
 pub fn Plot.of(network: Network, radar: Size, time: Moment, range: F64, bearing: F64) -> Plot? {
   require radar < network.radars.size
 
+  // The plot's sweep is the one that was under way at its time.
+  claim if result is some(plot) {
+    period = network.radars[radar].period.micros()
+    elapsed = time.micros() - network.radars[radar].sweep_offset.micros()
+    plot.radar == radar
+      and plot.time == time
+      and plot.period.micros() == period
+      and plot.sweep * period <= elapsed < (plot.sweep + 1) * period
+  }
+
   source = network.radars[radar]
   millidegrees = try (bearing * 1000.0).round().to_int(0, 360_000)
   Plot {

@@ -19,8 +19,9 @@ pub fn Roster.start(edit self, plot: Plot, measurement: Measurement) {
   @tracks.push(Track(@last_number, plot, measurement))
 }
 
-pub fn Roster.feed(edit self, index: Size, plot: Plot, measurement: Measurement) {
-  require index < @tracks.size, @tracks[index].can_take(plot)
+// Returns false if the track refuses the plot.
+pub fn Roster.feed(edit self, index: Size, plot: Plot, measurement: Measurement) -> Bool {
+  require index < @tracks.size
 
   @tracks[index].feed(plot, measurement)
 }

@@ -34,13 +34,34 @@ fn Contact.renewed(self, plot: Plot) -> Contact {
 pub type Track {
   pub readonly number: Int,
   pub readonly estimate: Estimate,
-  contacts: Map<Size, Contact>,  // by radar
+  contacts: Map<Size, Contact>,               // by radar
+  pub readonly plots: ProofOnly<List<Plot>>,  // all that have fed it, in that order
 }
+  // It has at most one plot from each sweep of each radar.
+  claim every j in 0..@plots.size {
+    every i in 0..j {
+      if @plots[i].radar == @plots[j].radar { @plots[i].sweep < @plots[j].sweep }
+    }
+  }
+
+  // The contacts are true to the plots.
+  claim @plots.size > 0
+  claim every plot in @plots {
+    @contacts.get(plot.radar) is some(contact) and plot.sweep <= contact.latest.sweep
+  }
+
+  claim every radar, contact in @contacts {
+    contact.latest.radar == radar
+      and @plots.has(contact.latest)
+      and contact.sweeps == @plots.count(plot => plot.radar == radar)
+  }
 
 pub fn Track.new(number: Int, plot: Plot, measurement: Measurement) -> Track {
+  claim result.number == number and result.plots == [plot]
+
   var contacts = Map<Size, Contact>()
   contacts[plot.radar] = Contact { latest: plot }
-  Track { number, estimate: Estimate(measurement), contacts }
+  Track { number, estimate: Estimate(measurement), contacts, plots: proof_only([plot]) }
 }
 
 // An echo that's split across the start of a sweep has two sweep numbers, so the times have to be
@@ -54,11 +75,16 @@ pub fn Track.gate(self) -> Gate {
   if @is_established() { :wide } else { :narrow }
 }
 
-pub fn Track.feed(edit self, plot: Plot, measurement: Measurement) {
-  require @can_take(plot)
+// Returns false, and changes nothing, if the track can't take the plot.
+pub fn Track.feed(edit self, plot: Plot, measurement: Measurement) -> Bool {
+  claim result == (old self).can_take(plot) and @number == old @number
+  claim @plots == if result { old @plots + [plot] } else { old @plots }
 
+  if not @can_take(plot) { return false }
+  @plots = proof_only(@plots + [plot])
   @contacts[plot.radar] = @contacts.get(plot.radar)?.renewed(plot) else Contact { latest: plot }
   @estimate = @estimate.updated(measurement)
+  true
 }
 
 // Each radar's sweeps are counted apart, since several radars can all see one passing echo.
@@ -70,6 +96,17 @@ pub fn Track.is_established(self) -> Bool { @was_seen_on(sweeps_to_confirm) }
 pub fn Track.has_velocity(self) -> Bool { @was_seen_on(2) }
 
 pub fn Track.status(self, now: Moment) -> Status {
+  // A lone echo is never confirmed: it takes four plots from one radar.
+  claim (result is not :tentative)
+    == any plot in @plots { @plots.count(other => other.radar == plot.radar) >= 4 }
+
+  // A track without a fresh plot is never confirmed.
+  claim if result is :confirmed {
+    any plot in @plots {
+      2 * (now.micros() - plot.time.micros()) < 3 * plot.period.micros()
+    }
+  }
+
   if not @is_established() { return :tentative }
   if @contacts.any((_, contact) => contact.missed(now) == 0) { :confirmed } else { :coasting }
 }

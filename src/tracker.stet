@@ -68,7 +68,9 @@ fn Tracker.close(edit self, end: Moment) {
     owners = association.associate(@roster.tracks, sightings)
     for at, plot in plots {
       match owners[at] {
-        some(owner) => @roster.feed(owner, plot, sightings[at].measurement)
+        some(owner) => if not @roster.feed(owner, plot, sightings[at].measurement) {
+          panic("a track is given only one plot at a time, and one that it can take")
+        }
         none => @roster.start(plot, sightings[at].measurement)
       }
     }
