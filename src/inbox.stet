@@ -13,10 +13,13 @@ pub type Inbox {
   waiting: Set<Plot> = Set(),
   counts: Map<Size, Int> = Map(),  // how many of each radar's plots are waiting
 }
+  claim every plot in @waiting { plot.time >= @closed_until }
 
 pub fn Inbox.new(start: Moment) -> Inbox { Inbox { closed_until: start } }
 
 pub fn Inbox.add(edit self, plot: Plot, now: Moment) -> Verdict {
+  claim @closed_until == old @closed_until
+
   if plot.time < @closed_until { return :late }
   if plot.time > now + max_lead { return :early }
   if @waiting.has(plot) { return :duplicate }
@@ -28,6 +31,11 @@ pub fn Inbox.add(edit self, plot: Plot, now: Moment) -> Verdict {
 
 // Removes the plots from before `end`, and refuses any more of those.
 pub fn Inbox.release(edit self, end: Moment) -> List<Plot> {
+  // No plot is released twice, by this call or by two calls.
+  claim result.all_distinct(plot => plot)
+  claim every plot in result { old @closed_until <= plot.time < @closed_until }
+  claim @closed_until >= old @closed_until
+
   due = @peek(end)
   @waiting.retain(plot => plot.time >= end)
   for plot in due { @counts.get_or_insert(plot.radar, 0) -= 1 }
@@ -37,6 +45,9 @@ pub fn Inbox.release(edit self, end: Moment) -> List<Plot> {
 
 // Returns the waiting plots from before `end`. Their order doesn't depend on how they arrived.
 pub fn Inbox.peek(self, end: Moment) -> List<Plot> {
+  claim result.all_distinct(plot => plot)
+  claim every plot in result { @closed_until <= plot.time < end }
+
   @waiting.keys()
     .filter(plot => plot.time < end)
     .sorted_by(plot => (plot.time, plot.radar, plot.bearing, plot.range))

@@ -6,26 +6,74 @@ import ./track { Track }
 pub const max_tracks = 5000
 
 pub type Roster {
-  pub readonly tracks: List<Track> = [],  // in order of number
-  pub readonly last_number: Size = 0,
+  pub readonly tracks: List<Track> = [],
+  last_number: Size = 0,
+
+  // The plot that each number was given out for, beginning with number 1.
+  pub readonly origins: ProofOnly<List<Plot>> = proof_only([]),
+
+  // Every plot that has been handed in, even if its track is gone.
+  pub readonly spent: ProofOnly<List<Plot>> = proof_only([]),
 }
+  // No two tracks have the same number, and a number belongs to the track that it was given to.
+  claim every j in 0..@tracks.size {
+    every i in 0..j { @tracks[i].number < @tracks[j].number }
+  }
+
+  claim @origins.size == @last_number
+  claim every track in @tracks {
+    1 <= track.number <= @origins.size and @origins[track.number - 1] == track.plots[0]
+  }
+
+  claim every method { (old @origins).is_prefix_of(@origins) }
+
+  // No plot is handed in twice, so no two tracks share one.
+  claim @spent.all_distinct(plot => plot)
+  claim every track in @tracks {
+    every plot in track.plots { @spent.has(plot) }
+  }
+  claim every j in 0..@tracks.size {
+    every i in 0..j {
+      every plot in @tracks[i].plots { not @tracks[j].plots.has(plot) }
+    }
+  }
 
 pub fn Roster.new() -> Roster { Roster {} }
 
 // Starts a track, unless there's no room for another.
 pub fn Roster.start(edit self, plot: Plot, measurement: Measurement) {
+  proved require not @spent.has(plot)
+  claim @spent == old @spent + [plot]
+  claim @tracks.size >= old @tracks.size
+
+  @spent = proof_only(@spent + [plot])
   if @tracks.size >= max_tracks { return }
   @last_number += 1
+  @origins = proof_only(@origins + [plot])
   @tracks.push(Track(@last_number, plot, measurement))
 }
 
 // Returns false if the track refuses the plot.
 pub fn Roster.feed(edit self, index: Size, plot: Plot, measurement: Measurement) -> Bool {
   require index < @tracks.size
+  proved require not @spent.has(plot)
+  claim @spent == old @spent + [plot]
+  claim @tracks.size == old @tracks.size
 
+  @spent = proof_only(@spent + [plot])
   @tracks[index].feed(plot, measurement)
 }
 
-pub fn Roster.drop_lost(edit self, now: Moment) { @tracks.retain(track => not track.is_lost(now)) }
+pub fn Roster.drop_lost(edit self, now: Moment) {
+  claim @spent == old @spent
 
-pub fn Roster.clear(edit self) { @tracks.clear() }
+  @tracks.retain(track => not track.is_lost(now))
+}
+
+// Forgets every track and plot, but not which numbers have been given out.
+pub fn Roster.clear(edit self) {
+  claim @spent.size == 0
+
+  @tracks.clear()
+  @spent = proof_only([])
+}

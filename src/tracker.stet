@@ -4,7 +4,7 @@ import ./filter { Measurement }
 import ./inbox { Inbox, Verdict }
 import ./picture { TrackReport }
 import ./plot { Plot }
-import ./radar { Network }
+import ./radar { Network, Radar }
 import ./roster { Roster }
 
 // Two slices have to fit in half of the shortest sweep.
@@ -15,6 +15,11 @@ pub type Tracker {
   inbox: Inbox,
   pub readonly roster: Roster = Roster(),
 }
+  // The inbox refuses every plot that's as old as one that has been used.
+  claim every plot in @roster.spent { plot.time < @inbox.closed_until }
+
+  // A number that has been given out stays given.
+  claim every method { (old @roster.origins).is_prefix_of(@roster.origins) }
 
 pub fn Tracker.new(take network: Network, start: Moment) -> Tracker {
   Tracker { network, inbox: Inbox(start.round_down(slice)) }
@@ -52,29 +57,47 @@ pub fn Tracker.advance(edit self, until: Moment) {
   @close(until.round_down(slice))
 }
 
-// Two aircraft that pass close by can fall on either side of a slice's end. So the next slice's
-// plots compete for the tracks too, though they aren't given to one until their own turn.
 fn Tracker.close(edit self, end: Moment) {
   due = @inbox.release(end)
   upcoming = @inbox.peek(end + slice)
   for index, radar in @network.radars {
+    invariant (old @roster.origins).is_prefix_of(@roster.origins)
+    invariant every plot in @roster.spent {
+      plot.time < old @inbox.closed_until
+        or (plot.time < @inbox.closed_until and plot.radar < index)
+    }
+
     plots = due.filter(plot => plot.radar == index)
     if plots.is_empty() { continue }
-    sightings = (plots + upcoming.filter(plot => plot.radar == index)).map(plot => Sighting {
-      plot,
-      measurement: Measurement(radar, plot),
-    })
-
-    owners = association.associate(@roster.tracks, sightings)
-    for at, plot in plots {
-      match owners[at] {
-        some(owner) => if not @roster.feed(owner, plot, sightings[at].measurement) {
-          panic("a track is given only one plot at a time, and one that it can take")
-        }
-        none => @roster.start(plot, sightings[at].measurement)
-      }
-    }
+    hand_out(edit @roster, radar, plots, upcoming.filter(plot => plot.radar == index))
   }
 
   @roster.drop_lost(end)
+}
+
+// Gives each of a radar's plots to a track, or starts a track with it.
+//
+// Two aircraft that pass close by can fall on either side of a slice's end. So the `upcoming` plots
+// compete for the tracks too, though they aren't given to one until their own turn.
+fn hand_out(edit roster: Roster, radar: Radar, plots: [Plot], upcoming: [Plot]) {
+  proved require plots.all_distinct(plot => plot)
+  proved require every plot in plots { not roster.spent.has(plot) }
+  claim roster.spent == old roster.spent + plots
+  claim (old roster.origins).is_prefix_of(roster.origins)
+
+  sightings =
+    (plots + upcoming).map(plot => Sighting { plot, measurement: Measurement(radar, plot) })
+  owners = association.associate(roster.tracks, sightings)
+  for at, plot in plots {
+    invariant roster.spent == old roster.spent + plots[..at]
+    invariant (old roster.origins).is_prefix_of(roster.origins)
+
+    measurement = sightings[at].measurement
+    match owners[at] {
+      some(owner) => if not roster.feed(owner, plot, measurement) {
+        panic("a track is given only one plot at a time, and one that it can take")
+      }
+      none => roster.start(plot, measurement)
+    }
+  }
 }
