@@ -24,3 +24,8 @@ test "a number that's out of bounds is refused" {
   expect parse(two_radars, "hill 1 {each(bad, "-1", "1000001")} 90") is none
   expect parse(two_radars, "hill 1 500 {each(bad, "-0.1", "360.1")}") is none
 }
+
+test "any bytes and numbers are read without a panic" (bytes: [u8], numbers: (F64, F64, F64)) {
+  _ = parse(two_radars, bytes)
+  _ = parse(two_radars, "hill {numbers.0} {numbers.1} {numbers.2}")
+}

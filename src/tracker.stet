@@ -33,6 +33,11 @@ pub fn Tracker.add(edit self, plot: Plot, now: Moment) -> Verdict { @inbox.add(p
 // Positions are predicted for `now`. A status is for the tracker's own time, since a later plot may
 // still be on its way.
 pub fn Tracker.reports(self, now: Moment) -> List<TrackReport> {
+  claim result.size == @roster.tracks.size
+  claim every i, track in @roster.tracks {
+    result[i].number == track.number and result[i].status == track.status(@time())
+  }
+
   @roster.tracks.map(track => TrackReport {
     number: track.number,
     status: track.status(@time()),

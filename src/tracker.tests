@@ -88,3 +88,43 @@ test "when there's no room for more tracks, those that exist carry on" {
   tracker.run(eastbound([16, 20]), 21s)
   expect tracker.statuses() == [(1, :confirmed)]
 }
+
+type Tenths = Int where 0 <= it < 300
+type Near = Int where 0 <= it < 4
+data Echo { from_coast: Bool, time: Tenths, east: Near, north: Near }
+
+fn Echo.plot(self) -> Plot {
+  radar = if @from_coast { coast } else { hill }
+  plot_of(300.0 * F64(@east), 9000.0 + 300.0 * F64(@north), @time * 100ms, radar)
+}
+
+test "the tracks don't depend on the order of arrival, on repeats or on the refreshes" (
+  echoes: List<Echo>,
+) {
+  plots = echoes.map(echo => echo.plot())
+  var at_once = Tracker(two_radars, at(0s)), bit_by_bit = Tracker(two_radars, at(0s))
+  for plot in plots { _ = at_once.add(plot, at(0s)) }
+  at_once.advance(at(30s))
+  for tenth in 0..=300 {
+    for plot in plots.reversed() { _ = bit_by_bit.add(plot, at(0s)) }
+    bit_by_bit.advance(at(tenth * 100ms))
+  }
+
+  expect at_once.reports(at(30s)) == bit_by_bit.reports(at(30s))
+}
+
+// The ranges and bearings go right up to their limits, and the radars are any that a file may have.
+test "any radar's plots give finite tracks" (radar: Radar, echoes: List<(u8, Near, Near)>) {
+  network = Network { radars: [radar] }
+  var tracker = Tracker(network, at(0s)), now = at(0s)
+  for (gap, range, bearing) in echoes {
+    now += radar.period * gap / 100
+    plot =
+      Plot.of(network, 0, now, [0.0, 1.0, 900.0, 1e6][range], [0.0, 0.001, 180.0, 360.0][bearing])
+    _ = tracker.add(plot else panic("it's in bounds"), now)
+    tracker.advance(now)
+    expect tracker.reports(now).all(report => {
+      report.position.length().is_finite() and (report.velocity?.length() else 0.0).is_finite()
+    })
+  }
+}
