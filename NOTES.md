@@ -16,5 +16,25 @@
 3. A lone echo never becomes a confirmed track.
 4. A track number is never reused during an exercise.
 5. A track that has no fresh plots is never shown as confirmed.
-6. An aircraft keeps its one track through false echoes, missed sweeps and crossing paths.
+6. An aircraft keeps its one track through false echoes, missed sweeps and crossing paths, as far
+   as its plots can tell it from others.
 7. Nothing that a radar or a console sends stops the server.
+
+## Other rules
+- Two plots of one radar are the same plot if they agree to the millisecond, the meter and the
+  thousandth of a degree.
+- A bad line in a datagram doesn't affect its other lines. Only the first problem of each kind is
+  logged for each radar.
+- A plot that's dated up to a minute ahead is held until its time.
+- Tracks that have been confirmed get their plots before tentative ones do.
+- A track earns the sweeps that it may miss, from each radar separately. The first plot earns one and
+  each later plot two, less those missed since, up to two before that radar's fourth plot and six from
+  then on. The track is dropped when it has used up what it earned from every radar.
+- A new track can follow speeds of up to about 500 m/s.
+- Numbers count up from 1. Tentative tracks use them too, so false echoes leave gaps.
+- There are at most 5,000 tracks. While there's no room, a plot can feed a track but not start one.
+- In a crowd of over 64 tracks around one plot, or 128 plots and tracks that compete, the pairing is
+  only approximate.
+- If the server's clock is set back by over 2 s, every track is dropped, and the numbering carries on.
+  A plot from before that counts as new if it's sent again.
+- A console is disconnected after an unknown command, a line of over 256 bytes or a minute of silence.

@@ -1,4 +1,94 @@
 # Training radar track builder
 
-A server that joins unlabeled plots from simulated radars into aircraft tracks, for a training
-console to poll.
+A server that joins unlabeled plots from simulated radars into steady aircraft tracks. Radars send
+plots over UDP, and a training console polls over TCP. An exercise is one run of the server.
+
+## Try it
+    stet build
+    tmp/main --radars radars.json --plots 127.0.0.1:7000 --listen 127.0.0.1:7001
+
+In another bash shell, fly an aircraft east for five sweeps, and poll:
+
+    for i in 0 1 2 3 4; do
+      echo "hill $(date +%s.%N) $((20000 + 800 * i)) 90" > /dev/udp/127.0.0.1/7000
+      sleep 4
+    done
+    exec 3<> /dev/tcp/127.0.0.1/7001; echo tracks >&3; head -n 3 <&3
+
+The reply looks like this:
+
+    exercise 1799339000.120 time 1799339025.871
+    track 1 confirmed 23980 0 90.0 200
+    end
+
+Neither port asks who is calling, so keep both on the exercise's own network.
+
+## The radar file
+[radars.json](radars.json) is a sample. It lists 1 to 32 radars, on a flat plane that they share.
+
+| Field | Meaning | Default |
+|-|-|-|
+| `name` | up to 32 letters, digits, dashes or underscores | |
+| `east`, `north` | where it stands, in meters | |
+| `period` | how long a sweep takes, from 1 to 60 seconds | |
+| `sweep_offset` | a Unix time at which a sweep begins | 0 |
+| `range_error` | the standard deviation of its ranges, in meters | 50 |
+| `bearing_error` | the standard deviation of its bearings, in degrees | 0.15 |
+
+## Sending plots
+A datagram has one or more lines of `RADAR TIME RANGE BEARING`, and gets no reply. The time is Unix
+time in seconds, on the server's clock. The range is in meters along the ground, up to 1,000 km, and
+the bearing is 0 to 360 degrees, clockwise from north.
+
+Plots may arrive out of order or twice, but within a second of their time. If a radar sends a whole
+sweep at once, allow longer, as in `--max-delay 5s`. Tracks take up a plot only after that delay.
+
+## Polling
+Send one command on each line. Each reply ends with the line `end`.
+
+`tracks` gives `exercise START time NOW`, and then a line for each track:
+`track NUMBER STATUS EAST NORTH HEADING SPEED`. Positions are in meters, predicted for `NOW`, which
+moves on four times a second. The heading is in degrees and the speed in m/s, and both are `-` until
+a radar has seen the track twice. If `START` changes, a new exercise has begun.
+
+| Status | Meaning |
+|-|-|
+| `tentative` | No radar has seen it on four sweeps yet, so it may be false echoes |
+| `confirmed` | One has, and it has a fresh plot: one under one and a half of its radar's periods old |
+| `coasting` | It was confirmed, but has no fresh plot. It's dropped after at most six missed sweeps |
+
+`radars` counts each radar's plots that were `accepted`, or ignored as a `duplicate`, as `late`, as
+`early` (over a minute ahead) or as `overflow` (2,000 of that radar's were already waiting). It also
+counts the `unreadable` lines. Look here first if tracks don't appear.
+
+## How it works
+Plots wait in an [inbox](src/inbox.stet), and the [tracker](src/tracker.stet) takes them in order, a
+quarter of a second at a time. It [pairs](src/association.stet) each radar's plots with predicted
+tracks, choosing the pairs that are best as a whole, and a plot that's left over starts a
+[track](src/track.stet). The [alpha-beta filter](src/filter.stet) works out its gains for each plot,
+so it trusts a near radar more than a far one, and tightens in a turn.
+
+## What's proved
+- A plot feeds at most one track, however often it's delivered. The one exception is a plot that's
+  sent again after the server's clock was set back, which drops every track.
+- A track never has two plots from one sweep of a radar, as the radar file times the sweeps.
+- A track is tentative until it has plots from four sweeps of one radar, so a lone echo is never
+  confirmed.
+- A track is confirmed only if it has a fresh plot. That's judged as of `--max-delay` ago.
+- No two tracks have the same number, and the tracker never gives a number out again.
+
+These are about the tracker, up to the numbers and statuses that it reports. Reading datagrams,
+keeping one tracker for the whole exercise and writing the replies are only tested.
+
+## What's only tested
+- **Which track a plot goes to, and the smoothing.** The tests fly 100 aircraft past one and two
+  radars that miss one in ten, and see 50 false echoes a sweep. All keep their tracks on straight
+  paths, and when they cross at 30° or more. At least 99 do through turns of 3° a second. On straight
+  paths the mean errors are under 120 m and 1.2°.
+- **When a track is dropped.**
+- **That no input stops the server,** on generated input and on the largest flood that it takes in.
+  That the pairing offers a track only a plot that it can take is checked on every call.
+
+Like a real tracker, it can be fooled. Plots have no height, so aircraft that cross at a shallow angle
+can swap tracks. False echoes that happen to line up can confirm one: about three times an hour for a
+radar like those in the tests, but three times a minute with four times the echoes.
