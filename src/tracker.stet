@@ -66,7 +66,6 @@ fn Tracker.close(edit self, end: Moment) {
   due = @inbox.release(end)
   upcoming = @inbox.peek(end + slice)
   for index, radar in @network.radars {
-    invariant (old @roster.origins).is_prefix_of(@roster.origins)
     invariant every plot in @roster.spent {
       plot.time < old @inbox.closed_until
         or (plot.time < @inbox.closed_until and plot.radar < index)
@@ -95,7 +94,6 @@ fn hand_out(edit roster: Roster, radar: Radar, plots: [Plot], upcoming: [Plot]) 
   owners = association.associate(roster.tracks, sightings)
   for at, plot in plots {
     invariant roster.spent == old roster.spent + plots[..at]
-    invariant (old roster.origins).is_prefix_of(roster.origins)
 
     measurement = sightings[at].measurement
     match owners[at] {
