@@ -14,13 +14,13 @@ const radar_file = """
   ]}
   """
 
-fn with_server(scenario: fn()) {
+fn with_server(radars: Str = radar_file, scenario: fn()) {
   scenarios.run(
     main,
     settings: [
       "--radars", "radars.json", "--plots", "127.0.0.1:7000", "--listen", "127.0.0.1:8090",
     ],
-    files: [("radars.json", radar_file)],
+    files: [("radars.json", radars)],
     scenario,
   )
 }
@@ -94,6 +94,106 @@ test "a console follows an aircraft, which coasts and is dropped when the radars
     fly_east(1)
     expect poll() == ["track 2 tentative 20000 0 - -"]
   })
+}
+
+const hill_alone = `{"radars": [{"name": "hill", "east": 0, "north": 0, "period": 4}]}`
+const poll_interval = 250ms
+
+// What a console saw at each poll, beginning when the beam pointed north.
+data Film { polls: List<List<Text>> }
+
+fn Film.at(self, time: Duration) -> List<Text> { @polls[time / poll_interval] }
+
+// Just the numbers and statuses, as in "1 confirmed".
+fn Film.statuses(self, time: Duration) -> List<Text> {
+  @at(time).map(line => line.words().list()[1..3].join(" "))
+}
+
+fn poll_times(from: Duration, to: Duration) -> List<Duration> {
+  List.filled_by((to - from) / poll_interval + 1, i => from + i * poll_interval)
+}
+
+// Runs a fresh server with the hill's radar alone. Each plot is a time since the beam pointed
+// north, and then a range and a bearing. It's sent once its time has come.
+fn watch(plots: [(Duration, Text)], until: Duration) -> Film {
+  var polls = List<List<Text>>()
+  with_server(hill_alone, () => {
+    north = Clock.now().round_down(4s) + 4s
+    for now in poll_times(0s, until) {
+      wait(north + now - Clock.now())
+      polls.push(poll())
+      for (time, place) in plots {
+        if time.round_up(poll_interval) != now { continue }
+        send_datagram("hill {picture.unix_time(north + time)} {place}")
+      }
+    }
+  })
+
+  Film { polls }
+}
+
+// It's 30 km north of the radar, so the beam meets it twice in the turn from 20 s to 24 s.
+const westward: List<(Duration, Text)> = [
+  (0.093s, "30321 8.344"),
+  (4.076s, "30215 6.843"),
+  (8.059s, "30130 5.332"),
+  (12.042s, "30067 3.814"),
+  (16.025s, "30024 2.291"),
+  (20.008s, "30003 0.764"),
+  (23.992s, "30003 359.236"),
+  (27.975s, "30024 357.709"),
+  (31.958s, "30067 356.186"),
+  (35.941s, "30130 354.668"),
+]
+
+test "an aircraft that crosses north against the beam keeps its one track" {
+  film = watch(westward, 40s)
+  for time in poll_times(14s, 40s) {
+    expect film.statuses(time) == ["1 confirmed"]
+    heading = film.at(time)[0].words().get(5)?.to_float() else panic("it has no heading")
+    expect (heading - 270.0).abs() <= 1.0
+  }
+}
+
+test "an aircraft that flies due north keeps its one track" {
+  film = watch(
+    [
+      (0.001s, "20000 0.1"),
+      (3.999s, "20300 359.9"),
+      (8.001s, "20600 0.1"),
+      (11.999s, "20900 359.9"),
+      (16.001s, "21200 0.1"),
+      (19.999s, "21500 359.9"),
+    ],
+    26s,
+  )
+
+  for time in poll_times(2s, 12s) { expect film.statuses(time) == ["1 tentative"] }
+  for time in poll_times(14s, 26s) { expect film.statuses(time) == ["1 confirmed"] }
+}
+
+test "a false echo beside an aircraft that crosses north gets a track of its own, which fades" {
+  film = watch(westward + [(20.01s, "30300 0.9")], 40s)
+  for time in poll_times(14s, 40s) { expect film.statuses(time).first() == "1 confirmed" }
+  for time in [22s, 26s] { expect film.statuses(time) == ["1 confirmed", "2 tentative"] }
+  for time in poll_times(28s, 40s) { expect film.statuses(time) == ["1 confirmed"] }
+  expect film.polls.all(lines => not lines.any(line => line.starts_with("track 3 ")))
+}
+
+test "two plots in one turn are from two sweeps if they're nine tenths of a period apart" {
+  film = watch([(0.1s, "9000 45"), (3.7s, "9000 45")], 6s)
+  expect film.statuses(6s) == ["1 tentative"] and film.at(6s)[0].ends_with(" 0")
+}
+
+test "two plots in one turn are from one sweep if they're any closer" {
+  film = watch([(0.1s, "9000 45"), (3.699s, "9000 45")], 6s)
+  expect film.at(6s) == ["track 1 tentative 6364 6364 - -", "track 2 tentative 6364 6364 - -"]
+}
+
+test "an echo that's split across north gives two tentative tracks, which fade" {
+  film = watch([(3.99s, "9000 359.1"), (4.01s, "9000 0.9")], 12s)
+  expect film.statuses(6s) == ["1 tentative", "2 tentative"]
+  expect film.at(12s).is_empty()
 }
 
 test "several radars and consoles can act at once" {
