@@ -11,21 +11,21 @@ pub type Plot {
   pub readonly range: Meters,
   pub readonly bearing: Millidegrees,  // clockwise from north
   pub readonly period: Period,         // the radar's
-  pub readonly sweep: Int,             // which of the radar's sweeps it belongs to
+  pub readonly turn: Int,              // of the antenna, as the radar file times it
 }
 
 // Takes a range in meters and a bearing in degrees, and returns none if either is out of bounds.
 pub fn Plot.of(network: Network, radar: Size, time: Moment, range: F64, bearing: F64) -> Plot? {
   require radar < network.radars.size
 
-  // The plot's sweep is the one that was under way at its time.
+  // The plot's turn is the one that was under way at its time.
   claim if result is some(plot) {
     period = network.radars[radar].period.micros()
     elapsed = time.micros() - network.radars[radar].sweep_offset.micros()
     plot.radar == radar
       and plot.time == time
       and plot.period.micros() == period
-      and plot.sweep * period <= elapsed < (plot.sweep + 1) * period
+      and plot.turn * period <= elapsed < (plot.turn + 1) * period
   }
 
   source = network.radars[radar]
@@ -36,7 +36,7 @@ pub fn Plot.of(network: Network, radar: Size, time: Moment, range: F64, bearing:
     range: try Meters.of(try range.round().to_int()),
     bearing: millidegrees % 360_000,
     period: source.period,
-    sweep: (time.micros() - source.sweep_offset.micros()).floor_div(source.period.micros()),
+    turn: (time.micros() - source.sweep_offset.micros()).floor_div(source.period.micros()),
   }
 }
 

@@ -2,14 +2,14 @@ import ./helpers { at, coast, two_radars }
 
 test "a line gives a radar, a time, a range and a bearing" {
   expect parse(two_radars, "coast 13.5 42000.4 271.25\r")
-    == Plot { radar: coast, time: at(13.5s), range: 42_000, bearing: 271_250, period: 6s, sweep: 2 }
+    == Plot { radar: coast, time: at(13.5s), range: 42_000, bearing: 271_250, period: 6s, turn: 2 }
 }
 
-test "sweeps are counted from the radar's offset" {
-  expect parse(two_radars, "coast 0.999 1 0")?.sweep == -1
-  expect parse(two_radars, "coast 1 1 0")?.sweep == 0
-  expect parse(two_radars, "coast 6.999 1 0")?.sweep == 0
-  expect parse(two_radars, "coast 7 1 0")?.sweep == 1
+test "turns are counted from the radar's offset" {
+  expect parse(two_radars, "coast 0.999 1 0")?.turn == -1
+  expect parse(two_radars, "coast 1 1 0")?.turn == 0
+  expect parse(two_radars, "coast 6.999 1 0")?.turn == 0
+  expect parse(two_radars, "coast 7 1 0")?.turn == 1
 }
 
 expect parse(two_radars, "hill 1 500 360") == parse(two_radars, "hill 1.000 500.0 0")

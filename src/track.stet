@@ -40,14 +40,14 @@ pub type Track {
   // It has at most one plot from each sweep of each radar.
   claim every j in 0..@plots.size {
     every i in 0..j {
-      if @plots[i].radar == @plots[j].radar { @plots[i].sweep < @plots[j].sweep }
+      if @plots[i].radar == @plots[j].radar { @plots[i].turn < @plots[j].turn }
     }
   }
 
   // The contacts are true to the plots.
   claim @plots.size > 0
   claim every plot in @plots {
-    @contacts.get(plot.radar) is some(contact) and plot.sweep <= contact.latest.sweep
+    @contacts.get(plot.radar) is some(contact) and plot.turn <= contact.latest.turn
   }
 
   claim every radar, contact in @contacts {
@@ -64,11 +64,10 @@ pub fn Track.new(number: Int, plot: Plot, measurement: Measurement) -> Track {
   Track { number, estimate: Estimate(measurement), contacts, plots: proof_only([plot]) }
 }
 
-// An echo that's split across the start of a sweep has two sweep numbers, so the times have to be
-// well apart too.
+// An echo that's split across north falls in two turns, so the times have to be well apart too.
 pub fn Track.can_take(self, plot: Plot) -> Bool {
   contact = @contacts.get(plot.radar) else return true
-  plot.sweep > contact.latest.sweep and plot.time - contact.latest.time >= plot.period / 2
+  plot.turn > contact.latest.turn and plot.time - contact.latest.time >= plot.period / 2
 }
 
 pub fn Track.gate(self) -> Gate {

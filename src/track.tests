@@ -29,7 +29,7 @@ test "a track takes one plot from each sweep of each radar" {
   expect seen_at([0.1s]).can_take(echo(0.1s, coast))
 }
 
-test "an echo that's split across the start of a sweep counts once" {
+test "an echo that's split across the start of a turn counts once" {
   expect not seen_at([3.99s]).can_take(echo(4.01s))
 }
 
