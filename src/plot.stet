@@ -40,6 +40,16 @@ pub fn Plot.of(network: Network, radar: Size, time: Moment, range: F64, bearing:
   }
 }
 
+// A sweep is one pass of a radar's beam over an aircraft. Two plots are from the same one if
+// they're under half a period apart, or in the same turn and under nine tenths of a period apart.
+pub spec fn same_sweep(a: Plot, b: Plot) -> Bool {
+  gap = (b.time.micros() - a.time.micros()).abs()
+  period = b.period.micros()
+  a.radar == b.radar and (2 * gap < period or (a.turn == b.turn and 10 * gap < 9 * period))
+}
+
+pub spec fn in_order(a: Plot, b: Plot) -> Bool { a.time <= b.time and a.turn <= b.turn }
+
 pub fn parse(network: Network, line: [u8]) -> Plot? {
   [name, time, range, bearing] = (try line.utf8()).words().list() else return none
   index = try network.radars.find_where(radar => radar.name == name)

@@ -1,6 +1,6 @@
 // The life of one track: which plots it may take, when it's confirmed, and when it's lost.
 import ./filter { Estimate, Gate, Measurement }
-import ./plot { Plot }
+import ./plot { Plot, in_order, same_sweep }
 
 const sweeps_to_confirm = 4
 
@@ -39,15 +39,13 @@ pub type Track {
 }
   // It has at most one plot from each sweep of each radar.
   claim every j in 0..@plots.size {
-    every i in 0..j {
-      if @plots[i].radar == @plots[j].radar { @plots[i].turn < @plots[j].turn }
-    }
+    every i in 0..j { not same_sweep(@plots[i], @plots[j]) }
   }
 
   // The contacts are true to the plots.
   claim @plots.size > 0
   claim every plot in @plots {
-    @contacts.get(plot.radar) is some(contact) and plot.turn <= contact.latest.turn
+    @contacts.get(plot.radar) is some(contact) and in_order(plot, contact.latest)
   }
 
   claim every radar, contact in @contacts {
@@ -66,6 +64,11 @@ pub fn Track.new(number: Int, plot: Plot, measurement: Measurement) -> Track {
 
 // An echo that's split across north falls in two turns, so the times have to be well apart too.
 pub fn Track.can_take(self, plot: Plot) -> Bool {
+  // It refuses a plot only if it has one from that sweep already, or a later one from that radar.
+  claim result == every had in @plots {
+    if had.radar == plot.radar { in_order(had, plot) and not same_sweep(had, plot) }
+  }
+
   contact = @contacts.get(plot.radar) else return true
   plot.turn > contact.latest.turn and plot.time - contact.latest.time >= plot.period / 2
 }
