@@ -19,21 +19,28 @@ type BearingError = Int where -100 <= it <= 100  // in thousandths of a degree
 // Halfway through its flight, the aircraft is at this range and bearing from the radar.
 data Flight { range: Meters, bearing: Degrees, heading: Degrees, speed: Speed }
 
+fn Flight.velocity(self) -> Vector { Vector.toward(F64(@heading)).times(F64(@speed)) }
+
 fn Flight.position(self, since_halfway: Duration) -> Vector {
-  flown = Vector.toward(F64(@heading)).times(F64(@speed) * since_halfway.float_seconds())
+  flown = @velocity().times(since_halfway.float_seconds())
   Vector.toward(F64(@bearing)).times(F64(@range)).plus(flown)
+}
+
+// How many degrees clockwise it is from its halfway point. The side comes from the velocity, so
+// that rounding can't flip it from one moment to the next on a path right over the radar.
+fn Flight.swing(self, since_halfway: Duration) -> F64 {
+  halfway = @position(0s)
+  across = @velocity().cross(halfway) * since_halfway.float_seconds()
+  across.atan2(@position(since_halfway).dot(halfway)).to_degrees()
 }
 
 // Finds when the beam meets the aircraft on this pass, counted from the turn that's halfway.
 fn Flight.meeting(self, period: Duration, pass: Int) -> Duration {
-  halfway = @position(0s)
   var low = period * (pass - 1), high = period * (pass + 2)
   while high - low > 1us {
     time = low + (high - low) / 2
-    position = @position(time)
-    swing = position.cross(halfway).atan2(position.dot(halfway)).to_degrees()
     beam = 360.0 * (time.float_seconds() / period.float_seconds() - F64(pass))
-    if beam < F64(@bearing) + swing { low = time } else { high = time }
+    if beam < F64(@bearing) + @swing(time) { low = time } else { high = time }
   }
 
   high
@@ -52,12 +59,15 @@ fn Flight.plots(self, network: Network, errors: [BearingError; passes]) -> List<
   })
 }
 
-// Two passes count as one sweep if the aircraft crosses north against the beam, and goes over a
-// tenth of the way round the radar between them. NOTES.md has that as an open question.
-fn darts_across_north(plots: [Plot]) -> Bool {
+// Near the radar, the rules can mistake what the beam did. NOTES.md has that as an open question.
+// Two passes count as one sweep if the aircraft darts across north against the beam. Right
+// overhead its bearing flips, so the next pass may look like the same sweep, or like a missed one.
+fn has_mistaken_pass(plots: [Plot]) -> Bool {
   any i in 1..plots.size {
-    plots[i].turn == plots[i - 1].turn
-      and (plots[i].time - plots[i - 1].time) * 10 < plots[i].period * 9
+    gap = plots[i].time - plots[i - 1].time
+    period = plots[i].period
+    (plots[i].turn == plots[i - 1].turn and gap * 10 < period * 9)
+      or not (period <= gap * 2 < period * 3)
   }
 }
 
@@ -93,6 +103,7 @@ test "a lone aircraft has one track that never coasts, on any side of any radar"
   network = Network { radars: [radar] }
   for bearing in [0, 90, 180, 270, flight.bearing] {
     plots = Flight { ..flight, bearing }.plots(network, errors)
-    if not darts_across_north(plots) { expect_one_track(network, plots) }
+    is_near = plots.any(plot => plot.range * 1000 <= 2 * flight.speed * period)
+    if not (is_near and has_mistaken_pass(plots)) { expect_one_track(network, plots) }
   }
 }
