@@ -107,3 +107,23 @@ test "a lone aircraft has one track that never coasts, on any side of any radar"
     if not (is_near and has_mistaken_pass(plots)) { expect_one_track(network, plots) }
   }
 }
+
+test "where two passes count as one sweep, the second starts another track" {
+  (period, flight) = each(
+    (4s, Flight { range: 1000, bearing: 30, heading: 270, speed: 250 }),    // darts across north
+    (16.275s, Flight { range: 100, bearing: 270, heading: 90, speed: 2 }),  // right overhead
+  )
+
+  network = Network { radars: [Radar { name: "hill", east: 0.0, north: 0.0, period }] }
+  plots = flight.plots(network, [0; passes])
+  expect has_mistaken_pass(plots)
+
+  var tracker = Tracker(network, plots[0].time)
+  for plot in plots {
+    expect tracker.add(plot, plot.time) == :accepted
+    tracker.advance(plot.time + poll_interval)
+    if tracker.roster.tracks.size > 1 { break }
+  }
+
+  expect tracker.roster.tracks.map(track => track.number) == [1, 2]
+}

@@ -62,7 +62,8 @@ pub fn Track.new(number: Int, plot: Plot, measurement: Measurement) -> Track {
   Track { number, estimate: Estimate(measurement), contacts, plots: proof_only([plot]) }
 }
 
-// An echo that's split across north falls in two turns, so the times have to be well apart too.
+// Turns alone don't tell sweeps apart. An echo that's split across north falls in two turns, and an
+// aircraft that crosses north against the beam is met twice in one.
 pub fn Track.can_take(self, plot: Plot) -> Bool {
   // It refuses a plot only if it has one from that sweep already, or a later one from that radar.
   claim result == every had in @plots {
@@ -70,7 +71,9 @@ pub fn Track.can_take(self, plot: Plot) -> Bool {
   }
 
   contact = @contacts.get(plot.radar) else return true
-  plot.turn > contact.latest.turn and plot.time - contact.latest.time >= plot.period / 2
+  gap = plot.time - contact.latest.time
+  if plot.turn == contact.latest.turn { return gap * 10 >= plot.period * 9 }
+  plot.turn > contact.latest.turn and gap * 2 >= plot.period
 }
 
 pub fn Track.gate(self) -> Gate {

@@ -1,4 +1,5 @@
 import ./helpers { at, coast, hill, measure, plot_of }
+import ./radar { Network, Radar }
 
 fn echo(time: Duration, radar: Size = hill) -> Plot { plot_of(9000.0, 9000.0, time, radar) }
 
@@ -24,13 +25,29 @@ test "two radars' sweeps don't add up to a confirmation" {
 }
 
 test "a track takes one plot from each sweep of each radar" {
-  expect not seen_at([0.1s]).can_take(echo(each(0.1s, 0.2s, 3.9s, -4s)))
-  expect seen_at([0.1s]).can_take(echo(4s))
+  expect not seen_at([0.1s]).can_take(echo(each(0.1s, 0.2s, 3.699s, -4s)))
+  expect seen_at([0.1s]).can_take(echo(each(3.7s, 3.9s, 4s)))
   expect seen_at([0.1s]).can_take(echo(0.1s, coast))
 }
 
 test "an echo that's split across the start of a turn counts once" {
   expect not seen_at([3.99s]).can_take(echo(4.01s))
+}
+
+test "two sweeps in one turn both count toward a confirmation" {
+  expect seen_at([0.1s, 3.9s, 8.1s, 11.9s]).status(at(12s)) == :confirmed
+}
+
+test "a sweep goes by the radar's own period and offset" {
+  track = Track(1, echo(1.1s, coast), measure(echo(1.1s, coast)))
+  expect not track.can_take(echo(6.499s, coast)) and track.can_take(echo(6.5s, coast))
+}
+
+test "half a period isn't rounded down" {
+  network = Network { radars: [Radar { name: "hill", east: 0.0, north: 0.0, period: 2_000_001us }] }
+  plots = [1.5s, 2.5s, 2.501s].filter_map(time => Plot.of(network, hill, at(time), 9000.0, 0.0))
+  track = Track(1, plots[0], measure(plots[0]))
+  expect not track.can_take(plots[1]) and track.can_take(plots[2])
 }
 
 test "a track coasts once a sweep is missed, until it's seen again" {
