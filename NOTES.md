@@ -1,26 +1,30 @@
 # Notes
 
 ## Open questions
-- **Whose time does a plot carry?** SPEC.md doesn't say. It's taken as Unix time, on a clock that the
-  radars share with the server. So tracks coast even when every radar is silent, and one radar with a
-  wrong clock can't disturb the others. But an exercise can't be paused or run faster than life.
-- **Where does an exercise begin and end?** It's taken as one run of the server. Nothing is saved, so
-  a restart, even after a crash, begins a new exercise with track 1. Each poll names its exercise.
-- **Where does a sweep begin?** A plot doesn't say, so sweeps are counted from the radar's period and
-  a time at which it points north. Two plots under half a period apart also count as one sweep, so
-  that the rule holds even where that time is set wrongly.
+- **Should an aircraft keep one track when it passes very near a radar?** There, one plot for each
+  sweep (rule 2) can clash with one track for a lone aircraft (rule 8), and rule 2 wins.
+  - If it crosses north against the beam, and goes over 36° round the radar between two passes, they
+    count as one sweep. So the second plot starts another track, and the first may coast. At 250 m/s
+    that takes a path within about 1.4 km of a 4 s radar, or 21 km of a 60 s one.
+  - If it flies right over the radar, its bearing flips, and the next pass comes after half a period
+    or one and a half. A little sooner is the same sweep, and a little later is a missed one.
 
 ## Rules that must always hold
 1. A plot feeds at most one track, even if the network delivers it twice.
-2. A track takes at most one plot from each sweep of a radar.
+2. A track takes at most one plot from each sweep of a radar. README.md says what a sweep is.
 3. A lone echo never becomes a confirmed track.
 4. A track number is never reused during an exercise.
 5. A track that has no fresh plots is never shown as confirmed.
 6. An aircraft keeps its one track through false echoes, missed sweeps and crossing paths, as far
    as its plots can tell it from others.
 7. Nothing that a radar or a console sends stops the server.
+8. A lone aircraft that's seen on every pass has one track, which doesn't coast, whichever side of
+   the radar it flies on.
 
 ## Other rules
+- Tracks coast by the server's clock, even when every radar is silent. So an exercise can't be paused
+  or run faster than life.
+- Nothing is saved, so a restart, even after a crash, begins a new exercise with track 1.
 - Two plots of one radar are the same plot if they agree to the millisecond, the meter and the
   thousandth of a degree.
 - A bad line in a datagram doesn't affect its other lines. Only the first problem of each kind is

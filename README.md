@@ -30,10 +30,19 @@ Neither port asks who is calling, so keep both on the exercise's own network.
 |-|-|-|
 | `name` | up to 32 letters, digits, dashes or underscores | |
 | `east`, `north` | where it stands, in meters | |
-| `period` | how long a sweep takes, from 1 to 60 seconds | |
-| `sweep_offset` | a Unix time at which a sweep begins | 0 |
+| `period` | how long a turn of the antenna takes, from 1 to 60 seconds | |
+| `sweep_offset` | a Unix time at which a turn begins, with the beam pointing north | 0 |
 | `range_error` | the standard deviation of its ranges, in meters | 50 |
 | `bearing_error` | the standard deviation of its bearings, in degrees | 0.15 |
+
+## Sweeps
+A sweep is one pass of the beam over an aircraft. Two plots of one radar are from the same sweep if
+
+- they are under half a period apart, or
+- they fall in the same turn of the antenna, as the radar file times it, and are under nine tenths of
+  a period apart.
+
+Any other two are from different sweeps. One track may take both, and both count toward confirming it.
 
 ## Sending plots
 A datagram has one or more lines of `RADAR TIME RANGE BEARING`, and gets no reply. The time is Unix
@@ -41,7 +50,7 @@ time in seconds, on the server's clock. The range is in meters along the ground,
 the bearing is 0 to 360 degrees, clockwise from north.
 
 Plots may arrive out of order or twice, but within a second of their time. If a radar sends a whole
-sweep at once, allow longer, as in `--max-delay 5s`. Tracks take up a plot only after that delay.
+turn at once, allow longer, as in `--max-delay 5s`. Tracks take up a plot only after that delay.
 
 ## Polling
 Send one command on each line. Each reply ends with the line `end`.
@@ -71,7 +80,8 @@ so it trusts a near radar more than a far one, and tightens in a turn.
 ## What's proved
 - A plot feeds at most one track, however often it's delivered. The one exception is a plot that's
   sent again after the server's clock was set back, which drops every track.
-- A track never has two plots from one sweep of a radar, as the radar file times the sweeps.
+- A track never has two plots from one [sweep](#sweeps) of a radar. It's free to take any plot that's
+  from a later sweep than those it has, though whether the pairing gives it that plot is only tested.
 - A track is tentative until it has plots from four sweeps of one radar, so a lone echo is never
   confirmed.
 - A track is confirmed only if it has a fresh plot. That's judged as of `--max-delay` ago.
@@ -85,6 +95,9 @@ keeping one tracker for the whole exercise and writing the replies are only test
   radars that miss one in ten, and see 50 false echoes a sweep. All keep their tracks on straight
   paths, and when they cross at 30° or more. At least 99 do through turns of 3° a second. On straight
   paths the mean errors are under 120 m and 1.2°.
+- **That a lone aircraft has one track, which doesn't coast,** if it's seen on every pass. The test
+  draws periods, offsets and straight flights at up to 450 m/s, on every side of the radar. Within
+  two periods' flight of the radar there are exceptions, which [NOTES.md](NOTES.md) lists.
 - **When a track is dropped.**
 - **That no input stops the server,** on generated input and on the largest flood that it takes in.
   That the pairing offers a track only a plot that it can take is checked on every call.

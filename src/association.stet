@@ -20,7 +20,7 @@ pub data Sighting { plot: Plot, measurement: Measurement }
 type Rival { track: Size, reach: Disc }
 
 // Returns a position in `tracks` for each sighting, or none if it belongs to no track. No position
-// is given twice, so the sightings should span less than half a sweep. They're in order of time.
+// is given twice, so the sightings should span less than half a period. They're in order of time.
 pub fn associate(tracks: [Track], sightings: [Sighting]) -> List<Size?> {
   var owners = List.filled<Size?>(sightings.size, none)
   if sightings.is_empty() { return owners }

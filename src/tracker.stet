@@ -7,7 +7,7 @@ import ./plot { Plot }
 import ./radar { Network, Radar }
 import ./roster { Roster }
 
-// Two slices have to fit in half of the shortest sweep.
+// Two slices have to fit in half of the shortest period.
 const slice = 250ms
 
 pub type Tracker {
