@@ -1,7 +1,7 @@
 // These tests run the real main on a simulated network and clock.
 import tasks
 import server/scenarios {
-  checkpoint, kill, move_clock, send_sigterm, start, udp_connect_to, wait, write_bytes,
+  checkpoint, kill, move_clock, run_command, send_sigterm, start, udp_connect_to, wait, write_bytes,
 }
 import ./picture
 
@@ -14,12 +14,13 @@ const radar_file = """
   ]}
   """
 
-fn with_server(radars: Str = radar_file, scenario: fn()) {
+const usual_flags = "--radars radars.json --plots 127.0.0.1:7000 --listen 127.0.0.1:8090"
+
+fn with_server(radars: Str = radar_file, flags: Str = "", scenario: fn()) {
+  arguments = "{usual_flags} {flags}"
   scenarios.run(
     main,
-    settings: [
-      "--radars", "radars.json", "--plots", "127.0.0.1:7000", "--listen", "127.0.0.1:8090",
-    ],
+    settings: arguments.words().list(),
     files: [("radars.json", radars)],
     scenario,
   )
@@ -61,6 +62,9 @@ fn poll(connection: Str = "console") -> List<Text> {
   copy lines[1..lines.size - 1]
 }
 
+// As in "1 confirmed".
+fn number_and_status(line: Str) -> Text { line.words().list()[1..3].join(" ") }
+
 // The hill's radar sees an aircraft fly east from 20 km out, at 200 m/s. Each plot is sent twice.
 fn fly_east(sweeps: Int) {
   departure = Clock.now()
@@ -96,6 +100,52 @@ test "a console follows an aircraft, which coasts and is dropped when the radars
   })
 }
 
+test "a plot has --max-delay to arrive, and tracks take it up only after that" {
+  (flags, delay) =
+    each(("", 1s), ("--max-delay 500ms", 500ms), ("--max-delay 5s", 5s), ("--max-delay 60s", 60s))
+
+  with_server(flags: flags, () => {
+    wait(1.1s)
+    send_datagram("hill {stamp(1ms - delay)} 9000 0\nhill {stamp(-delay - 501ms)} 9000 180")
+    sent = Clock.now()
+    send_datagram("hill {stamp()} 90000 90")
+    wait(250ms)
+    expect poll() == ["track 1 tentative 0 9000 - -"]
+    expect ask("radars").starts_with("radar hill accepted 2 duplicate 0 late 1 ")
+
+    wait(sent + delay - 10ms - Clock.now())
+    expect not poll().any(line => line.starts_with("track 2 "))
+    wait(sent + delay + 500ms - Clock.now())
+    expect poll().last() == "track 2 tentative 90000 0 - -"
+  })
+}
+
+test "with a longer --max-delay, a radar can send a whole turn at once and no track coasts" {
+  with_server(flags: "--max-delay 5s", () => {
+    north = Clock.now().round_down(4s) + 4s
+    for turn in 0..8 {
+      wait(north + (turn + 1) * 4s - Clock.now())
+      lines = [9, 351].map(bearing => {
+        time = north + turn * 4s + 4s * bearing / 360
+        "hill {picture.unix_time(time)} {40_000 + 800 * turn} {bearing}"
+      })
+
+      send_datagram(lines.join("\n"))
+      if turn < 5 { continue }
+      while Clock.now() < north + (turn + 2) * 4s - 200ms {
+        expect poll().map(line => number_and_status(line)) == ["1 confirmed", "2 confirmed"]
+      }
+    }
+  })
+}
+
+test "a --max-delay that's out of range is refused" {
+  scenarios.run(main, autostart: false, files: [("radars.json", radar_file)], () => {
+    outcome = run_command("{usual_flags} --max-delay {each("0s", "60001ms", "soon")}")
+    expect outcome.exit_code == 2 and outcome.stderr.contains("--max-delay")
+  })
+}
+
 const hill_alone = `{"radars": [{"name": "hill", "east": 0, "north": 0, "period": 4}]}`
 const poll_interval = 250ms
 
@@ -104,9 +154,8 @@ data Film { polls: List<List<Text>> }
 
 fn Film.at(self, time: Duration) -> List<Text> { @polls[time / poll_interval] }
 
-// Just the numbers and statuses, as in "1 confirmed".
 fn Film.statuses(self, time: Duration) -> List<Text> {
-  @at(time).map(line => line.words().list()[1..3].join(" "))
+  @at(time).map(line => number_and_status(line))
 }
 
 fn poll_times(from: Duration, to: Duration) -> List<Duration> {
@@ -241,6 +290,24 @@ test "a bad line closes the connection" {
     reply = write_bytes("a", "launch\nradars\n", 1s)
     expect reply.bytes() == "error unknown command\n" and reply.is_closed()
     expect ask("x".repeat(300), "b") == "error line too long\n"
+  })
+}
+
+test "a console is disconnected after a minute of silence, and no sooner" {
+  last_words = each("", "tracks\n", "tra")
+  with_server(() => {
+    silent_from = Clock.now()
+    _ = write_bytes("silent", last_words, 100ms)
+    _ = poll("busy")
+    wait(silent_from + 59s - Clock.now())
+    expect not write_bytes("silent", "", 100ms).is_closed()
+    _ = poll("busy")
+
+    wait(silent_from + 61s - Clock.now())
+    goodbye = write_bytes("silent", "", 100ms)
+    expect goodbye.is_closed() and goodbye.bytes().is_empty()
+    fly_east(1)
+    expect poll("busy") == ["track 1 tentative 20000 0 - -"]
   })
 }
 
