@@ -40,5 +40,8 @@
 - In a crowd of over 64 tracks around one plot, or 128 plots and tracks that compete, the pairing is
   only approximate.
 - If the server's clock is set back by over 2 s, every track is dropped, and the numbering carries on.
-  A plot from before that counts as new if it's sent again.
+  A plot from before that counts as new if it's sent again. The same goes for smaller steps that
+  leave the clock over 2 s behind the tracks.
+- A smaller setback drops no track. But aircraft then seem to jump ahead, and two passes may be dated
+  as one sweep, so the next plot may start another track.
 - A console is disconnected after an unknown command, a line of over 256 bytes or a minute of silence.

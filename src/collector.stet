@@ -14,6 +14,16 @@ const refresh_interval = 250ms
 // If the clock is set back, every plot is late until it catches up. Tracks can ride out this much.
 const max_setback = 2s
 
+// Only the wall clock can be set, so the steady one shows by how much it was.
+data Clocks { wall: Moment, steady: MonotonicTime }
+
+fn Clocks.now() -> Clocks { Clocks { wall: Clock.now(), steady: Clock.monotonic() } }
+
+// The two aren't read at quite the same instant, so this is in whole milliseconds.
+fn Clocks.setback_since(self, earlier: Clocks) -> Duration {
+  ((@steady - earlier.steady) - (@wall - earlier.wall)).round_down(1ms)
+}
+
 pub type Collector {
   start: Moment,
   max_delay: Duration,  // how long a plot has to arrive
@@ -29,15 +39,18 @@ pub fn Collector.new(take network: Network, max_delay: Duration, now: Moment) ->
 
 // Runs until it's canceled, or the socket fails.
 pub fn Collector.run(edit self, socket: net.Socket) {
+  var previous = Clocks.now()
   while tasks.limit_waits(refresh_interval, () => @receive(socket)) and not tasks.is_canceled() {
-    now = Clock.now()
-    @catch_up(now - @max_delay)
-    Board.post(@picture(now))
+    now = Clocks.now()
+    @catch_up(now.wall - @max_delay, now.setback_since(previous))
+    Board.post(@picture(now.wall))
+    previous = now
   }
 }
 
-fn Collector.catch_up(edit self, until: Moment) {
-  if until < @tracker.time() - max_setback {
+// Several small setbacks in a row can leave the tracker as far ahead as a large one does.
+fn Collector.catch_up(edit self, until: Moment, setback: Duration) {
+  if max(setback, @tracker.time() - until) > max_setback {
     Log.line("the clock was set back, so all tracks are dropped")
     @tracker.restart(until)
   }
