@@ -8,6 +8,10 @@
     that takes a path within about 1.4 km of a 4 s radar, or 21 km of a 60 s one.
   - If it flies right over the radar, its bearing flips, and the next pass comes after half a period
     or one and a half. A little sooner is the same sweep, and a little later is a missed one.
+- **How rare must a second track be, when it comes from a radar's errors?** They have no limit, so
+  rule 8 can't be absolute: a plot that's far enough off starts another track. With the default
+  errors that's up to 3 in 1,000 flights of twelve sweeps at 250 m/s, and 10 at 500 m/s. Wider gates
+  for tentative tracks would about halve that, but confirm a third more false tracks.
 
 ## Rules that must always hold
 1. A plot feeds at most one track, even if the network delivers it twice.
@@ -34,7 +38,8 @@
 - A track earns the sweeps that it may miss, from each radar separately. The first plot earns one and
   each later plot two, less those missed since, up to two before that radar's fourth plot and six from
   then on. The track is dropped when it has used up what it earned from every radar.
-- A new track can follow speeds of up to about 500 m/s.
+- A new track can follow speeds of up to about 500 m/s, even if its first two plots are each off by
+  nearly two standard deviations.
 - Numbers count up from 1. Tentative tracks use them too, so false echoes leave gaps.
 - There are at most 5,000 tracks. While there's no room, a plot can feed a track but not start one.
 - In a crowd of over 64 tracks around one plot, or 128 plots and tracks that compete, the pairing is

@@ -24,6 +24,11 @@ const agility_per_drift = 60.0
 // A plot fits if it's within this many standard deviations of the prediction.
 const gate_size = 4.0
 
+// A track's second plot has no prediction to be near. So it also fits if the aircraft could have
+// flown there at this speed, in m/s, with each of the two plots off by two standard deviations.
+const max_speed = 500.0
+const first_gate_size = 2.0 * 2.0.sqrt()
+
 // A gate allows for a turn that began after the last plot. The narrow one is for a track that may
 // be made of false echoes, and the wide one for an aircraft that mustn't be lost.
 pub table Gate | min_agility: F64 {
@@ -134,6 +139,19 @@ pub fn Estimate.updated(self, measurement: Measurement) -> Estimate {
   }
 }
 
+// Until it has plots from two moments, nothing ties its velocity to its position.
+fn Estimate.is_new(self) -> Bool { @covariance == 0.0 }
+
+fn Estimate.longest_flight(self, time: Moment) -> F64 {
+  max_speed * (time - @time).abs().float_seconds()
+}
+
+fn Estimate.could_fly_to(self, measurement: Measurement) -> Bool {
+  distance = measurement.position.minus(@position).length()
+  shortfall = distance - @longest_flight(measurement.time)
+  @surprise(measurement).length() * shortfall <= first_gate_size * distance
+}
+
 // Says how badly a plot fits, as twice its negative log likelihood, or none if it's outside the
 // gate. So of two tracks that are equally near, it favors the one that's surer of its position.
 pub fn Estimate.misfit(self, measurement: Measurement, gate: Gate) -> F64? {
@@ -145,7 +163,10 @@ pub fn Estimate.misfit(self, measurement: Measurement, gate: Gate) -> F64? {
   }
 
   surprise = prior.surprise(measurement)
-  if surprise.length() > gate_size { return none }
+  if surprise.length() > gate_size and not (@is_new() and @could_fly_to(measurement)) {
+    return none
+  }
+
   along = prior.position_variance + measurement.along_variance
   across = prior.position_variance + measurement.across_variance
   surprise.dot(surprise) + (along * across).ln()
@@ -157,10 +178,13 @@ pub fn Estimate.reach(self, from: Moment, to: Moment, gate: Gate) -> Disc {
   first = @predicted(from, @agility_in(gate))
   last = @predicted(to, @agility_in(gate))
   error = max(first.position_variance, last.position_variance).sqrt()
-  Disc {
-    center: first.position,
-    radius: gate_size * error + last.position.minus(first.position).length(),
+  var radius = gate_size * error + last.position.minus(first.position).length()
+  if @is_new() {
+    flight = max(@longest_flight(from), @longest_flight(to))
+    radius = max(radius, flight + first_gate_size * @position_variance.sqrt())
   }
+
+  Disc { center: first.position, radius }
 }
 
 pub fn Measurement.reach(self) -> Disc {

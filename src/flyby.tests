@@ -1,5 +1,6 @@
 // Flies a lone aircraft past a radar that sees it on every pass. Each plot is dated when the beam
 // met the aircraft, so plots come sooner than a period apart if it flies against the beam.
+import random
 import ./geometry { Vector }
 import ./helpers { at }
 import ./plot { Plot }
@@ -13,8 +14,20 @@ const poll_interval = 250ms
 type PeriodMs = Int where 1000 <= it <= 60_000
 type Meters = Int where 100 <= it <= 300_000
 type Degrees = Int where 0 <= it < 360
-type Speed = Int where 0 <= it <= 450
-type BearingError = Int where -100 <= it <= 100  // in thousandths of a degree
+type Speed = Int where 0 <= it <= 500
+
+// How far off a plot is, in hundredths of the radar's standard deviations.
+data Error { range: Int = 0, bearing: Int = 0 }
+
+// Errors of this size lose no track, however they fall. Larger ones can, by zigzagging out of the
+// gate, so those are drawn at their real odds and counted.
+type SmallError = Int where -110 <= it <= 110
+
+const no_errors = [Error {}; passes]
+
+fn lone_radar(period: Duration, sweep_offset: Duration = 0s) -> Network {
+  Network { radars: [Radar { name: "hill", east: 0.0, north: 0.0, period, sweep_offset }] }
+}
 
 // Halfway through its flight, the aircraft is at this range and bearing from the radar.
 data Flight { range: Meters, bearing: Degrees, heading: Degrees, speed: Speed }
@@ -47,15 +60,18 @@ fn Flight.meeting(self, period: Duration, pass: Int) -> Duration {
 }
 
 // An error in a bearing moves the plot's time too, since the radar reads both from its beam.
-fn Flight.plots(self, network: Network, errors: [BearingError; passes]) -> List<Plot> {
+fn Flight.plots(self, network: Network, errors: [Error]) -> List<Plot> {
   radar = network.radars[0]
   List.filled_by(passes, i => {
     time = @meeting(radar.period, i - passes / 2)
     position = @position(time)
-    dated = at(radar.sweep_offset + time + radar.period * errors[i] / 360_000)
-    bearing = (position.bearing() + F64(errors[i]) / 1000.0).floor_mod(360.0)
-    Plot.of(network, 0, dated.round_down(1ms), position.length(), bearing)
-      else panic("out of bounds")
+    range = max(position.length() + radar.range_error * F64(errors[i].range) / 100.0, 0.0)
+    degrees = radar.bearing_error * F64(errors[i].bearing) / 100.0
+    delay = Duration.from_float_seconds(radar.period.float_seconds() * degrees / 360.0)
+      else panic("it's under a period")
+    dated = at(radar.sweep_offset + time + delay).round_down(1ms)
+    bearing = (position.bearing() + degrees).floor_mod(360.0)
+    Plot.of(network, 0, dated, range, bearing) else panic("out of bounds")
   })
 }
 
@@ -69,6 +85,11 @@ fn has_mistaken_pass(plots: [Plot]) -> Bool {
     (plots[i].turn == plots[i - 1].turn and gap * 10 < period * 9)
       or not (period <= gap * 2 < period * 3)
   }
+}
+
+// True if it comes within two periods' flight of the radar.
+fn Flight.is_near(self, network: Network) -> Bool {
+  @plots(network, no_errors).any(plot => plot.range * 1000 <= 2 * @speed * plot.period.ms())
 }
 
 fn expect_one_track(network: Network, plots: [Plot]) {
@@ -90,22 +111,69 @@ test "a lone aircraft has one track that never coasts, on any side of any radar"
   period: PeriodMs,
   offset: i32,
   flight: Flight,
-  errors: [BearingError; passes],
+  errors: [(SmallError, SmallError); passes],
 ) {
-  radar = Radar {
-    name: "hill",
-    east: 0.0,
-    north: 0.0,
-    period: period * 1ms,
-    sweep_offset: offset * 1ms,
+  network = lone_radar(period * 1ms, offset * 1ms)
+  for side in [0, 90, 180, 270, flight.bearing] {
+    path = Flight { ..flight, bearing: side }
+    plots = path.plots(network, errors.map(((range, bearing)) => Error { range, bearing }))
+    if not (has_mistaken_pass(plots) and path.is_near(network)) { expect_one_track(network, plots) }
+  }
+}
+
+test "a new track follows 500 m/s, even if the errors of its first two plots add to that" {
+  network = lone_radar(each(1s, 2s, 4s, 12s, 60s))
+  (heading, ahead) = each((180, Error { range: 195 }), (270, Error { bearing: 195 }))
+  var errors = no_errors
+  errors[0] = Error { range: -ahead.range, bearing: -ahead.bearing }
+  errors[1] = ahead
+  range = each(15_000, 60_000) + 3000 * network.radars[0].period.seconds()
+  flight = Flight { range, bearing: 180, heading, speed: 500 }
+  expect_one_track(network, flight.plots(network, errors))
+}
+
+// Returns the numbers of the tracks that there are after each plot.
+fn numbers_shown(network: Network, plots: [Plot]) -> List<List<Int>> {
+  var tracker = Tracker(network, plots[0].time)
+  plots.map(plot => {
+    expect tracker.add(plot, plot.time) == :accepted
+    tracker.advance(plot.time + poll_interval)
+    tracker.roster.tracks.map(track => track.number)
+  })
+}
+
+test "a new track doesn't reach for a plot that would take much over 500 m/s" {
+  network = lone_radar(4s)
+  var errors = no_errors
+  errors[1] = Error { range: 500 }
+  plots = Flight { range: 30_000, bearing: 180, heading: 180, speed: 500 }.plots(network, errors)
+  expect numbers_shown(network, plots)[1] == [1, 2]
+}
+
+test "errors of a radar's full size seldom give a lone aircraft a second track" {
+  speed = each(250, 500)
+  (range_error, bearing_error, max_fast_strays) =
+    each((50.0, 0.15, 10), (5.0, 0.02, 10), (200.0, 0.3, 20))
+  usual = lone_radar(each(1s, 4s, 12s, 60s)).radars[0]
+  network = Network { radars: [Radar { ..usual, range_error, bearing_error }] }
+  var rng = random.new(1), strays = 0
+  for _ in 0..1000 {
+    range = 100 + rng.below(200_000)
+    flight = Flight { range, bearing: rng.below(360), heading: rng.below(360), speed }
+    errors = List.filled_by(passes, _ => {
+      Error { range: normal_error(edit rng), bearing: normal_error(edit rng) }
+    })
+
+    plots = flight.plots(network, errors)
+    if has_mistaken_pass(plots) and flight.is_near(network) { continue }
+    if numbers_shown(network, plots).any(numbers => numbers != [1]) { strays += 1 }
   }
 
-  network = Network { radars: [radar] }
-  for bearing in [0, 90, 180, 270, flight.bearing] {
-    plots = Flight { ..flight, bearing }.plots(network, errors)
-    is_near = plots.any(plot => plot.range * 1000 <= 2 * flight.speed * period)
-    if not (is_near and has_mistaken_pass(plots)) { expect_one_track(network, plots) }
-  }
+  expect strays <= if speed == 500 { max_fast_strays } else { 3 }
+}
+
+fn normal_error(edit rng: random.Rng) -> Int {
+  (100.0 * rng.normal()).round().to_int() else panic("it's finite")
 }
 
 test "where two passes count as one sweep, the second starts another track" {
@@ -114,16 +182,8 @@ test "where two passes count as one sweep, the second starts another track" {
     (16.275s, Flight { range: 100, bearing: 270, heading: 90, speed: 2 }),  // right overhead
   )
 
-  network = Network { radars: [Radar { name: "hill", east: 0.0, north: 0.0, period }] }
-  plots = flight.plots(network, [0; passes])
+  network = lone_radar(period)
+  plots = flight.plots(network, no_errors)
   expect has_mistaken_pass(plots)
-
-  var tracker = Tracker(network, plots[0].time)
-  for plot in plots {
-    expect tracker.add(plot, plot.time) == :accepted
-    tracker.advance(plot.time + poll_interval)
-    if tracker.roster.tracks.size > 1 { break }
-  }
-
-  expect tracker.roster.tracks.map(track => track.number) == [1, 2]
+  expect numbers_shown(network, plots).first_where(numbers => numbers.size > 1) == [1, 2]
 }
