@@ -1,6 +1,11 @@
 # Notes
 
 ## Open questions
+- **Does an exercise need a slow radar by itself?** Rule 6 then holds poorly, since a gate that allows
+  for a turn also catches false echoes and other aircraft. Of 100 straight flights, 20 at a time, 91
+  keep their tracks with a 12 s radar and 50 false echoes a sweep. With a 60 s one, 43 do if it sees
+  one false echo a sweep, and none if it sees 50. Holding the wide gate to a 6 s radar's size would
+  keep most of those, but a 12 s radar would then lose more aircraft in turns.
 - **Should an aircraft keep one track when it passes very near a radar?** There, one plot for each
   sweep (rule 2) can clash with one track for a lone aircraft (rule 8), and rule 2 wins.
   - If it crosses north against the beam, and goes over 36° round the radar between two passes, they

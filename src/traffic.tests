@@ -4,21 +4,36 @@ import ./geometry { Vector }
 import ./helpers { at, two_radars }
 import ./picture { TrackReport }
 import ./plot { Plot }
-import ./radar { Network }
+import ./radar { Network, Radar }
 import ./tracker { Tracker }
 
 const step = 250ms
 const coverage = 150_000.0
 const chance_of_detection = 0.9
-const false_echoes_per_sweep = 50.0
+const usual_clutter = 50.0  // false echoes on each sweep
 
 // The aircraft should have their tracks after a minute. They land after four, and the radars run
-// on.
+// on. A slow radar gets more time at both ends, for as many sweeps as a 6 s one makes in a minute.
+const settling_sweeps = 10
 const settling_time = 1m
 const landing_time = 4m
 const end_time = 5m
 
+// In meters. A track that's further from an aircraft isn't its own, and one that's nearer than
+// another by less than the margin isn't clearly so, as when two aircraft cross.
+const max_track_error = 3000.0
+const margin = 1000.0
+
 const one_radar: Network = Network { radars: [two_radars.radars[0]] }
+
+// The usual one or two radars, with other periods.
+fn turning_in(periods: [Duration]) -> Network {
+  Network {
+    radars: List.filled_by(periods.size, i => Radar { ..two_radars.radars[i], period: periods[i] }),
+  }
+}
+
+const quick_radars: List<Network> = [one_radar, two_radars, turning_in([1s]), turning_in([2.5s])]
 
 data Aircraft {
   position: Vector,
@@ -31,7 +46,16 @@ fn Aircraft.velocity(self) -> Vector { Vector.toward(@heading).times(@speed) }
 
 fn Aircraft.fly(edit self, now: Duration) {
   @position = @position.plus(@velocity().times(step.float_seconds()))
-  if now < 1m or 2m <= now < 3m { @heading += @turn_rate * step.float_seconds() }
+  if 0s <= now < 1m or 2m <= now < 3m { @heading += @turn_rate * step.float_seconds() }
+}
+
+fn Aircraft.distance(self, report: TrackReport) -> F64 { report.position.minus(@position).length() }
+
+// True if the track with this number is near it, and no other is clearly nearer.
+fn Aircraft.has_track(self, number: Int?, reports: [TrackReport]) -> Bool {
+  own = reports.first_where(report => report.number == number) else return false
+  @distance(own) < max_track_error
+    and reports.all(other => @distance(own) < @distance(other) + margin)
 }
 
 // Returns the plots that one radar makes in the step that begins now.
@@ -39,6 +63,7 @@ fn scan(
   network: Network,
   index: Size,
   fleet: [Aircraft],
+  clutter: F64,
   now: Duration,
   edit rng: random.Rng,
 ) -> List<Plot> {
@@ -56,7 +81,7 @@ fn scan(
     echoes.push((ahead, range, seen.bearing() + radar.bearing_error * rng.normal()))
   }
 
-  false_echoes = false_echoes_per_sweep * arc / 360.0  // on average
+  false_echoes = clutter * arc / 360.0  // on average
   while rng.chance(false_echoes / (1.0 + false_echoes)) {
     ahead = arc * rng.float()
     echoes.push((ahead, coverage * rng.float(), beam + ahead))
@@ -72,7 +97,7 @@ fn scan(
 data Score {
   looks: Int = 0,         // one for each aircraft, each second
   absences: Int = 0,      // the looks at which it had no established track
-  kept: Int = 0,          // the aircraft that ended with the track they began with
+  kept: Int = 0,          // the aircraft that had the same track at every look
   extra_tracks: Int = 0,  // the established tracks beyond one for each aircraft
   lingering: Int = 0,     // the established tracks that were left at the end
   position_errors: F64 = 0.0,
@@ -85,36 +110,48 @@ fn Score.heading_error(self) -> F64 { @heading_errors / F64(@looks - @absences) 
 // Returns the number of the aircraft's track.
 fn Score.look(edit self, aircraft: Aircraft, reports: [TrackReport]) -> Int? {
   @looks += 1
-  near = reports.filter(report => report.position.minus(aircraft.position).length() < 3000.0)
-  report = near.min_by(each => each.position.minus(aircraft.position).length()) else {
+  near = reports.filter(report => aircraft.distance(report) < max_track_error)
+  report = near.min_by(each => aircraft.distance(each)) else {
     @absences += 1
     return none
   }
 
   heading = (report.velocity else panic("an established track has a velocity")).bearing()
-  @position_errors += report.position.minus(aircraft.position).length()
+  @position_errors += aircraft.distance(report)
   @heading_errors += ((heading - aircraft.heading + 180.0).floor_mod(360.0) - 180.0).abs()
   report.number
 }
 
 // Runs an exercise, and adds its results. Each plot is delivered twice.
-fn Score.run(edit self, network: Network, take fleet: List<Aircraft>, seed: Int) {
-  var rng = random.new(seed), tracker = Tracker(network, at(0s)), established = Set<Int>()
-  var first = List<Int?>(), latest = List<Int?>()
-  for tick in 0..=end_time / step {
+fn Score.run(edit self, network: Network, take fleet: List<Aircraft>, clutter: F64, seed: Int) {
+  slowest = network.radars.map(radar => radar.period).max() else panic("there's a radar")
+  extra_time = max(slowest * settling_sweeps - settling_time, 0s)
+  for edit each in fleet {
+    each.position = each.position.minus(each.velocity().times(extra_time.float_seconds()))
+  }
+
+  var rng = random.new(seed), tracker = Tracker(network, at(-extra_time)), established = Set<Int>()
+  var first = List<Int?>(), latest = List<Int?>(), strayed = Set<Int>()
+  for tick in -extra_time / step..=(end_time + extra_time) / step {
     now = step * tick
     tracker.advance(at(now - 1s))
     if now == landing_time { fleet.clear() }
     if now.round_down(1s) == now {
       reports = tracker.reports(at(now)).filter(report => report.status is not :tentative)
       for report in reports { established.add(report.number) }
-      if settling_time <= now < landing_time { latest = fleet.map(each => @look(each, reports)) }
-      if now == settling_time { first = latest }
-      if now == end_time { @lingering += reports.size }
+      if settling_time <= now < landing_time {
+        latest = fleet.map(each => @look(each, reports))
+        if now == settling_time { first = latest }
+        for i, aircraft in fleet {
+          if not aircraft.has_track(first[i], reports) { strayed.add(i) }
+        }
+      }
+
+      if now == end_time + extra_time { @lingering += reports.size }
     }
 
     for index in 0..network.radars.size {
-      plots = scan(network, index, fleet, now, edit rng)
+      plots = scan(network, index, fleet, clutter, now, edit rng)
       for plot in plots + plots { _ = tracker.add(plot, at(now)) }
     }
 
@@ -122,16 +159,20 @@ fn Score.run(edit self, network: Network, take fleet: List<Aircraft>, seed: Int)
   }
 
   for i, number in first {
-    if number is not none and number == latest[i] { @kept += 1 }
+    if number is not none and number == latest[i] and not strayed.has(i) { @kept += 1 }
   }
 
   @extra_tracks += max(established.size - first.size, 0)
 }
 
 // Runs five exercises, so there are a hundred aircraft in all.
-fn score_of(network: Network, fleet: fn(Int) -> List<Aircraft>) -> Score {
+fn score_of(
+  network: Network,
+  clutter: F64 = usual_clutter,
+  fleet: fn(Int) -> List<Aircraft>,
+) -> Score {
   var score = Score {}
-  for seed in 0..5 { score.run(network, fleet(seed), seed) }
+  for seed in 0..5 { score.run(network, fleet(seed), clutter, seed) }
   score
 }
 
@@ -154,24 +195,51 @@ fn crossing(seed: Int, angle: F64) -> List<Aircraft> {
 }
 
 test "straight flights get steady tracks, which end after the aircraft land" {
-  score = score_of(each(one_radar, two_radars), seed => scattered(seed))
+  score = score_of(each(quick_radars), seed => scattered(seed))
   expect score.kept == 100 and score.absences == 0
   expect score.position_error() < 120.0 and score.heading_error() < 1.2
   expect score.extra_tracks <= 5 and score.lingering <= 3
 }
 
+test "aircraft keep their tracks at 500 m/s" {
+  score = score_of(each(quick_radars), seed => scattered(seed, speed: 500.0))
+  expect score.kept == 100 and score.absences == 0 and score.position_error() < 140.0
+}
+
 test "aircraft keep their tracks through standard turns" {
-  score =
-    score_of(each(one_radar, two_radars), seed => scattered(seed, turn_rate: 3.0, speed: 130.0))
+  score = score_of(each(quick_radars), seed => scattered(seed, turn_rate: 3.0, speed: 130.0))
   expect score.kept >= 99 and score.position_error() < 200.0
 }
 
 test "aircraft that cross at one spot don't swap tracks" {
   angle = each(30.0, 90.0, 180.0)
-  score = score_of(each(one_radar, two_radars), seed => crossing(seed, angle))
+  score = score_of(each(quick_radars), seed => crossing(seed, angle))
   expect score.kept == 100 and score.absences == 0
 }
 
 test "false echoes alone seldom confirm a track" {
   expect score_of(one_radar, _ => []).extra_tracks <= 3
+}
+
+test "a slow radar beside a quick one doesn't cost aircraft their tracks" {
+  score = score_of(turning_in([each(1s, 4s), 12s]), seed => scattered(seed))
+  expect score.kept == 100 and score.absences == 0 and score.extra_tracks <= 22
+}
+
+// A slow radar's gates are wide enough to catch false echoes and other aircraft. NOTES.md has that
+// as an open question. These floors are just under what's kept today, so that it can't get worse.
+test "a slow radar alone keeps fewer tracks" {
+  (period, clutter, straight, turning, crossed) = each(
+    (6s, usual_clutter, 99, 95, 94),
+    (12s, usual_clutter, 88, 63, 83),
+    (12s, 10.0, 95, 75, 95),
+    (30s, 5.0, 82, 0, 66),
+    (60s, 1.0, 38, 0, 35),
+  )
+
+  network = turning_in([period])
+  expect score_of(network, clutter, seed => scattered(seed)).kept >= straight
+  expect score_of(network, clutter, seed => crossing(seed, 30.0)).kept >= crossed
+  expect score_of(network, clutter, seed => scattered(seed, turn_rate: 3.0, speed: 130.0)).kept
+    >= turning
 }
