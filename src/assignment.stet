@@ -13,11 +13,52 @@ pub data Link { plot: Size, track: Size, gain: u32 }
 
 // Returns the links with the greatest total gain, of which no two share a plot or a track.
 pub fn best_links(links: [Link]) -> List<Link> {
-  clusters(links).flat_map(cluster => solve(cluster))
+  claim every link in result { links.has(link) }
+  claim are_apart(result)
+
+  without_clashes(clusters(links).flat_map(cluster => solve(cluster)))
+}
+
+pub spec fn are_apart(links: [Link]) -> Bool {
+  links.all_distinct(link => link.plot) and links.all_distinct(link => link.track)
+}
+
+// The library's solver isn't proved to use each track only once. If it ever didn't, one plot would
+// go without its track, which is better than ending the exercise.
+fn without_clashes(proposed: [Link]) -> List<Link> {
+  claim every link in result { proposed.has(link) }
+  claim are_apart(result)
+  claim if are_apart(proposed) { result == proposed }
+
+  var plots = Set<Size>(), tracks = Set<Size>(), kept = List<Link>()
+  for at, link in proposed {
+    invariant every each in kept { plots.has(each.plot) and tracks.has(each.track) }
+    invariant every plot in plots {
+      any each in kept { each.plot == plot }
+    }
+
+    invariant every track in tracks {
+      any each in kept { each.track == track }
+    }
+
+    invariant are_apart(kept)
+    invariant if are_apart(proposed) { kept == proposed[..at] }
+
+    if plots.has(link.plot) or tracks.has(link.track) { continue }
+    plots.add(link.plot)
+    tracks.add(link.track)
+    kept.push(link)
+  }
+
+  kept
 }
 
 // Groups the links that compete with each other, directly or through others.
 fn clusters(links: [Link]) -> List<List<Link>> {
+  claim every cluster in result {
+    every link in cluster { links.has(link) }
+  }
+
   var sets = UnionFind.new(), sizes = Map<Size, Int>(), kept = List<Link>()
   for link in links.sorted_by(link => -Int(link.gain)) {
     a = sets.find(link.plot_node())
@@ -32,7 +73,16 @@ fn clusters(links: [Link]) -> List<List<Link>> {
     kept.push(link)
   }
 
-  kept.group_by(link => sets.find(link.plot_node())).values()
+  var by_root = Map<Size, List<Link>>()
+  for link in kept {
+    invariant every _, cluster in by_root {
+      every each in cluster { links.has(each) }
+    }
+
+    by_root.get_or_insert(sets.find(link.plot_node()), []).push(link)
+  }
+
+  by_root.values()
 }
 
 fn Link.plot_node(self) -> Size { 2 * @plot }
@@ -40,6 +90,8 @@ fn Link.track_node(self) -> Size { 2 * @track + 1 }
 
 // A pair with no link gains nothing, so choosing it is the same as leaving both unpaired.
 fn solve(cluster: [Link]) -> List<Link> {
+  claim every link in result { cluster.has(link) }
+
   plots = Set.of(cluster.map(link => link.plot)).keys()
   tracks = Set.of(cluster.map(link => link.track)).keys()
   by_pair = Map.of(cluster, link => ((link.plot, link.track), link))

@@ -23,6 +23,11 @@ test "two poor links give way to one that's better than both" {
   expect best_links([link_of(0, 0, 10), link_of(0, 1, 4), link_of(1, 0, 5)]) == [link_of(0, 0, 10)]
 }
 
+test "a proposed link that shares a plot or a track with an earlier one is left out" {
+  proposed = [link_of(0, 0, 1), link_of(1, 0, 1), link_of(0, 1, 1), link_of(1, 1, 1)]
+  expect without_clashes(proposed) == [link_of(0, 0, 1), link_of(1, 1, 1)]
+}
+
 type Few = Int where 0 <= it < 5
 
 test "no other choice gains more" (gains: Map<(Few, Few), u16>) {

@@ -22,31 +22,91 @@ type Rival { track: Size, reach: Disc }
 // Returns a position in `tracks` for each sighting, or none if it belongs to no track. No position
 // is given twice, so the sightings should span less than half a period. They're in order of time.
 pub fn associate(tracks: [Track], sightings: [Sighting]) -> List<Size?> {
+  claim is_pairing(result, tracks, sightings)
+
   var owners = List.filled<Size?>(sightings.size, none)
-  if sightings.is_empty() { return owners }
-  from = sightings[0].plot.time
-  to = sightings[sightings.size - 1].plot.time
 
   // Established tracks choose first, so that a false echo's new track can't steal an aircraft.
-  for is_established in [true, false] {
-    var rivals = List<Rival>(), links = List<Link>()
-    for index, track in tracks {
-      if track.is_established() == is_established {
-        rivals.push(Rival { track: index, reach: track.estimate.reach(from, to, track.gate()) })
-      }
-    }
-
-    for index, sighting in sightings {
-      if owners[index] is none { links.append(links_for(index, sighting, tracks, rivals)) }
-    }
-
-    for link in assignment.best_links(links) { owners[link.plot] = link.track }
-  }
-
+  pair_up(edit owners, tracks, sightings, is_established: true)
+  pair_up(edit owners, tracks, sightings, is_established: false)
   owners
 }
 
+// A track is given at most one plot, and one that it can take.
+pub spec fn is_pairing(owners: [Size?], tracks: [Track], sightings: [Sighting]) -> Bool {
+  owners.size == sightings.size and every i, owner in owners {
+    if owner is some(index) {
+      index < tracks.size
+        and tracks[index].can_take(sightings[i].plot)
+        and every j in 0..i { owners[j] != owner }
+    }
+  }
+}
+
+// Offers the sightings that have no owner yet to the established tracks, or to the others.
+fn pair_up(edit owners: [Size?], tracks: [Track], sightings: [Sighting], is_established: Bool) {
+  proved require is_pairing(owners, tracks, sightings)
+  proved require every owner in owners {
+    if owner is some(index) { tracks[index].is_established() != is_established }
+  }
+
+  claim is_pairing(owners, tracks, sightings)
+  claim every i, owner in owners {
+    if owner is some(index) and owner != (old owners)[i] {
+      tracks[index].is_established() == is_established
+    }
+  }
+
+  if sightings.is_empty() { return }
+  from = sightings[0].plot.time
+  to = sightings[sightings.size - 1].plot.time
+  var rivals = List<Rival>(), links = List<Link>()
+  for index, track in tracks {
+    invariant every rival in rivals {
+      rival.track < tracks.size and tracks[rival.track].is_established() == is_established
+    }
+
+    if track.is_established() == is_established {
+      rivals.push(Rival { track: index, reach: track.estimate.reach(from, to, track.gate()) })
+    }
+  }
+
+  for index, sighting in sightings {
+    invariant every link in links {
+      link.plot < sightings.size
+        and link.track < tracks.size
+        and tracks[link.track].is_established() == is_established
+        and tracks[link.track].can_take(sightings[link.plot].plot)
+    }
+
+    if owners[index] is none { links.append(links_for(index, sighting, tracks, rivals)) }
+  }
+
+  chosen = assignment.best_links(links)
+  for at, link in chosen {
+    invariant is_pairing(owners, tracks, sightings)
+    invariant every i, owner in owners {
+      if owner is some(index) and owner != (old owners)[i] {
+        tracks[index].is_established() == is_established
+      }
+    }
+
+    invariant every later in at..chosen.size {
+      every owner in owners { owner != chosen[later].track }
+    }
+
+    owners[link.plot] = link.track
+  }
+}
+
 fn links_for(index: Size, sighting: Sighting, tracks: [Track], rivals: [Rival]) -> List<Link> {
+  proved require every rival in rivals { rival.track < tracks.size }
+  claim every link in result {
+    link.plot == index
+      and rivals.any(rival => rival.track == link.track)
+      and tracks[link.track].can_take(sighting.plot)
+  }
+
   reach = sighting.measurement.reach()
   var links = List<Link>(), nearby = 0
   for rival in rivals {

@@ -45,6 +45,7 @@ pub fn Roster.start(edit self, plot: Plot, measurement: Measurement) {
   proved require not @spent.has(plot)
   claim @spent == old @spent + [plot]
   claim @tracks.size >= old @tracks.size
+  claim every i, track in old @tracks { identical(@tracks[i], track) }
 
   @spent = proof_only(@spent + [plot])
   if @tracks.size >= max_tracks { return }
@@ -53,12 +54,12 @@ pub fn Roster.start(edit self, plot: Plot, measurement: Measurement) {
   @tracks.push(Track(@last_number, plot, measurement))
 }
 
-// Returns false if the track refuses the plot.
-pub fn Roster.feed(edit self, index: Size, plot: Plot, measurement: Measurement) -> Bool {
-  require index < @tracks.size
+pub fn Roster.feed(edit self, index: Size, plot: Plot, measurement: Measurement) {
+  proved require index < @tracks.size and @tracks[index].can_take(plot)
   proved require not @spent.has(plot)
   claim @spent == old @spent + [plot]
   claim @tracks.size == old @tracks.size
+  claim every i, track in old @tracks { i == index or identical(@tracks[i], track) }
 
   @spent = proof_only(@spent + [plot])
   @tracks[index].feed(plot, measurement)

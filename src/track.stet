@@ -80,16 +80,13 @@ pub fn Track.gate(self) -> Gate {
   if @is_established() { :wide } else { :narrow }
 }
 
-// Returns false, and changes nothing, if the track can't take the plot.
-pub fn Track.feed(edit self, plot: Plot, measurement: Measurement) -> Bool {
-  claim result == (old self).can_take(plot) and @number == old @number
-  claim @plots == if result { old @plots + [plot] } else { old @plots }
+pub fn Track.feed(edit self, plot: Plot, measurement: Measurement) {
+  proved require @can_take(plot)
+  claim @number == old @number and @plots == old @plots + [plot]
 
-  if not @can_take(plot) { return false }
   @plots = proof_only(@plots + [plot])
   @contacts[plot.radar] = @contacts.get(plot.radar)?.renewed(plot) else Contact { latest: plot }
   @estimate = @estimate.updated(measurement)
-  true
 }
 
 // Each radar's sweeps are counted apart, since several radars can all see one passing echo.

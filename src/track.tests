@@ -3,7 +3,10 @@ import ./radar { Network, Radar }
 
 fn echo(time: Duration, radar: Size = hill) -> Plot { plot_of(9000.0, 9000.0, time, radar) }
 
-fn Track.see(edit self, plot: Plot) { expect @feed(plot, measure(plot)) }
+fn Track.see(edit self, plot: Plot) {
+  expect @can_take(plot)
+  @feed(plot, measure(plot))
+}
 
 // The hill's radar, which sweeps every 4 s, has seen it at these times.
 fn seen_at(times: [Duration]) -> Track {

@@ -94,12 +94,16 @@ fn hand_out(edit roster: Roster, radar: Radar, plots: [Plot], upcoming: [Plot]) 
   owners = association.associate(roster.tracks, sightings)
   for at, plot in plots {
     invariant roster.spent == old roster.spent + plots[..at]
+    invariant roster.tracks.size >= old roster.tracks.size
+    invariant every later in at..plots.size {
+      if owners[later] is some(owner) {
+        identical(roster.tracks[owner], (old roster.tracks)[owner])
+      }
+    }
 
     measurement = sightings[at].measurement
     match owners[at] {
-      some(owner) => if not roster.feed(owner, plot, measurement) {
-        panic("a track is given only one plot at a time, and one that it can take")
-      }
+      some(owner) => roster.feed(owner, plot, measurement)
       none => roster.start(plot, measurement)
     }
   }
