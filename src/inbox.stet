@@ -10,14 +10,27 @@ pub type Verdict = accepted | duplicate | late | early | overflow
 
 pub type Inbox {
   pub readonly closed_until: Moment,  // Every plot from before this has been released or refused.
-  waiting: Set<Plot> = Set(),
+  pub readonly waiting: Set<Plot> = Set(),
   counts: Map<Size, Int> = Map(),  // how many of each radar's plots are waiting
 }
   claim every plot in @waiting { plot.time >= @closed_until }
+  claim every radar: Size {
+    (@counts.get(radar) else 0) == @waiting.keys().count(plot => plot.radar == radar)
+  }
 
 pub fn Inbox.new(start: Moment) -> Inbox { Inbox { closed_until: start } }
 
 pub fn Inbox.add(edit self, plot: Plot, now: Moment) -> Verdict {
+  // A plot is refused only for one of the four reasons, and is kept if it's accepted.
+  claim (result is :accepted)
+    == (old @closed_until <= plot.time <= now + 60s
+      and not (old @waiting).has(plot)
+      and (old @waiting).keys().count(other => other.radar == plot.radar) < 2000)
+
+  claim every other: Plot {
+    @waiting.has(other) == ((old @waiting).has(other) or (other == plot and result is :accepted))
+  }
+
   claim @closed_until == old @closed_until
 
   if plot.time < @closed_until { return :late }
@@ -34,11 +47,28 @@ pub fn Inbox.release(edit self, end: Moment) -> List<Plot> {
   // No plot is released twice, by this call or by two calls.
   claim result.all_distinct(plot => plot)
   claim every plot in result { old @closed_until <= plot.time < @closed_until }
-  claim @closed_until >= old @closed_until
+  claim @closed_until == max(old @closed_until, end)
+
+  // No plot is lost or made up: each is released if it's due, and otherwise goes on waiting.
+  claim every plot: Plot {
+    result.has(plot) == ((old @waiting).has(plot) and plot.time < end)
+  }
+
+  claim every plot: Plot {
+    @waiting.has(plot) == ((old @waiting).has(plot) and plot.time >= end)
+  }
 
   due = @peek(end)
   @waiting.retain(plot => plot.time >= end)
-  for plot in due { @counts.get_or_insert(plot.radar, 0) -= 1 }
+  for at, plot in due {
+    invariant every radar: Size {
+      (@counts.get(radar) else 0)
+        == ((old @counts).get(radar) else 0) - due[..at].count(each => each.radar == radar)
+    }
+
+    @counts.get_or_insert(plot.radar, 0) -= 1
+  }
+
   @closed_until = max(@closed_until, end)
   due
 }
@@ -47,6 +77,8 @@ pub fn Inbox.release(edit self, end: Moment) -> List<Plot> {
 pub fn Inbox.peek(self, end: Moment) -> List<Plot> {
   claim result.all_distinct(plot => plot)
   claim every plot in result { @closed_until <= plot.time < end }
+  claim is_permutation(result, @waiting.keys().filter(plot => plot.time < end))
+  claim every i in 1..result.size { result[i - 1].time <= result[i].time }
 
   @waiting.keys()
     .filter(plot => plot.time < end)
