@@ -50,7 +50,21 @@ pub spec fn same_sweep(a: Plot, b: Plot) -> Bool {
 
 pub spec fn in_order(a: Plot, b: Plot) -> Bool { a.time <= b.time and a.turn <= b.turn }
 
+// A plot is fresh until it's one and a half of its radar's periods old.
+pub spec fn Plot.is_fresh(self, now: Moment) -> Bool {
+  2 * (now.micros() - @time.micros()) < 3 * @period.micros()
+}
+
+pub spec fn Plot.is_from(self, network: Network) -> Bool {
+  @radar < network.radars.size and @period == network.radars[@radar].period
+}
+
+// That's true of any two plots from one network.
+pub spec fn periods_agree(a: Plot, b: Plot) -> Bool { a.radar != b.radar or a.period == b.period }
+
 pub fn parse(network: Network, line: [u8]) -> Plot? {
+  claim if result is some(plot) { plot.is_from(network) }
+
   [name, time, range, bearing] = (try line.utf8()).words().list() else return none
   index = try network.radars.find_where(radar => radar.name == name)
   Plot.of(network, index, try parse_time(time), try range.to_float(), try bearing.to_float())

@@ -1,6 +1,6 @@
 // The live tracks. Only this module numbers a track, or hands it a plot.
 import ./filter { Measurement }
-import ./plot { Plot }
+import ./plot { Plot, periods_agree }
 import ./track { Track }
 
 pub const max_tracks = 5000
@@ -56,6 +56,7 @@ pub fn Roster.start(edit self, plot: Plot, measurement: Measurement) {
 
 pub fn Roster.feed(edit self, index: Size, plot: Plot, measurement: Measurement) {
   proved require index < @tracks.size and @tracks[index].can_take(plot)
+  proved require every had in @spent { periods_agree(had, plot) }
   proved require not @spent.has(plot)
   claim @spent == old @spent + [plot]
   claim @tracks.size == old @tracks.size

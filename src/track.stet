@@ -1,6 +1,6 @@
 // The life of one track: which plots it may take, when it's confirmed, and when it's lost.
 import ./filter { Estimate, Gate, Measurement }
-import ./plot { Plot, in_order, same_sweep }
+import ./plot { Plot, in_order, periods_agree, same_sweep }
 
 const sweeps_to_confirm = 4
 
@@ -21,7 +21,10 @@ type Contact {
 
 // A sweep counts as missed once it's half a period overdue.
 fn Contact.missed(self, now: Moment) -> Int {
-  max((now - @latest.time - @latest.period / 2) / @latest.period, 0)
+  claim (result == 0) == @latest.is_fresh(now)
+
+  half_period = (@latest.period + 1us) / 2  // rounded up
+  max((now - @latest.time - half_period) / @latest.period, 0)
 }
 
 fn Contact.renewed(self, plot: Plot) -> Contact {
@@ -40,6 +43,10 @@ pub type Track {
   // It has at most one plot from each sweep of each radar.
   claim every j in 0..@plots.size {
     every i in 0..j { not same_sweep(@plots[i], @plots[j]) }
+  }
+
+  claim every a in @plots {
+    every b in @plots { periods_agree(a, b) }
   }
 
   // The contacts are true to the plots.
@@ -82,6 +89,7 @@ pub fn Track.gate(self) -> Gate {
 
 pub fn Track.feed(edit self, plot: Plot, measurement: Measurement) {
   proved require @can_take(plot)
+  proved require every had in @plots { periods_agree(had, plot) }
   claim @number == old @number and @plots == old @plots + [plot]
 
   @plots = proof_only(@plots + [plot])
@@ -102,12 +110,9 @@ pub fn Track.status(self, now: Moment) -> Status {
   claim (result is not :tentative)
     == any plot in @plots { @plots.count(other => other.radar == plot.radar) >= 4 }
 
-  // A track without a fresh plot is never confirmed.
-  claim if result is :confirmed {
-    any plot in @plots {
-      2 * (now.micros() - plot.time.micros()) < 3 * plot.period.micros()
-    }
-  }
+  // From then on, it's confirmed if it has a fresh plot, and never otherwise.
+  claim (result is :confirmed)
+    == (result is not :tentative and any plot in @plots { plot.is_fresh(now) })
 
   if not @is_established() { return :tentative }
   if @contacts.any((_, contact) => contact.missed(now) == 0) { :confirmed } else { :coasting }

@@ -51,6 +51,7 @@ test "half a period isn't rounded down" {
   plots = [1.5s, 2.5s, 2.501s].filter_map(time => Plot.of(network, hill, at(time), 9000.0, 0.0))
   track = Track(1, plots[0], measure(plots[0]))
   expect not track.can_take(plots[1]) and track.can_take(plots[2])
+  expect not track.is_lost(at(4_500_001us)) and track.is_lost(at(4_500_002us))
 }
 
 test "a track coasts once a sweep is missed, until it's seen again" {

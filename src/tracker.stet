@@ -3,7 +3,7 @@ import ./association { Sighting }
 import ./filter { Measurement }
 import ./inbox { Inbox, Verdict }
 import ./picture { TrackReport }
-import ./plot { Plot }
+import ./plot { Plot, periods_agree }
 import ./radar { Network, Radar }
 import ./roster { Roster }
 
@@ -18,6 +18,9 @@ pub type Tracker {
   // The inbox refuses every plot that's as old as one that has been used.
   claim every plot in @roster.spent { plot.time < @inbox.closed_until }
 
+  claim every plot in @inbox.waiting { plot.is_from(@network) }
+  claim every plot in @roster.spent { plot.is_from(@network) }
+
   // A number that has been given out stays given.
   claim every method { (old @roster.origins).is_prefix_of(@roster.origins) }
 
@@ -28,7 +31,11 @@ pub fn Tracker.new(take network: Network, start: Moment) -> Tracker {
 // The tracks account for every plot from before this time.
 pub fn Tracker.time(self) -> Moment { @inbox.closed_until }
 
-pub fn Tracker.add(edit self, plot: Plot, now: Moment) -> Verdict { @inbox.add(plot, now) }
+pub fn Tracker.add(edit self, plot: Plot, now: Moment) -> Verdict {
+  proved require plot.is_from(@network)
+
+  @inbox.add(plot, now)
+}
 
 // Positions are predicted for `now`. A status is for the tracker's own time, since a later plot may
 // still be on its way.
@@ -71,6 +78,8 @@ fn Tracker.close(edit self, end: Moment) {
         or (plot.time < @inbox.closed_until and plot.radar < index)
     }
 
+    invariant every plot in @roster.spent { plot.is_from(@network) }
+
     plots = due.filter(plot => plot.radar == index)
     if plots.is_empty() { continue }
     hand_out(edit @roster, radar, plots, upcoming.filter(plot => plot.radar == index))
@@ -86,6 +95,10 @@ fn Tracker.close(edit self, end: Moment) {
 fn hand_out(edit roster: Roster, radar: Radar, plots: [Plot], upcoming: [Plot]) {
   proved require plots.all_distinct(plot => plot)
   proved require every plot in plots { not roster.spent.has(plot) }
+  proved require every plot in plots {
+    every other in roster.spent + plots { periods_agree(other, plot) }
+  }
+
   claim roster.spent == old roster.spent + plots
   claim (old roster.origins).is_prefix_of(roster.origins)
 
