@@ -42,7 +42,8 @@
 - Tracks that have been confirmed get their plots before tentative ones do.
 - A track earns the sweeps that it may miss, from each radar separately. The first plot earns one and
   each later plot two, less those missed since, up to two before that radar's fourth plot and six from
-  then on. The track is dropped when it has used up what it earned from every radar.
+  then on. A plot always leaves it at least one. The track is dropped when it has used up what it
+  earned from every radar.
 - A new track can follow speeds of up to about 500 m/s, even if its first two plots are each off by
   nearly two standard deviations.
 - Numbers count up from 1. Tentative tracks use them too, so false echoes leave gaps.

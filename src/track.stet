@@ -20,8 +20,39 @@ type Contact {
 }
 
 // A sweep counts as missed once it's half a period overdue.
+spec fn missed_since(plot: Plot, now: Moment) -> Int {
+  period = plot.period.micros()
+  max((2 * (now.micros() - plot.time.micros()) - period).floor_div(2 * period), 0)
+}
+
+// The sixth sweep after it isn't yet half a period overdue.
+pub spec fn is_recent(plot: Plot, now: Moment) -> Bool {
+  2 * (now.micros() - plot.time.micros()) < 13 * plot.period.micros()
+}
+
+// The sweeps that one radar's plots have earned a track, by the rule in NOTES.md.
+spec fn earned(plots: [Plot]) -> Int {
+  claim 1 <= result <= 6
+
+  if plots.size <= 1 { return 1 }
+  last = plots.size - 1
+  left = earned(plots[..last]) + 2 - missed_since(plots[last - 1], plots[last].time)
+  min(max(left, 1), if plots.size < 4 { 2 } else { 6 })
+}
+
+spec fn has_run_out(plots: [Plot], now: Moment) -> Bool {
+  latest = plots.last() else return true
+  missed_since(latest, now) >= earned(plots)
+}
+
+spec fn from_radar(plots: [Plot], radar: Size) -> [Plot] {
+  plots.filter(plot => plot.radar == radar)
+}
+
 fn Contact.missed(self, now: Moment) -> Int {
+  claim result == missed_since(@latest, now)
   claim (result == 0) == @latest.is_fresh(now)
+  claim (result < 6) == is_recent(@latest, now)
 
   half_period = (@latest.period + 1us) / 2  // rounded up
   max((now - @latest.time - half_period) / @latest.period, 0)
@@ -59,6 +90,11 @@ pub type Track {
     contact.latest.radar == radar
       and @plots.has(contact.latest)
       and contact.sweeps == @plots.count(plot => plot.radar == radar)
+  }
+
+  claim every radar, contact in @contacts {
+    from_radar(@plots, radar).last() == contact.latest
+      and contact.credit == earned(from_radar(@plots, radar))
   }
 
 pub fn Track.new(number: Int, plot: Plot, measurement: Measurement) -> Track {
@@ -119,5 +155,15 @@ pub fn Track.status(self, now: Moment) -> Status {
 }
 
 pub fn Track.is_lost(self, now: Moment) -> Bool {
+  // It's lost when it has used up what it earned from every radar.
+  claim result == every plot in @plots { has_run_out(from_radar(@plots, plot.radar), now) }
+
+  // It's never lost with a fresh plot, and never outlasts six missed sweeps of each radar.
+  claim if result {
+    every plot in @plots { not plot.is_fresh(now) }
+  }
+
+  claim result or any plot in @plots { is_recent(plot, now) }
+
   @contacts.all((_, contact) => contact.missed(now) >= contact.credit)
 }
