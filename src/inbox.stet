@@ -20,13 +20,15 @@ pub type Inbox {
 
 pub fn Inbox.new(start: Moment) -> Inbox { Inbox { closed_until: start } }
 
-pub fn Inbox.add(edit self, plot: Plot, now: Moment) -> Verdict {
-  // A plot is refused only for one of the four reasons, and is kept if it's accepted.
-  claim (result is :accepted)
-    == (old @closed_until <= plot.time <= now + 60s
-      and not (old @waiting).has(plot)
-      and (old @waiting).keys().count(other => other.radar == plot.radar) < 2000)
+// It's not late, over a minute early, a duplicate or beyond its radar's quota.
+pub spec fn Inbox.should_accept(self, plot: Plot, now: Moment) -> Bool {
+  @closed_until <= plot.time <= now + 60s
+    and not @waiting.has(plot)
+    and @waiting.keys().count(other => other.radar == plot.radar) < 2000
+}
 
+pub fn Inbox.add(edit self, plot: Plot, now: Moment) -> Verdict {
+  claim (result is :accepted) == (old self).should_accept(plot, now)
   claim every other: Plot {
     @waiting.has(other) == ((old @waiting).has(other) or (other == plot and result is :accepted))
   }

@@ -14,7 +14,18 @@ pub type Roster {
 
   // Every plot that has been handed in, even if its track is gone.
   pub readonly spent: ProofOnly<List<Plot>> = proof_only([]),
+
+  // The plots that started no track, because there was no room.
+  pub readonly crowded_out: ProofOnly<List<Plot>> = proof_only([]),
 }
+  claim @tracks.size <= 5000
+  claim every method {
+    every plot in @crowded_out { (old @crowded_out).has(plot) or old @tracks.size == 5000 }
+  }
+
+  // Only these two methods end a track, or take a plot from one.
+  claim every method except [drop_lost, clear] { carry_on(old @tracks, @tracks) }
+
   // No two tracks have the same number, and a number belongs to the track that it was given to.
   claim every j in 0..@tracks.size {
     every i in 0..j { @tracks[i].number < @tracks[j].number }
@@ -38,6 +49,16 @@ pub type Roster {
     }
   }
 
+pub spec fn carry_on(before: [Track], after: [Track]) -> Bool {
+  before.size <= after.size and every i, track in before {
+    after[i].number == track.number and track.plots.is_prefix_of(after[i].plots)
+  }
+}
+
+pub spec fn Roster.accounts_for(self, plot: Plot) -> Bool {
+  @crowded_out.has(plot) or any track in @tracks { track.plots.has(plot) }
+}
+
 pub fn Roster.new() -> Roster { Roster {} }
 
 // Starts a track, unless there's no room for another.
@@ -46,9 +67,18 @@ pub fn Roster.start(edit self, plot: Plot, measurement: Measurement) {
   claim @spent == old @spent + [plot]
   claim @tracks.size >= old @tracks.size
   claim every i, track in old @tracks { identical(@tracks[i], track) }
+  claim if old @tracks.size < 5000 { @tracks.last() is some(track) and track.plots == [plot] }
+  claim @accounts_for(plot)
+  claim every other in old @spent {
+    if (old self).accounts_for(other) { @accounts_for(other) }
+  }
 
   @spent = proof_only(@spent + [plot])
-  if @tracks.size >= max_tracks { return }
+  if @tracks.size >= max_tracks {
+    @crowded_out = proof_only(@crowded_out + [plot])
+    return
+  }
+
   @last_number += 1
   @origins = proof_only(@origins + [plot])
   @tracks.push(Track(@last_number, plot, measurement))
@@ -61,6 +91,11 @@ pub fn Roster.feed(edit self, index: Size, plot: Plot, measurement: Measurement)
   claim @spent == old @spent + [plot]
   claim @tracks.size == old @tracks.size
   claim every i, track in old @tracks { i == index or identical(@tracks[i], track) }
+  claim @tracks[index].plots == (old @tracks)[index].plots + [plot]
+  claim @accounts_for(plot)
+  claim every other in old @spent {
+    if (old self).accounts_for(other) { @accounts_for(other) }
+  }
 
   @spent = proof_only(@spent + [plot])
   @tracks[index].feed(plot, measurement)
@@ -68,6 +103,10 @@ pub fn Roster.feed(edit self, index: Size, plot: Plot, measurement: Measurement)
 
 pub fn Roster.drop_lost(edit self, now: Moment) {
   claim @spent == old @spent
+  claim identical(@tracks, (old @tracks).filter(track => not track.is_lost(now)))
+  claim every plot in @spent {
+    if (old self).accounts_for(plot) and plot.is_fresh(now) { @accounts_for(plot) }
+  }
 
   @tracks.retain(track => not track.is_lost(now))
 }
@@ -78,4 +117,5 @@ pub fn Roster.clear(edit self) {
 
   @tracks.clear()
   @spent = proof_only([])
+  @crowded_out = proof_only([])
 }

@@ -14,7 +14,20 @@ pub type Tracker {
   pub readonly network: Network,
   inbox: Inbox,
   pub readonly roster: Roster = Roster(),
+  accepted: ProofOnly<List<Plot>> = proof_only([]),  // since the last restart
 }
+  // No accepted plot is lost. It waits for its time, and is then on a live track for as long as
+  // it's fresh, unless there was no room for one.
+  claim every plot in @accepted { @inbox.waiting.has(plot) or @roster.spent.has(plot) }
+  claim every plot in @roster.spent {
+    if plot.is_fresh(@inbox.closed_until) { @roster.accounts_for(plot) }
+  }
+
+  claim every method except [restart] { (old @accepted).is_prefix_of(@accepted) }
+
+  // A track that's lost is gone.
+  claim every track in @roster.tracks { not track.is_lost(@inbox.closed_until) }
+
   // The inbox refuses every plot that's as old as one that has been used.
   claim every plot in @roster.spent { plot.time < @inbox.closed_until }
 
@@ -33,8 +46,12 @@ pub fn Tracker.time(self) -> Moment { @inbox.closed_until }
 
 pub fn Tracker.add(edit self, plot: Plot, now: Moment) -> Verdict {
   proved require plot.is_from(@network)
+  claim @accepted == if result is :accepted { old @accepted + [plot] } else { old @accepted }
+  claim (result is :accepted) == (old @inbox).should_accept(plot, now)
 
-  @inbox.add(plot, now)
+  verdict = @inbox.add(plot, now)
+  if verdict is :accepted { @accepted = proof_only(@accepted + [plot]) }
+  verdict
 }
 
 // Positions are predicted for `now`. A status is for the tracker's own time, since a later plot may
@@ -57,12 +74,21 @@ pub fn Tracker.reports(self, now: Moment) -> List<TrackReport> {
 pub fn Tracker.restart(edit self, time: Moment) {
   @inbox = Inbox(time.round_down(slice))
   @roster.clear()
+  @accepted = proof_only([])
 }
 
 // Works through the whole slices before `until`. How often it's called makes no difference.
 pub fn Tracker.advance(edit self, until: Moment) {
+  // It catches up to within a slice, and doesn't run ahead.
+  claim until.micros() - 250_000 < @time().micros() and @time() <= max(old @time(), until)
+
+  // No track is dropped before its time.
+  claim before Roster.drop_lost(_, time) { time <= max(old @time(), until) }
+  claim never uses Roster.clear
+
   while @inbox.earliest() is some(time) and time.round_down(slice) + slice <= until {
-    @roster.drop_lost(time.round_down(slice))
+    invariant @time() <= max(old @time(), until)
+
     @close(time.round_down(slice) + slice)
   }
 
@@ -70,6 +96,9 @@ pub fn Tracker.advance(edit self, until: Moment) {
 }
 
 fn Tracker.close(edit self, end: Moment) {
+  claim @time() == max(old @time(), end)
+
+  @roster.drop_lost(end - slice)
   due = @inbox.release(end)
   upcoming = @inbox.peek(end + slice)
   for index, radar in @network.radars {
@@ -79,13 +108,21 @@ fn Tracker.close(edit self, end: Moment) {
     }
 
     invariant every plot in @roster.spent { plot.is_from(@network) }
+    invariant every plot in old @roster.spent { @roster.spent.has(plot) }
+    invariant every plot in due {
+      if plot.radar < index { @roster.spent.has(plot) }
+    }
+
+    invariant every plot in @roster.spent {
+      if plot.is_fresh(@inbox.closed_until) { @roster.accounts_for(plot) }
+    }
 
     plots = due.filter(plot => plot.radar == index)
     if plots.is_empty() { continue }
     hand_out(edit @roster, radar, plots, upcoming.filter(plot => plot.radar == index))
   }
 
-  @roster.drop_lost(end)
+  @roster.drop_lost(@inbox.closed_until)
 }
 
 // Gives each of a radar's plots to a track, or starts a track with it.
@@ -101,12 +138,21 @@ fn hand_out(edit roster: Roster, radar: Radar, plots: [Plot], upcoming: [Plot]) 
 
   claim roster.spent == old roster.spent + plots
   claim (old roster.origins).is_prefix_of(roster.origins)
+  claim every plot in plots { roster.accounts_for(plot) }
+  claim every plot in old roster.spent {
+    if (old roster).accounts_for(plot) { roster.accounts_for(plot) }
+  }
 
   sightings =
     (plots + upcoming).map(plot => Sighting { plot, measurement: Measurement(radar, plot) })
   owners = association.associate(roster.tracks, sightings)
   for at, plot in plots {
     invariant roster.spent == old roster.spent + plots[..at]
+    invariant every done in plots[..at] { roster.accounts_for(done) }
+    invariant every other in old roster.spent {
+      if (old roster).accounts_for(other) { roster.accounts_for(other) }
+    }
+
     invariant roster.tracks.size >= old roster.tracks.size
     invariant every later in at..plots.size {
       if owners[later] is some(owner) {
