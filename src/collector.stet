@@ -31,6 +31,11 @@ pub type Collector {
   tallies: List<Tally>,  // one for each radar
   unreadable: Int = 0,
 }
+  // A number that has been given out stays given.
+  claim every method {
+    (old @tracker.roster.origins).is_prefix_of(@tracker.roster.origins)
+  }
+  claim every method { @start == old @start and @max_delay == old @max_delay }
 
 pub fn Collector.new(take network: Network, max_delay: Duration, now: Moment) -> Collector {
   tallies = network.radars.map(radar => Tally { radar: radar.name })
@@ -39,6 +44,14 @@ pub fn Collector.new(take network: Network, max_delay: Duration, now: Moment) ->
 
 // Runs until it's canceled, or the socket fails.
 pub fn Collector.run(edit self, socket: net.Socket) {
+  // Each picture is of this exercise, and its statuses are as of the delay before its time. They
+  // may lag that by under a slice, or lead it by a setback that the tracks ride out.
+  claim before Board.post(next) {
+    last Tracker.reports(reporter, _) returned _
+      and next.exercise == old @start
+      and has_caught_up(reporter, next.time - old @max_delay)
+  }
+
   var previous = Clocks.now()
   while tasks.limit_waits(refresh_interval, () => @receive(socket)) and not tasks.is_canceled() {
     now = Clocks.now()
@@ -48,8 +61,15 @@ pub fn Collector.run(edit self, socket: net.Socket) {
   }
 }
 
+spec fn has_caught_up(tracker: Tracker, until: Moment) -> Bool {
+  -250ms < tracker.time() - until <= 2s
+}
+
 // Several small setbacks in a row can leave the tracker as far ahead as a large one does.
 fn Collector.catch_up(edit self, until: Moment, setback: Duration) {
+  claim before Tracker.restart(_, _) { setback > 2s or old @tracker.time() - until > 2s }
+  claim has_caught_up(@tracker, until)
+
   if max(setback, @tracker.time() - until) > max_setback {
     Log.line("the clock was set back, so all tracks are dropped")
     @tracker.restart(until)
@@ -84,6 +104,9 @@ fn Collector.receive(edit self, socket: net.Socket) -> Bool {
 
 // Only the first problem of each kind is logged, so that a broken radar can't fill the log.
 fn Collector.take_line(edit self, line: [u8], now: Moment) {
+  // Every plot that's read is offered to the tracker.
+  claim after plot.parse returned some(parsed) { Tracker.add(plot: parsed, now: now) called }
+
   if line.trim().is_empty() { return }
   echo = plot.parse(@tracker.network, line) else {
     if @unreadable == 0 { Log.line("ignoring a line that isn't a known radar's plot") }

@@ -26,6 +26,11 @@ type Command = tracks | radars
 fn parse_command(line: [u8]) -> Command? { Command.from_name((try line.utf8()).trim()) }
 
 pub fn handle_connection(edit connection: listener.Connection) {
+  // A list of tracks is written from the picture that was last fetched from the board.
+  claim before Picture.tracks_reply(shown) {
+    last Board.picture returned posted and identical(shown.tracks, posted.tracks)
+  }
+
   loop {
     connection.mark_idle()
     line = connection.read_line(max_line_size)

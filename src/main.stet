@@ -11,6 +11,24 @@ import server/listener
 import ./collector { Collector }
 import ./console { Board, Latest }
 import ./radar { Network }
+import ./roster { Roster }
+import ./tracker { Tracker }
+
+// An exercise has one tracker, with one roster, and so one numbering.
+claim before Tracker.new(_, _) { not Tracker.new called }
+claim before Roster.new() { not Roster.new called }
+
+// Only a clock that's set back drops every track.
+claim never uses Roster.clear except [Collector.catch_up]
+
+// The board only ever gets that tracker's latest reports.
+claim before Latest.new(first) {
+  last Tracker.reports returned reports and identical(first.tracks, reports)
+}
+
+claim before Latest.post(_, next) {
+  last Tracker.reports returned reports and identical(next.tracks, reports)
+}
 
 // Joins the plots of simulated radars into aircraft tracks.
 data Options is cli.Cli {
@@ -26,26 +44,29 @@ fn main() {
   network = settings.json_file<Network>(radars.path())
   _serving = serving.begin()
   socket = net.listen_udp(plots.host, plots.port)
-  start = Clock.now()
-  with Board = Latest.new(Collector.new(network, max_delay, start).picture(start)) {
-    has_listened = listener.serve(
-      listen.host,
-      listen.port,
-      console.options,
-      port => Console.line("listening on {listen.line_with_port(port)}"),
-      console.handle_connection,
-      console.send_goodbye,
-      background: () => collect(Collector.new(network, max_delay, start), socket),
-    )
-    if not has_listened { tasks.quit(1) }
+  var collector = Collector.new(network, max_delay, Clock.now())
+  with Board = Latest.new(collector.picture(Clock.now())) {
+    tasks.cancel_when(() => collect(edit collector, socket), () => serve_consoles(listen))
   }
 }
 
 // Without plots the picture would freeze, so a failed socket ends the server.
-fn collect(take collector: Collector, socket: net.Socket) {
+fn collect(edit collector: Collector, socket: net.Socket) {
   collector.run(socket)
   if not tasks.is_canceled() {
     Log.line("the socket for plots has failed")
     tasks.quit(1)
   }
+}
+
+fn serve_consoles(address: net.Address) {
+  has_listened = listener.serve(
+    address.host,
+    address.port,
+    console.options,
+    port => Console.line("listening on {address.line_with_port(port)}"),
+    console.handle_connection,
+    console.send_goodbye,
+  )
+  if not has_listened { tasks.quit(1) }
 }

@@ -389,6 +389,13 @@ test "a console is disconnected after a minute of silence, and no sooner" {
   })
 }
 
+test "the server ends if the consoles' port is taken" {
+  with_server(() => {
+    outcome = run_command(usual_flags.replace("7000", "7002"))
+    expect outcome.exit_code == 1 and outcome.stderr.contains("8090")
+  })
+}
+
 test "a shutdown doesn't wait for an idle console" {
   with_server(() => {
     _ = ask("radars")

@@ -5,7 +5,8 @@ import ./track { Track }
 
 pub const max_tracks = 5000
 
-pub type Roster {
+// A copy could give out the same numbers again, so there can be none.
+pub unique type Roster {
   pub readonly tracks: List<Track> = [],
   last_number: Size = 0,
 

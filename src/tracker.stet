@@ -13,7 +13,7 @@ const slice = 250ms
 pub type Tracker {
   pub readonly network: Network,
   inbox: Inbox,
-  pub readonly roster: Roster = Roster(),
+  pub readonly roster: Roster,
   accepted: ProofOnly<List<Plot>> = proof_only([]),  // since the last restart
 }
   // No accepted plot is lost. It waits for its time, and is then on a live track for as long as
@@ -38,7 +38,7 @@ pub type Tracker {
   claim every method { (old @roster.origins).is_prefix_of(@roster.origins) }
 
 pub fn Tracker.new(take network: Network, start: Moment) -> Tracker {
-  Tracker { network, inbox: Inbox(start.round_down(slice)) }
+  Tracker { network, inbox: Inbox(start.round_down(slice)), roster: Roster() }
 }
 
 // The tracks account for every plot from before this time.
