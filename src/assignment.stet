@@ -8,8 +8,12 @@ import graph { UnionFind }
 // links. It takes a flood to fill one.
 const max_cluster_size = 128
 
+// That's far more than there can be of one radar's plots, or of tracks.
+pub const max_positions = 1 << 20
+pub type Position = Int where 0 <= it < max_positions
+
 // A plot and a track that could be paired, by their positions in the caller's lists.
-pub data Link { plot: Size, track: Size, gain: u32 }
+pub data Link { plot: Position, track: Position, gain: u32 }
 
 // Returns the links with the greatest total gain, of which no two share a plot or a track.
 pub fn best_links(links: [Link]) -> List<Link> {
@@ -59,7 +63,7 @@ fn clusters(links: [Link]) -> List<List<Link>> {
     every link in cluster { links.has(link) }
   }
 
-  var sets = UnionFind.new(), sizes = Map<Size, Int>(), kept = List<Link>()
+  var sets = UnionFind.new(), sizes = Map<Size, Size>(), kept = List<Link>()
   for link in links.sorted_by(link => -Int(link.gain)) {
     a = sets.find(link.plot_node())
     b = sets.find(link.track_node())
@@ -94,6 +98,8 @@ fn solve(cluster: [Link]) -> List<Link> {
 
   plots = Set.of(cluster.map(link => link.plot)).keys()
   tracks = Set.of(cluster.map(link => link.track)).keys()
+  proof pigeonhole_in_range(plots, plot => plot, 0, max_positions)
+  proof pigeonhole_in_range(tracks, track => track, 0, max_positions)
   by_pair = Map.of(cluster, link => ((link.plot, link.track), link))
   costs = plots.flat_map(plot => {
     tracks.map(track => u32.max_value() - (by_pair.get((plot, track))?.gain else 0))
@@ -101,7 +107,7 @@ fn solve(cluster: [Link]) -> List<Link> {
 
   var chosen = List<Link>()
   for row, column in graph.min_cost_assignment(plots.size, tracks.size, costs) {
-    track = tracks[column else continue]
+    track = tracks.get(column else continue) else continue
     if by_pair.get((plots[row], track)) is some(link) { chosen.push(link) }
   }
 

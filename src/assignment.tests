@@ -1,4 +1,4 @@
-fn link_of(plot: Size, track: Size, gain: u32) -> Link { Link { plot, track, gain } }
+fn link_of(plot: Position, track: Position, gain: u32) -> Link { Link { plot, track, gain } }
 
 fn shares_nothing(links: [Link]) -> Bool {
   Set.of(links.map(link => link.plot)).size == links.size

@@ -1,5 +1,5 @@
 // Works out which track each of a radar's plots most likely came from.
-import ./assignment { Link }
+import ./assignment { Link, Position, max_positions }
 import ./filter { Measurement }
 import ./geometry { Disc }
 import ./plot { Plot }
@@ -17,11 +17,12 @@ const even_misfit = 37.5
 pub data Sighting { plot: Plot, measurement: Measurement }
 
 // A track that competes for plots, by its position in the list.
-type Rival { track: Size, reach: Disc }
+type Rival { track: Position, reach: Disc }
 
 // Returns a position in `tracks` for each sighting, or none if it belongs to no track. No position
 // is given twice, so the sightings should span less than half a period. They're in order of time.
 pub fn associate(tracks: [Track], sightings: [Sighting]) -> List<Size?> {
+  proved require tracks.size <= max_positions and sightings.size <= max_positions
   claim is_pairing(result, tracks, sightings)
 
   var owners = List.filled<Size?>(sightings.size, none)
@@ -45,6 +46,7 @@ pub spec fn is_pairing(owners: [Size?], tracks: [Track], sightings: [Sighting]) 
 
 // Offers the sightings that have no owner yet to the established tracks, or to the others.
 fn pair_up(edit owners: [Size?], tracks: [Track], sightings: [Sighting], is_established: Bool) {
+  proved require tracks.size <= max_positions and sightings.size <= max_positions
   proved require is_pairing(owners, tracks, sightings)
   proved require every owner in owners {
     if owner is some(index) { tracks[index].is_established() != is_established }
@@ -99,7 +101,7 @@ fn pair_up(edit owners: [Size?], tracks: [Track], sightings: [Sighting], is_esta
   }
 }
 
-fn links_for(index: Size, sighting: Sighting, tracks: [Track], rivals: [Rival]) -> List<Link> {
+fn links_for(index: Position, sighting: Sighting, tracks: [Track], rivals: [Rival]) -> List<Link> {
   proved require every rival in rivals { rival.track < tracks.size }
   claim every link in result {
     link.plot == index

@@ -31,6 +31,8 @@ pub type Collector {
   tallies: List<Tally>,  // one for each radar
   unreadable: Int = 0,
 }
+  claim @tallies.size == @tracker.network.radars.size
+
   // A number that has been given out stays given.
   claim every method {
     (old @tracker.roster.origins).is_prefix_of(@tracker.roster.origins)

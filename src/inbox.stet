@@ -17,6 +17,7 @@ pub type Inbox {
   claim every radar: Size {
     (@counts.get(radar) else 0) == @waiting.keys().count(plot => plot.radar == radar)
   }
+  claim every _, count in @counts { 0 <= count <= max_waiting }
 
 pub fn Inbox.new(start: Moment) -> Inbox { Inbox { closed_until: start } }
 
@@ -44,11 +45,16 @@ pub fn Inbox.add(edit self, plot: Plot, now: Moment) -> Verdict {
   :accepted
 }
 
+pub spec fn is_within_quota(plots: [Plot]) -> Bool {
+  every radar: Size { plots.count(plot => plot.radar == radar) <= max_waiting }
+}
+
 // Removes the plots from before `end`, and refuses any more of those.
 pub fn Inbox.release(edit self, end: Moment) -> List<Plot> {
   // No plot is released twice, by this call or by two calls.
   claim result.all_distinct(plot => plot)
   claim every plot in result { old @closed_until <= plot.time < @closed_until }
+  claim is_within_quota(result)
   claim @closed_until == max(old @closed_until, end)
 
   // No plot is lost or made up: each is released if it's due, and otherwise goes on waiting.
@@ -79,6 +85,7 @@ pub fn Inbox.release(edit self, end: Moment) -> List<Plot> {
 pub fn Inbox.peek(self, end: Moment) -> List<Plot> {
   claim result.all_distinct(plot => plot)
   claim every plot in result { @closed_until <= plot.time < end }
+  claim is_within_quota(result)
   claim is_permutation(result, @waiting.keys().filter(plot => plot.time < end))
   claim every i in 1..result.size { result[i - 1].time <= result[i].time }
 

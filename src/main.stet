@@ -2,6 +2,9 @@
 //
 // Joins the plots of simulated radars into aircraft tracks, which a training console polls for.
 
+// A panic in the collector would end the exercise.
+must only panic explicitly
+
 import cli
 import net
 import serving

@@ -371,6 +371,17 @@ test "a bad line closes the connection" {
   })
 }
 
+test "no bytes from a radar or a console disturb a track" (datagram: List<u8>, line: List<u8>) {
+  with_server(() => {
+    fly_east(4)
+    send_datagram(datagram)
+    send_datagram(concat(["hill {stamp()} ", datagram]))
+    _ = write_bytes("stranger", concat([line, "\n"]), 100ms)
+    wait(2s)
+    expect poll()[0].starts_with("track 1 confirmed ")
+  })
+}
+
 test "a console is disconnected after a minute of silence, and no sooner" {
   last_words = each("", "tracks\n", "tra")
   with_server(() => {

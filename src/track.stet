@@ -15,8 +15,8 @@ pub type Status = tentative | confirmed | coasting
 // What a track has had from one radar.
 type Contact {
   latest: Plot,
-  sweeps: Int = 1,  // how many have given it a plot
-  credit: Int = 1,  // how many missed sweeps in a row end the contact
+  sweeps: Size = 1,  // how many have given it a plot
+  credit: Size = 1,  // how many missed sweeps in a row end the contact
 }
 
 // A sweep counts as missed once it's half a period overdue.
@@ -58,11 +58,11 @@ fn Contact.missed(self, now: Moment) -> Int {
   max((now - @latest.time - half_period) / @latest.period, 0)
 }
 
-fn Contact.renewed(self, plot: Plot) -> Contact {
-  sweeps = @sweeps + 1
-  limit = if sweeps >= sweeps_to_confirm { max_credit } else { max_early_credit }
-  credit = (@credit - @missed(plot.time) + credit_per_plot).clamp(1, limit)
-  Contact { latest: plot, sweeps, credit }
+fn Contact.renew(edit self, plot: Plot) {
+  @sweeps += 1
+  limit = if @sweeps >= sweeps_to_confirm { max_credit } else { max_early_credit }
+  @credit = (@credit - @missed(plot.time) + credit_per_plot).clamp(1, limit)
+  @latest = plot
 }
 
 pub type Track {
@@ -129,7 +129,12 @@ pub fn Track.feed(edit self, plot: Plot, measurement: Measurement) {
   claim @number == old @number and @plots == old @plots + [plot]
 
   @plots = proof_only(@plots + [plot])
-  @contacts[plot.radar] = @contacts.get(plot.radar)?.renewed(plot) else Contact { latest: plot }
+  if edit @contacts.get(plot.radar) is some(contact) {
+    contact.renew(plot)
+  } else {
+    @contacts[plot.radar] = Contact { latest: plot }
+  }
+
   @estimate = @estimate.updated(measurement)
 }
 

@@ -1,4 +1,5 @@
 // Takes plots in any order, and turns them into tracks, one short slice of time after another.
+import ./assignment { max_positions }
 import ./association { Sighting }
 import ./filter { Measurement }
 import ./inbox { Inbox, Verdict }
@@ -79,6 +80,8 @@ pub fn Tracker.restart(edit self, time: Moment) {
 
 // Works through the whole slices before `until`. How often it's called makes no difference.
 pub fn Tracker.advance(edit self, until: Moment) {
+  claim terminates
+
   // It catches up to within a slice, and doesn't run ahead.
   claim until.micros() - 250_000 < @time().micros() and @time() <= max(old @time(), until)
 
@@ -86,8 +89,9 @@ pub fn Tracker.advance(edit self, until: Moment) {
   claim before Roster.drop_lost(_, time) { time <= max(old @time(), until) }
   claim never uses Roster.clear
 
-  while @inbox.earliest() is some(time) and time.round_down(slice) + slice <= until {
+  while @inbox.earliest() is some(time) and until - time.round_down(slice) >= slice {
     invariant @time() <= max(old @time(), until)
+    decreases until.micros() - @time().micros()
 
     @close(time.round_down(slice) + slice)
   }
@@ -130,6 +134,7 @@ fn Tracker.close(edit self, end: Moment) {
 // Two aircraft that pass close by can fall on either side of a slice's end. So the `upcoming` plots
 // compete for the tracks too, though they aren't given to one until their own turn.
 fn hand_out(edit roster: Roster, radar: Radar, plots: [Plot], upcoming: [Plot]) {
+  proved require plots.size + upcoming.size <= max_positions
   proved require plots.all_distinct(plot => plot)
   proved require every plot in plots { not roster.spent.has(plot) }
   proved require every plot in plots {

@@ -89,6 +89,14 @@ test "when there's no room for more tracks, those that exist carry on" {
   expect tracker.statuses() == [(1, :confirmed)]
 }
 
+test "the tracker catches up even at the end of time" {
+  end = at(forever)
+  var tracker = Tracker(two_radars, end)
+  expect tracker.add(plot_of(0.0, 0.0, forever), end) == :accepted
+  tracker.advance(end)
+  expect tracker.statuses().is_empty()
+}
+
 type Tenths = Int where 0 <= it < 300
 type Near = Int where 0 <= it < 4
 data Echo { from_coast: Bool, time: Tenths, east: Near, north: Near }
