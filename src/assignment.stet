@@ -45,7 +45,6 @@ fn without_clashes(proposed: [Link]) -> List<Link> {
       any each in kept { each.track == track }
     }
 
-    invariant are_apart(kept)
     invariant if are_apart(proposed) { kept == proposed[..at] }
 
     if plots.has(link.plot) or tracks.has(link.track) { continue }

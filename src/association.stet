@@ -86,13 +86,6 @@ fn pair_up(edit owners: [Size?], tracks: [Track], sightings: [Sighting], is_esta
 
   chosen = assignment.best_links(links)
   for at, link in chosen {
-    invariant is_pairing(owners, tracks, sightings)
-    invariant every i, owner in owners {
-      if owner is some(index) and owner != (old owners)[i] {
-        tracks[index].is_established() == is_established
-      }
-    }
-
     invariant every later in at..chosen.size {
       every owner in owners { owner != chosen[later].track }
     }

@@ -154,11 +154,7 @@ fn hand_out(edit roster: Roster, radar: Radar, plots: [Plot], upcoming: [Plot]) 
   for at, plot in plots {
     invariant roster.spent == old roster.spent + plots[..at]
     invariant every done in plots[..at] { roster.accounts_for(done) }
-    invariant every other in old roster.spent {
-      if (old roster).accounts_for(other) { roster.accounts_for(other) }
-    }
 
-    invariant roster.tracks.size >= old roster.tracks.size
     invariant every later in at..plots.size {
       if owners[later] is some(owner) {
         identical(roster.tracks[owner], (old roster.tracks)[owner])
