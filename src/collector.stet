@@ -7,6 +7,7 @@ import ./picture { Picture, Tally }
 import ./plot
 import ./radar { Network }
 import ./tracker { Tracker }
+import ./roster
 
 const max_datagram_size = 65_536
 const refresh_interval = 250ms
@@ -54,6 +55,11 @@ pub fn Collector.run(edit self, socket: net.Socket) {
       and has_caught_up(reporter, next.time - old @max_delay)
   }
 
+  // The tracker is never asked to cut a plot's delay short.
+  claim before Tracker.advance(_, until) {
+    last Clock.now returned time and until == time - old @max_delay
+  }
+
   var previous = Clocks.now()
   while tasks.limit_waits(refresh_interval, () => @receive(socket)) and not tasks.is_canceled() {
     now = Clocks.now()
@@ -69,7 +75,7 @@ spec fn has_caught_up(tracker: Tracker, until: Moment) -> Bool {
 
 // Several small setbacks in a row can leave the tracker as far ahead as a large one does.
 fn Collector.catch_up(edit self, until: Moment, setback: Duration) {
-  claim before Tracker.restart(_, _) { setback > 2s or old @tracker.time() - until > 2s }
+  claim before roster.Roster.clear(_) { setback > 2s or old @tracker.time() - until > 2s }
   claim has_caught_up(@tracker, until)
 
   if max(setback, @tracker.time() - until) > max_setback {

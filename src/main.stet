@@ -21,7 +21,8 @@ import ./tracker { Tracker }
 claim before Tracker.new(_, _) { not Tracker.new called }
 claim before Roster.new() { not Roster.new called }
 
-// Only a clock that's set back drops every track.
+// Tracks end only in these two, whose own claims say when.
+claim never uses Roster.drop_lost except [Tracker.advance]
 claim never uses Roster.clear except [Collector.catch_up]
 
 // The board only ever gets that tracker's latest reports.
