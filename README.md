@@ -78,30 +78,56 @@ tracks, choosing the pairs that are best as a whole, and a plot that's left over
 so it trusts a near radar more than a far one, and tightens in a turn.
 
 ## What's proved
+**Plots**
 - A plot feeds at most one track, however often it's delivered. The one exception is a plot that's
-  sent again after the server's clock was set back, which drops every track.
+  sent again after the server's clock was set back by over 2 s.
+- No plot is lost. Once it's read, it's accepted unless it's late, early, a duplicate or over its
+  radar's quota. When its time comes it feeds a track or starts one, unless there are 5,000 already.
+  The same setback is the exception, since it empties the inbox.
+- The pairing gives a track at most one plot at a time, and one that it can take. The library's
+  solver isn't proved, so its answer is checked on every call, and a pair that clashed would be left
+  out.
+
+**Tracks**
 - A track never has two plots from one [sweep](#sweeps) of a radar. It's free to take any plot that's
   from a later sweep than those it has, though whether the pairing gives it that plot is only tested.
 - A track is tentative until it has plots from four sweeps of one radar, so a lone echo is never
-  confirmed.
-- A track is confirmed only if it has a fresh plot. That's judged as of `--max-delay` ago.
-- No two tracks have the same number, and the tracker never gives a number out again.
+  confirmed. From then on it's confirmed if it has a fresh plot, and coasting if it hasn't.
+- A track is dropped when it has missed the sweeps that it earned, as [NOTES.md](NOTES.md) counts
+  them. So it lasts while it has a fresh plot, and never outlasts six missed sweeps of each radar.
+  Nothing else drops one but a clock that's set back by over 2 s.
 
-These are about the tracker, up to the numbers and statuses that it reports. Reading datagrams,
-keeping one tracker for the whole exercise and writing the replies are only tested.
+**The server**
+- An exercise has one tracker. No two of its tracks have the same number, and it never gives a number
+  out again.
+- Each picture that's posted for the consoles has all of that tracker's tracks, with their numbers and
+  statuses. Those are judged as of `--max-delay` before the picture's time, less up to a quarter of a
+  second. Just after the clock is set back, they may be up to 2 s ahead of that.
+- The server's own code can't panic, short of a count running past 2⁵⁶. That doesn't cover the
+  libraries that it calls, or running out of memory or time.
+
+The proofs begin once a line has been read as a plot, and end at the picture that a reply is written
+from. Receiving and reading datagrams, noticing that the clock was set back, posting a picture four
+times a second, handing it to the consoles and writing the replies are only tested.
 
 ## What's only tested
-- **Which track a plot goes to, and the smoothing.** The tests fly 100 aircraft past one and two
-  radars that miss one in ten, and see 50 false echoes a sweep. All keep their tracks on straight
-  paths, and when they cross at 30° or more. At least 99 do through turns of 3° a second. On straight
-  paths the mean errors are under 120 m and 1.2°.
+- **Which track a plot goes to, and the smoothing.** The tests fly 100 aircraft past radars that miss
+  one in ten and see 50 false echoes a sweep, and check each aircraft's number every second. With a
+  1 s, 2.5 s or 4 s radar, or a 4 s and a 6 s one together, all keep their tracks on straight paths at
+  240 and 500 m/s, and when they cross at 30°, 90° or 180°. At least 99 do through turns of 3° a
+  second. On straight paths at 240 m/s the mean errors are under 120 m and 1.2°.
+  **A slower radar by itself keeps fewer:** about 90 straight flights at 12 s, and under half at 60 s,
+  even with few false echoes.
 - **That a lone aircraft has one track, which doesn't coast,** if it's seen on every pass. The test
-  draws periods, offsets and straight flights at up to 450 m/s, on every side of the radar. Within
-  two periods' flight of the radar there are exceptions, which [NOTES.md](NOTES.md) lists.
-- **When a track is dropped.**
-- **That no input stops the server,** on generated input and on the largest flood that it takes in.
-  That the pairing offers a track only a plot that it can take is checked on every call.
+  draws periods, offsets and straight flights at up to 500 m/s, on every side of the radar, with
+  errors in range and bearing of up to 1.1 standard deviations. With errors of their full size, up to
+  3 flights in 1,000 get a second track at 250 m/s. At 500 m/s up to 10 do, or 20 with a coarse radar.
+  Within two periods' flight of the radar there are more exceptions, which [NOTES.md](NOTES.md) lists.
+- **That no input stops the server in a library, or by its size,** on generated input and on the
+  largest flood that it takes in.
+- **When a console is disconnected.**
 
 Like a real tracker, it can be fooled. Plots have no height, so aircraft that cross at a shallow angle
-can swap tracks. False echoes that happen to line up can confirm one: about three times an hour for a
-radar like those in the tests, but three times a minute with four times the echoes.
+can swap tracks. False echoes that happen to line up can confirm one: about four times an hour for the
+4 s radar in the tests, but three times a minute with four times the echoes, and more often with a
+slower radar.

@@ -7,7 +7,7 @@ import ./picture { Picture, Tally }
 import ./plot
 import ./radar { Network }
 import ./tracker { Tracker }
-import ./roster
+import ./roster { Roster }
 
 const max_datagram_size = 65_536
 const refresh_interval = 250ms
@@ -75,7 +75,8 @@ spec fn has_caught_up(tracker: Tracker, until: Moment) -> Bool {
 
 // Several small setbacks in a row can leave the tracker as far ahead as a large one does.
 fn Collector.catch_up(edit self, until: Moment, setback: Duration) {
-  claim before roster.Roster.clear(_) { setback > 2s or old @tracker.time() - until > 2s }
+  // Every track is dropped only if the clock was set back by over 2 s.
+  claim before Roster.clear(_) { setback > 2s or old @tracker.time() - until > 2s }
   claim has_caught_up(@tracker, until)
 
   if max(setback, @tracker.time() - until) > max_setback {
