@@ -103,8 +103,8 @@ so it trusts a near radar more than a far one, and tightens in a turn.
 - Each picture that's posted for the consoles has all of that tracker's tracks, with their numbers and
   statuses. Those are judged as of `--max-delay` before the picture's time, less up to a quarter of a
   second. Just after the clock is set back, they may be up to 2 s ahead of that.
-- The server's own code can't panic, short of a count running past 2⁵⁶. That doesn't cover the
-  libraries that it calls, or running out of memory or time.
+- No index, sum or conversion in the server's own code can fail, short of a count running past 2⁵⁶.
+  That doesn't cover the libraries that it calls, or running out of memory or time.
 
 The proofs begin once a line has been read as a plot, and end at the picture that a reply is written
 from. Receiving and reading datagrams, noticing that the clock was set back, posting a picture four
