@@ -245,6 +245,27 @@ test "an echo that's split across north gives two tentative tracks, which fade" 
   expect film.at(12s).is_empty()
 }
 
+// The far radar's bearings are 0.15° off, which is its usual error, and 800 m at that range.
+test "an aircraft keeps its track when it flies from a far radar's cover into a quick one's" {
+  radars = """
+    \{"radars": [
+      \{"name": "far", "east": -280000, "north": 0, "period": 12},
+      \{"name": "field", "east": 0, "north": 0, "period": 1}
+    ]}
+    """
+  with_server(radars, () => {
+    departure = Clock.now()
+    for second in 0..=58 {
+      wait(departure + second * 1s - Clock.now())
+      east = 20_000 + 200 * second
+      if second % 12 == 0 { send_datagram("far {stamp()} {280_000 + east} 90.15") }
+      if second > 50 { send_datagram("field {stamp()} {east} 90") }
+    }
+
+    expect poll().map(line => number_and_status(line)) == ["1 confirmed"]
+  })
+}
+
 test "several radars and consoles can act at once" {
   with_server(() => {
     lines = ["hill {stamp()} 30000 90", "coast {stamp()} 30000 270", "hill {stamp()} 30000 90"]
