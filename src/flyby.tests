@@ -1,4 +1,4 @@
-// Flies a lone aircraft past a radar that sees it on every pass. Each plot is dated when the beam
+// Flies a lone aircraft past radars that see it on every pass. Each plot is dated when the beam
 // met the aircraft, so plots come sooner than a period apart if it flies against the beam.
 import random
 import ./geometry { Vector }
@@ -60,8 +60,8 @@ fn Flight.meeting(self, period: Duration, pass: Int) -> Duration {
 }
 
 // An error in a bearing moves the plot's time too, since the radar reads both from its beam.
-fn Flight.plots(self, network: Network, errors: [Error]) -> List<Plot> {
-  radar = network.radars[0]
+fn Flight.plots(self, network: Network, errors: [Error], index: Size = 0) -> List<Plot> {
+  radar = network.radars[index]
   List.filled_by(passes, i => {
     time = @meeting(radar.period, i - passes / 2)
     position = @position(time)
@@ -71,7 +71,7 @@ fn Flight.plots(self, network: Network, errors: [Error]) -> List<Plot> {
       else panic("it's under a period")
     dated = at(radar.sweep_offset + time + delay).round_down(1ms)
     bearing = (position.bearing() + degrees).floor_mod(360.0)
-    Plot.of(network, 0, dated, range, bearing) else panic("out of bounds")
+    Plot.of(network, index, dated, range, bearing) else panic("out of bounds")
   })
 }
 
@@ -102,7 +102,8 @@ fn expect_one_track(network: Network, plots: [Plot]) {
     }
 
     tracker.advance(now)
-    status: Status = if seen < 4 { :tentative } else { :confirmed }
+    sweeps = plots[..seen].group_by(plot => plot.radar)
+    status: Status = if sweeps.all((_, each) => each.size < 4) { :tentative } else { :confirmed }
     expect tracker.reports(now).map(report => (report.number, report.status)) == [(1, status)]
   }
 }
@@ -118,6 +119,50 @@ test "a lone aircraft has one track that never coasts, on any side of any radar"
     path = Flight { ..flight, bearing: side }
     plots = path.plots(network, errors.map(((range, bearing)) => Error { range, bearing }))
     if not (has_mistaken_pass(plots) and path.is_near(network)) { expect_one_track(network, plots) }
+  }
+}
+
+// A radar that has the shared origin at this range and bearing, and the errors of its plots.
+data Watcher {
+  period: PeriodMs,
+  range: Meters,
+  bearing: Degrees,
+  errors: [(SmallError, SmallError); passes],
+}
+
+fn Watcher.radar(self, name: Str) -> Radar {
+  site = Vector.toward(F64(@bearing)).times(-F64(@range))
+  Radar { name, east: site.east, north: site.north, period: @period * 1ms }
+}
+
+// Each radar's passes are around the moment when the aircraft is at the origin. So the quicker
+// radar picks it up later, and hands it back.
+fn expect_handover(watchers: [Watcher; 2], heading: Degrees, speed: Speed) {
+  network = Network { radars: [watchers[0].radar("hill"), watchers[1].radar("coast")] }
+  var plots = List<Plot>()
+  for index, watcher in watchers {
+    path = Flight { range: watcher.range, bearing: watcher.bearing, heading, speed }
+    errors = watcher.errors.map(((range, bearing)) => Error { range, bearing })
+    own = path.plots(network, errors, index)
+    if has_mistaken_pass(own) and path.is_near(lone_radar(watcher.period * 1ms)) { return }
+    plots.extend(own)
+  }
+
+  expect_one_track(network, plots.sorted_by(plot => plot.time))
+}
+
+type CruisingSpeed = Int where 0 <= it <= 250
+
+test "a lone aircraft has one track that never coasts, as it passes between any two radars" (
+  first: Watcher,
+  second: Watcher,
+  heading: Degrees,
+  speed: CruisingSpeed,
+) {
+  far = Watcher { ..first, range: 300_000 }
+  near_and_quick = Watcher { ..second, range: 20_000, period: 1000 }
+  for watchers in [[first, second], [far, near_and_quick]] {
+    expect_handover(watchers, heading, speed)
   }
 }
 
