@@ -67,6 +67,11 @@ pub fn Measurement.new(radar: Radar, plot: Plot) -> Measurement {
   }
 }
 
+// Where the wide gate stops growing, for a track that lives on such plots.
+fn Measurement.max_variance(self) -> F64 {
+  (max_spread * @period.float_seconds()).powi(2) + @across_variance
+}
+
 // The variances are the same for both axes.
 pub type Estimate {
   time: Moment,
@@ -76,10 +81,16 @@ pub type Estimate {
   position_variance: F64,
   covariance: F64 = 0.0,
   velocity_variance: F64 = initial_speed_error.powi(2),
+  max_variance: F64,  // the last plot's
 }
 
 pub fn Estimate.new(first: Measurement) -> Estimate {
-  Estimate { time: first.time, position: first.position, position_variance: first.across_variance }
+  Estimate {
+    time: first.time,
+    position: first.position,
+    position_variance: first.across_variance,
+    max_variance: first.max_variance(),
+  }
 }
 
 // The time may be a little in the past, since two radars' plots of one moment come in either order.
@@ -109,6 +120,17 @@ fn agility_for(drift: Vector) -> F64 {
 
 fn Estimate.agility_in(self, gate: Gate) -> F64 { max(agility_for(@drift), gate.min_agility) }
 
+// Where a gate looks for a plot that has this `max_variance`. The last plot's counts if it's
+// larger, so that a quick, near radar can pick up what a slow, far one has been following.
+fn Estimate.expected(self, time: Moment, gate: Gate, max_variance: F64) -> Estimate {
+  var prior = @predicted(time, @agility_in(gate))
+  if gate is :wide {
+    prior.position_variance = min(prior.position_variance, max(max_variance, @max_variance))
+  }
+
+  prior
+}
+
 // How far a plot is from this position, in standard deviations.
 fn Estimate.surprise(self, measurement: Measurement) -> Vector {
   residual = measurement.position.minus(@position)
@@ -136,6 +158,7 @@ pub fn Estimate.updated(self, measurement: Measurement) -> Estimate {
     position_variance: (1.0 - alpha) * prior.position_variance,
     covariance: (1.0 - alpha) * prior.covariance,
     velocity_variance: prior.velocity_variance - beta_per_second * prior.covariance,
+    max_variance: measurement.max_variance(),
   }
 }
 
@@ -155,13 +178,7 @@ fn Estimate.could_fly_to(self, measurement: Measurement) -> Bool {
 // Says how badly a plot fits, as twice its negative log likelihood, or none if it's outside the
 // gate. So of two tracks that are equally near, it favors the one that's surer of its position.
 pub fn Estimate.misfit(self, measurement: Measurement, gate: Gate) -> F64? {
-  var prior = @predicted(measurement.time, @agility_in(gate))
-  if gate is :wide {
-    spread = max_spread * measurement.period.float_seconds()
-    prior.position_variance =
-      min(prior.position_variance, spread.powi(2) + measurement.across_variance)
-  }
-
+  prior = @expected(measurement.time, gate, measurement.max_variance())
   surprise = prior.surprise(measurement)
   if surprise.length() > gate_size and not (@is_new() and @could_fly_to(measurement)) {
     return none
