@@ -44,6 +44,16 @@ test "two radars feed one track" {
   expect tracked(plots, 25s).statuses() == [(1, :confirmed)]
 }
 
+// Its first two ranges from the hill are each off by under two standard deviations.
+test "a new track follows 500 m/s, even if a second radar saw it just after the first" {
+  plots = [
+    plot_of(19_910.0, 0.0, 0s),
+    plot_of(20_050.0, 0.0, 100ms, coast),
+    plot_of(22_090.0, 0.0, 4s),
+  ]
+  expect tracked(plots, 5s).statuses() == [(1, :tentative)]
+}
+
 test "a lone echo stays tentative and fades, even if it's split and both radars see it" {
   plots = [3.98s, 3.99s, 4s, 4.01s].flat_map(time => {
     [hill, coast].map(radar => plot_of(9000.0, 9000.0, time, radar))
