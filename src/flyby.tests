@@ -151,18 +151,18 @@ fn expect_handover(watchers: [Watcher; 2], heading: Degrees, speed: Speed) {
   expect_one_track(network, plots.sorted_by(plot => plot.time))
 }
 
-type CruisingSpeed = Int where 0 <= it <= 250
-
 test "a lone aircraft has one track that never coasts, as it passes between any two radars" (
   first: Watcher,
   second: Watcher,
   heading: Degrees,
-  speed: CruisingSpeed,
+  speed: Speed,
 ) {
   far = Watcher { ..first, range: 300_000 }
   near_and_quick = Watcher { ..second, range: 20_000, period: 1000 }
-  for watchers in [[first, second], [far, near_and_quick]] {
+  beside_first = Watcher { ..first, errors: second.errors }
+  for watchers in [[first, second], [far, near_and_quick], [first, beside_first]] {
     expect_handover(watchers, heading, speed)
+    expect_handover(watchers, heading, 500)
   }
 }
 
