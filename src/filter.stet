@@ -24,10 +24,12 @@ const agility_per_drift = 60.0
 // A plot fits if it's within this many standard deviations of the prediction.
 const gate_size = 4.0
 
-// A track's second plot has no prediction to be near. So it also fits if the aircraft could have
-// flown there at this speed, in m/s, with each of the two plots off by two standard deviations.
+// A new track takes its aircraft to be at rest, so its first predictions fall short. A plot also
+// fits if a speed of up to this many m/s explains that, with the track and the plot each off by two
+// standard deviations.
 const max_speed = 500.0
-const first_gate_size = 2.0 * 2.0.sqrt()
+const lag_margin = 2.0 * 2.0.sqrt()
+const quarter_circle = [(1.0, 0.0), (0.96, 0.28), (0.8, 0.6), (0.6, 0.8), (0.28, 0.96), (0.0, 1.0)]
 
 // A gate allows for a turn that began after the last plot. The narrow one is for a track that may
 // be made of false echoes, and the wide one for an aircraft that mustn't be lost.
@@ -82,6 +84,10 @@ pub type Estimate {
   covariance: F64 = 0.0,
   velocity_variance: F64 = initial_speed_error.powi(2),
   max_variance: F64,  // the last plot's
+
+  // What's left of the first guess, that the aircraft is at rest. Both fade with each plot.
+  position_lag: F64 = 0.0,  // in seconds of flight
+  velocity_lag: F64 = 1.0,  // as a share of the true velocity
 }
 
 pub fn Estimate.new(first: Measurement) -> Estimate {
@@ -109,6 +115,7 @@ fn Estimate.predicted(self, time: Moment, agility: F64) -> Estimate {
       + seconds * (2.0 * @covariance + seconds * (@velocity_variance + noise / 3.0)),
     covariance: @covariance + seconds * (@velocity_variance + noise / 2.0),
     velocity_variance: @velocity_variance + noise,
+    position_lag: @position_lag + seconds * @velocity_lag,
   }
 }
 
@@ -159,20 +166,32 @@ pub fn Estimate.updated(self, measurement: Measurement) -> Estimate {
     covariance: (1.0 - alpha) * prior.covariance,
     velocity_variance: prior.velocity_variance - beta_per_second * prior.covariance,
     max_variance: measurement.max_variance(),
+    position_lag: (1.0 - alpha) * prior.position_lag,
+    velocity_lag: prior.velocity_lag - beta_per_second * prior.position_lag,
   }
 }
 
-// Until it has plots from two moments, nothing ties its velocity to its position.
-fn Estimate.is_new(self) -> Bool { @covariance == 0.0 }
+// How far behind the fastest aircraft this position would be.
+fn Estimate.longest_lag(self) -> F64 { max_speed * @position_lag.abs() }
 
-fn Estimate.longest_flight(self, time: Moment) -> F64 {
-  max_speed * (time - @time).abs().float_seconds()
+// The prediction for a straight flight, with only the uncertainty that isn't from the first guess.
+fn Estimate.without_guess(self, time: Moment) -> Estimate {
+  var prior = @predicted(time, 0.0)
+  prior.position_variance -= (initial_speed_error * prior.position_lag).powi(2)
+  prior
 }
 
+// Errors may explain part of the distance, along the beam or across it, and the lag the rest.
 fn Estimate.could_fly_to(self, measurement: Measurement) -> Bool {
-  distance = measurement.position.minus(@position).length()
-  shortfall = distance - @longest_flight(measurement.time)
-  @surprise(measurement).length() * shortfall <= first_gate_size * distance
+  prior = @without_guess(measurement.time)
+  residual = measurement.position.minus(prior.position)
+  along_error = lag_margin * (prior.position_variance + measurement.along_variance).sqrt()
+  across_error = lag_margin * (prior.position_variance + measurement.across_variance).sqrt()
+  quarter_circle.any(((along_share, across_share)) => {
+    along = max(residual.dot(measurement.beam).abs() - along_share * along_error, 0.0)
+    across = max(residual.cross(measurement.beam).abs() - across_share * across_error, 0.0)
+    along.powi(2) + across.powi(2) <= prior.longest_lag().powi(2)
+  })
 }
 
 // Says how badly a plot fits, as twice its negative log likelihood, or none if it's outside the
@@ -180,7 +199,7 @@ fn Estimate.could_fly_to(self, measurement: Measurement) -> Bool {
 pub fn Estimate.misfit(self, measurement: Measurement, gate: Gate) -> F64? {
   prior = @expected(measurement.time, gate, measurement.max_variance())
   surprise = prior.surprise(measurement)
-  if surprise.length() > gate_size and not (@is_new() and @could_fly_to(measurement)) {
+  if surprise.length() > gate_size and not (gate is :narrow and @could_fly_to(measurement)) {
     return none
   }
 
@@ -192,16 +211,16 @@ pub fn Estimate.misfit(self, measurement: Measurement, gate: Gate) -> F64? {
 // A plot from between these times can only fit if its own reach touches this, which is far quicker
 // to test.
 pub fn Estimate.reach(self, from: Moment, to: Moment, gate: Gate) -> Disc {
-  first = @predicted(from, @agility_in(gate))
-  last = @predicted(to, @agility_in(gate))
-  error = max(first.position_variance, last.position_variance).sqrt()
-  var radius = gate_size * error + last.position.minus(first.position).length()
-  if @is_new() {
-    flight = max(@longest_flight(from), @longest_flight(to))
-    radius = max(radius, flight + first_gate_size * @position_variance.sqrt())
-  }
+  center = @position_at(from)
+  flown = @position_at(to).minus(center).length()
+  Disc { center, radius: flown + max(@gate_radius(from, gate), @gate_radius(to, gate)) }
+}
 
-  Disc { center: first.position, radius }
+fn Estimate.gate_radius(self, time: Moment, gate: Gate) -> F64 {
+  radius = gate_size * @predicted(time, @agility_in(gate)).position_variance.sqrt()
+  if gate is :wide { return radius }
+  straight = @without_guess(time)
+  max(radius, straight.longest_lag() + lag_margin * straight.position_variance.sqrt())
 }
 
 pub fn Measurement.reach(self) -> Disc {

@@ -89,7 +89,8 @@ test "a plot that fits is always within reach" {
 
 test "a second plot that fits is within reach, even if the first was from a far poorer radar" {
   first = Measurement { ..measure(plot_of(0.0, 0.0, 0s)), across_variance: each(2500.0, 1e5, 1e7) }
-  estimate = Estimate(first)
+  estimate =
+    each(Estimate(first), Estimate(first).updated(measure(plot_of(-50.0, 0.0, 200ms, coast))))
   from = each(-250ms, 1s, 4s, 12s)
   time = from + each(0ms, 500ms)
   reach = estimate.reach(at(from), at(from + 500ms), :narrow)
