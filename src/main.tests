@@ -266,6 +266,24 @@ test "an aircraft keeps its track when it flies from a far radar's cover into a 
   })
 }
 
+// The echo is 8 km from the aircraft, and the beam meets it 0.75 s sooner.
+test "a slow radar's false echo doesn't take a track just because the beam meets it first" {
+  with_server(hill_alone.replace("4", "30"), () => {
+    east = Clock.now().round_up(30s) + 7.5s
+    for sweep in 0..=6 {
+      wait(east + sweep * 30s - 750ms - Clock.now())
+      if sweep == 6 { send_datagram("hill {stamp()} 50000 81") }
+      wait(east + sweep * 30s - Clock.now())
+      send_datagram("hill {stamp()} {32_000 + 3000 * sweep} 90")
+    }
+
+    wait(2s)
+    [own, echo] = poll() else panic("there aren't two tracks")
+    expect own.starts_with("track 1 confirmed ") and own.ends_with(" 0 90.0 100")
+    expect echo == "track 2 tentative 49384 7822 - -"
+  })
+}
+
 test "several radars and consoles can act at once" {
   with_server(() => {
     lines = ["hill {stamp()} 30000 90", "coast {stamp()} 30000 270", "hill {stamp()} 30000 90"]
