@@ -166,6 +166,31 @@ test "a lone aircraft has one track that never coasts, as it passes between any 
   }
 }
 
+// The aircraft hovers, so its plots are exactly as predicted. The echo is a period's flight away,
+// at the drawn speed. One that's within about a standard deviation can't be told from the aircraft.
+test "a track takes its own plot over an echo that the beam meets up to a quarter turn sooner" (
+  period: PeriodMs,
+  flight: Flight,
+) {
+  network = lone_radar(period * 1ms)
+  own = Flight { ..flight, speed: 0 }.plots(network, no_errors)
+  last = own[passes - 1]
+  place = flight.position(last.period)
+  degrees = flight.swing(last.period)
+  if flight.speed < 150 or degrees.abs() >= 90.0 { return }
+  lead = Duration.from_float_seconds(last.period.float_seconds() * degrees / 360.0)
+    else panic("it's under a period")
+  echo = Plot.of(network, 0, last.time + lead, place.length(), place.bearing())
+    else panic("out of bounds")
+
+  var tracker = Tracker(network, own[0].time)
+  for plot in own + [echo] { expect tracker.add(plot, plot.time) == :accepted }
+  tracker.advance(last.time + last.period / 2)
+  [aircraft, stray] = tracker.reports(last.time) else panic("there aren't two tracks")
+  expect aircraft.position.minus(flight.position(0s)).length() < 1.0
+  expect aircraft.status == :confirmed and stray.status == :tentative
+}
+
 test "a new track follows 500 m/s, even if the errors of its first two plots add to that" {
   network = lone_radar(each(1s, 2s, 4s, 12s, 60s))
   (heading, ahead) = each((180, Error { range: 195 }), (270, Error { bearing: 195 }))
