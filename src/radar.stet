@@ -3,6 +3,7 @@ import json { Json }
 import time
 
 const max_radars = 32
+pub const max_period = 60s
 
 // No two places on Earth are further apart than this, in meters.
 const max_distance = 20_000_000.0
@@ -11,7 +12,7 @@ type Name = Text where is_name(it), "must be 1 to 32 letters, digits, dashes or 
 type Coordinate = F64 where -max_distance <= it <= max_distance
 type RangeError = F64 where 1.0 <= it <= 10_000.0
 type BearingError = F64 where 0.0 <= it <= 10.0
-pub type Period = time.Seconds where 1s <= it <= 60s, "must be 1 to 60 seconds"
+pub type Period = time.Seconds where 1s <= it <= max_period, "must be 1 to 60 seconds"
 
 pub data Radar is Json {
   name: Name,

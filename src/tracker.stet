@@ -5,11 +5,14 @@ import ./filter { Measurement }
 import ./inbox { Inbox, Verdict }
 import ./picture { TrackReport }
 import ./plot { Plot, periods_agree }
-import ./radar { Network, Radar }
+import ./radar { Network, Radar, max_period }
 import ./roster { Roster }
 
-// Two slices have to fit in half of the shortest period.
+// A slice and a quarter of a period have to fit in half of that period.
 const slice = 250ms
+
+// A plot competes again in every slice until its own, so this bounds the work of a flood.
+const max_upcoming = 128
 
 pub type Tracker {
   pub readonly network: Network,
@@ -104,7 +107,7 @@ fn Tracker.close(edit self, end: Moment) {
 
   @roster.drop_lost(end - slice)
   due = @inbox.release(end)
-  upcoming = @inbox.peek(end + slice)
+  waiting = @inbox.peek(end + max_period / 4)
   for index, radar in @network.radars {
     invariant every plot in @roster.spent {
       plot.time < old @inbox.closed_until
@@ -123,15 +126,23 @@ fn Tracker.close(edit self, end: Moment) {
 
     plots = due.filter(plot => plot.radar == index)
     if plots.is_empty() { continue }
-    hand_out(edit @roster, radar, plots, upcoming.filter(plot => plot.radar == index))
+    later = waiting.filter(plot => plot.radar == index)
+    hand_out(edit @roster, radar, plots, later.first_items(count_upcoming(later, radar, end)))
   }
 
   @roster.drop_lost(@inbox.closed_until)
 }
 
+// The beam can take seconds to cross a gate, if the radar is slow or the aircraft is near it. So
+// the plots of the next quarter turn compete, or in a crowd, at least those of the next slice.
+fn count_upcoming(later: [Plot], radar: Radar, end: Moment) -> Size {
+  in_quarter_turn = later.count(plot => plot.time < end + radar.period / 4)
+  max(min(in_quarter_turn, max_upcoming), later.count(plot => plot.time < end + slice))
+}
+
 // Gives each of a radar's plots to a track, or starts a track with it.
 //
-// Two aircraft that pass close by can fall on either side of a slice's end. So the `upcoming` plots
+// A track's own plot may come in a later slice than another that fits it. So the `upcoming` plots
 // compete for the tracks too, though they aren't given to one until their own turn.
 fn hand_out(edit roster: Roster, radar: Radar, plots: [Plot], upcoming: [Plot]) {
   proved require plots.size + upcoming.size <= max_positions

@@ -78,6 +78,12 @@ test "a false echo at the end of one slice doesn't beat the true plot at the sta
   expect tracks.size == 2
 }
 
+test "a flood competes whole only in the slice before its own" {
+  flood = List.filled_by(2000, i => polar_plot(hill, 1s, 9000.0 + F64(i), 90.0))
+  counts = [0s, 250ms, 1s].map(end => count_upcoming(flood, two_radars.radars[hill], at(end)))
+  expect counts == [0, 128, 2000]
+}
+
 test "an established track wins a plot from a nearer new one" {
   plots =
     eastbound([0, 4, 8, 12, 16]) + [plot_of(4000.0, 40_200.0, 16s), plot_of(4000.0, 40_200.0, 20s)]
