@@ -1,3 +1,4 @@
+import ./geometry { Vector }
 import ./helpers { at, coast, hill, plot_of, polar_plot, two_radars }
 import ./track { Status }
 
@@ -88,6 +89,28 @@ test "an established track wins a plot from a nearer new one" {
   plots =
     eastbound([0, 4, 8, 12, 16]) + [plot_of(4000.0, 40_200.0, 16s), plot_of(4000.0, 40_200.0, 20s)]
   expect tracked(plots, 23s).statuses() == [(1, :confirmed)]
+}
+
+// A square of 225 aircraft hovers east of a radar, which sees them on six sweeps, misses some, and
+// sees them again. Returns the numbers of the confirmed tracks.
+fn after_outage(period: Duration, spacing: F64, missed: Int) -> List<Int> {
+  network = Network { radars: [Radar { name: "hill", east: 0.0, north: 0.0, period }] }
+  var tracker = Tracker(network, at(0s))
+  for sweep in [0, 1, 2, 3, 4, 5, 6 + missed] {
+    plots = List.filled_by(225, i => {
+      place = Vector { east: F64(1 + i / 15), north: F64(i % 15 - 7) }.times(spacing)
+      Plot.of(network, hill, at(sweep * period), place.length(), place.bearing())
+        else panic("out of bounds")
+    })
+
+    tracker.run(plots, sweep * period + slice)
+  }
+
+  tracker.statuses().filter(((_, status)) => status is :confirmed).map(((number, _)) => number)
+}
+
+test "aircraft that are 5 km apart all get their tracks back after a minute's outage" {
+  expect after_outage(12s, 5000.0, 5).size == 225
 }
 
 test "when there's no room for more tracks, those that exist carry on" {
