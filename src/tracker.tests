@@ -113,6 +113,18 @@ test "aircraft that are 5 km apart all get their tracks back after a minute's ou
   expect after_outage(12s, 5000.0, 5).size == 225
 }
 
+type PeriodSeconds = Int where 1 <= it <= 60
+type Missed = Int where 0 <= it <= 5
+
+// They're spaced so that each plot has only its neighbors' tracks around it.
+test "tracks that coast far from a plot don't crowd out its own" (
+  period: PeriodSeconds,
+  missed: Missed,
+) {
+  numbers = after_outage(period * 1s, 400.0 * F64(period), missed)
+  expect numbers == List.filled_by(225, i => i + 1)
+}
+
 test "when there's no room for more tracks, those that exist carry on" {
   var tracker = tracked(eastbound([0, 4, 8, 12]), 13s)
   for batch in 0..3 {
