@@ -59,7 +59,7 @@ fn pair_up(edit owners: [Size?], tracks: [Track], sightings: [Sighting], is_esta
     }
   }
 
-  if sightings.is_empty() { return }
+  max_variance = sightings.map(each => each.measurement.max_variance()).max() else return
   from = sightings[0].plot.time
   to = sightings[sightings.size - 1].plot.time
   var rivals = List<Rival>(), links = List<Link>()
@@ -69,7 +69,8 @@ fn pair_up(edit owners: [Size?], tracks: [Track], sightings: [Sighting], is_esta
     }
 
     if track.is_established() == is_established {
-      rivals.push(Rival { track: index, reach: track.estimate.reach(from, to, track.gate()) })
+      reach = track.estimate.reach(from, to, track.gate(), max_variance)
+      rivals.push(Rival { track: index, reach })
     }
   }
 

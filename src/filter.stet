@@ -70,7 +70,7 @@ pub fn Measurement.new(radar: Radar, plot: Plot) -> Measurement {
 }
 
 // Where the wide gate stops growing, for a track that lives on such plots.
-fn Measurement.max_variance(self) -> F64 {
+pub fn Measurement.max_variance(self) -> F64 {
   (max_spread * @period.float_seconds()).powi(2) + @across_variance
 }
 
@@ -208,16 +208,17 @@ pub fn Estimate.misfit(self, measurement: Measurement, gate: Gate) -> F64? {
   surprise.dot(surprise) + (along * across).ln()
 }
 
-// A plot from between these times can only fit if its own reach touches this, which is far quicker
-// to test.
-pub fn Estimate.reach(self, from: Moment, to: Moment, gate: Gate) -> Disc {
+// A plot from between these times, with up to this `max_variance`, can only fit if its own reach
+// touches this, which is far quicker to test.
+pub fn Estimate.reach(self, from: Moment, to: Moment, gate: Gate, max_variance: F64) -> Disc {
   center = @position_at(from)
   flown = @position_at(to).minus(center).length()
-  Disc { center, radius: flown + max(@gate_radius(from, gate), @gate_radius(to, gate)) }
+  radius = max(@gate_radius(from, gate, max_variance), @gate_radius(to, gate, max_variance))
+  Disc { center, radius: flown + radius }
 }
 
-fn Estimate.gate_radius(self, time: Moment, gate: Gate) -> F64 {
-  radius = gate_size * @predicted(time, @agility_in(gate)).position_variance.sqrt()
+fn Estimate.gate_radius(self, time: Moment, gate: Gate, max_variance: F64) -> F64 {
+  radius = gate_size * @expected(time, gate, max_variance).position_variance.sqrt()
   if gate is :wide { return radius }
   straight = @without_guess(time)
   max(radius, straight.longest_lag() + lag_margin * straight.position_variance.sqrt())

@@ -78,10 +78,10 @@ test "a plot that fits is always within reach" {
   from = each(59.75s, 64s, 80s)
   time = from + each(0ms, 250ms, 500ms)
   estimate = settled()
-  reach = estimate.reach(at(from), at(from + 500ms), gate)
   for east in 0..200 {
     for north in 0..100 {
       measurement = measure(plot_of(50.0 * F64(east + 200), 50.0 * F64(north + 1550), time))
+      reach = estimate.reach(at(from), at(from + 500ms), gate, measurement.max_variance())
       expect estimate.misfit(measurement, gate) is none or reach.touches(measurement.reach())
     }
   }
@@ -93,9 +93,9 @@ test "a second plot that fits is within reach, even if the first was from a far 
     each(Estimate(first), Estimate(first).updated(measure(plot_of(-50.0, 0.0, 200ms, coast))))
   from = each(-250ms, 1s, 4s, 12s)
   time = from + each(0ms, 500ms)
-  reach = estimate.reach(at(from), at(from + 500ms), :narrow)
   for east in 0..2000 {
     measurement = measure(plot_of(10.0 * F64(east), 0.0, time))
+    reach = estimate.reach(at(from), at(from + 500ms), :narrow, measurement.max_variance())
     expect estimate.misfit(measurement, :narrow) is none or reach.touches(measurement.reach())
   }
 }
