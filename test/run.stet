@@ -1,10 +1,11 @@
-// Checks the built server on real sockets, with heavy traffic and then the largest flood that it
-// takes in.
+// Checks the built server on real sockets, with heavy traffic, a pause and then the largest flood
+// that it takes in.
 import exec
 import io
 import net
 import settings
 import tasks
+import unix
 
 const radar_count = 32
 const aircraft_count = 1000
@@ -66,6 +67,25 @@ fn check_traffic(client: Client) {
   }
 }
 
+fn signal(server: exec.Child, kind: unix.SignalKind) {
+  if Exec.signal(server, kind, false) is not :done { panic("the server wasn't signaled") }
+}
+
+// The server is held up for three seconds, as on a busy machine, while plots arrive on time.
+fn check_pause(client: Client, server: exec.Child) {
+  signal(server, :stop)
+  for sweep in 0..3 {
+    client.send([line(2, Clock.now(), 20_000 + 200 * sweep, 90.0)])
+    _ = tasks.sleep(1s)
+  }
+
+  signal(server, :cont)
+  _ = client.tracks_at(Clock.now() + 500ms)
+  if not client.ask("radars").contains("radar r2 accepted 3 duplicate 0 late 0") {
+    panic("plots that arrived during a pause were lost")
+  }
+}
+
 // Every radar fills its quota with plots of one moment. With a small `spacing` they all fit every
 // track, and with a large one each has to be compared with them all.
 fn check_flood(client: Client, spacing: Int) {
@@ -104,7 +124,8 @@ fn main() {
   :ok(plots) = Udp.connect("127.0.0.1", port) else panic("there's no socket for plots")
   client = Client { plots, console: net.connect("127.0.0.1", port) }
   check_traffic(client)
-  _ = client.tracks_at(Clock.now() + 7s)  // The aircraft's tracks are lost by then.
+  check_pause(client, server)
+  _ = client.tracks_at(Clock.now() + 4s)  // The aircraft's tracks are lost by then.
   for spacing in [1, 600] { check_flood(client, spacing) }
   if exec.stop(server, :term, 10s) is not :exited(0) { panic("the server didn't stop cleanly") }
 }
