@@ -62,11 +62,15 @@ pub fn Collector.run(edit self, socket: net.Socket) {
 
   var previous = Clocks.now()
   while tasks.limit_waits(refresh_interval, () => @receive(socket)) and not tasks.is_canceled() {
-    now = Clocks.now()
-    @catch_up(now.wall - @max_delay, now.setback_since(previous))
-    Board.post(@picture(now.wall))
-    previous = now
+    @refresh(socket, edit previous)
   }
+}
+
+fn Collector.refresh(edit self, _socket: net.Socket, edit previous: Clocks) {
+  now = Clocks.now()
+  @catch_up(now.wall - @max_delay, now.setback_since(previous))
+  Board.post(@picture(now.wall))
+  previous = now
 }
 
 spec fn has_caught_up(tracker: Tracker, until: Moment) -> Bool {
