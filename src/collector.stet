@@ -66,8 +66,9 @@ pub fn Collector.run(edit self, socket: net.Socket) {
   }
 }
 
-fn Collector.refresh(edit self, _socket: net.Socket, edit previous: Clocks) {
+fn Collector.refresh(edit self, socket: net.Socket, edit previous: Clocks) {
   now = Clocks.now()
+  @take_backlog(socket, now.wall)
   @catch_up(now.wall - @max_delay, now.setback_since(previous))
   Board.post(@picture(now.wall))
   previous = now
@@ -108,11 +109,27 @@ fn Collector.receive(edit self, socket: net.Socket) -> Bool {
   loop {
     datagram.clear()
     match Udp.receive(socket, edit datagram, max_datagram_size) {
-      :ok(_, _) => for line in datagram.split('\n') { @take_line(line, Clock.now()) }
+      :ok(_, _) => @take_datagram(datagram, Clock.now())
       :refused | :timed_out | :canceled => return true
       :closed | :malformed => return false
     }
   }
+}
+
+// If the server was held up, plots that arrived on time are still in the socket, and catching up
+// would make them late. The deadline keeps a flood from freezing the picture.
+fn Collector.take_backlog(edit self, socket: net.Socket, now: Moment) {
+  deadline = Clock.monotonic() + refresh_interval
+  var datagram = List<u8>()
+  while Clock.monotonic() < deadline
+      and Udp.receive_now(socket, edit datagram, max_datagram_size) is :ok(_, _) {
+    @take_datagram(datagram, now)
+    datagram.clear()
+  }
+}
+
+fn Collector.take_datagram(edit self, datagram: [u8], now: Moment) {
+  for line in datagram.split('\n') { @take_line(line, now) }
 }
 
 // Only the first problem of each kind is logged, so that a broken radar can't fill the log.
