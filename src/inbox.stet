@@ -94,4 +94,8 @@ pub fn Inbox.peek(self, end: Moment) -> List<Plot> {
     .sorted_by(plot => (plot.time, plot.radar, plot.bearing, plot.range))
 }
 
-pub fn Inbox.earliest(self) -> Moment? { @waiting.map(plot => plot.time).min() }
+pub fn Inbox.earliest(self) -> Moment? {
+  claim every plot in @waiting { result is some(time) and time <= plot.time }
+
+  @waiting.map(plot => plot.time).min()
+}

@@ -92,6 +92,9 @@ pub fn Tracker.advance(edit self, until: Moment) {
   claim before Roster.drop_lost(_, time) { time <= max(old @time(), until) }
   claim never uses Roster.clear
 
+  // Nor while a plot that might have saved it is still waiting.
+  claim before Roster.drop_lost(roster, time) { has_had_all(roster, old @accepted, time) }
+
   while @inbox.earliest() is some(time) and until - time.round_down(slice) >= slice {
     invariant @time() <= max(old @time(), until)
     decreases until.micros() - @time().micros()
@@ -102,8 +105,16 @@ pub fn Tracker.advance(edit self, until: Moment) {
   @close(until.round_down(slice))
 }
 
+spec fn has_had_all(roster: Roster, plots: [Plot], until: Moment) -> Bool {
+  every plot in plots { plot.time >= until or roster.spent.has(plot) }
+}
+
 fn Tracker.close(edit self, end: Moment) {
+  proved require every plot in @inbox.waiting { plot.time >= end - slice }
   claim @time() == max(old @time(), end)
+  claim before Roster.drop_lost(_, time) { time <= max(old @time(), end) }
+  claim before Roster.drop_lost(roster, time) { has_had_all(roster, old @accepted, time) }
+  claim @accepted == old @accepted
 
   @roster.drop_lost(end - slice)
   due = @inbox.release(end)

@@ -40,6 +40,11 @@ test "an aircraft that comes back after its track was lost gets a new number" {
   expect tracked(eastbound([0, 4, 8, 12, 60]), 61s).statuses() == [(2, :tentative)]
 }
 
+test "a plot saves a track that would have been lost later in the same slice" {
+  plots = [100ms, 6.099s].map(time => plot_of(9000.0, 9000.0, time))
+  expect tracked(plots, 7s).statuses() == [(1, :tentative)]
+}
+
 test "two radars feed one track" {
   plots = eastbound([0, 4, 8, 12]) + eastbound([0, 6, 12, 18, 24], coast)
   expect tracked(plots, 25s).statuses() == [(1, :confirmed)]
