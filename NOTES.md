@@ -1,11 +1,12 @@
 # Notes
 
 ## Open questions
-- **Does an exercise need a slow radar by itself?** Rule 6 then holds poorly, since a gate that allows
-  for a turn also catches false echoes and other aircraft. Of 100 straight flights, 20 at a time, 91
-  keep their tracks with a 12 s radar and 50 false echoes a sweep. With a 60 s one, 43 do if it sees
-  one false echo a sweep, and none if it sees 50. Holding the wide gate to a 6 s radar's size would
-  keep most of those, but a 12 s radar would then lose more aircraft in turns.
+- **Does an exercise need a slow radar by itself?** Rule 6 then holds poorly. A gate that allows for a
+  turn also catches false echoes and other aircraft, and a track takes one of those if its own plot is
+  missed or hasn't arrived yet. Of 100 straight flights, 20 at a time, 91 keep their tracks with a 12 s
+  radar and 50 false echoes a sweep. With a 60 s one, 46 do if it sees one false echo a sweep, and 1
+  if it sees 50. `--max-delay 16s` makes those 80 and 35. The default could grow with the slowest
+  radar's period, but every radar's turns would then show that much later.
 - **Should an aircraft keep one track when it passes very near a radar?** There, one plot for each
   sweep (rule 2) can clash with one track for a lone aircraft (rule 8), and rule 2 wins.
   - If it crosses north against the beam, and goes over 36° round the radar between two passes, they
@@ -16,7 +17,14 @@
 - **How rare must a second track be, when it comes from a radar's errors?** They have no limit, so
   rule 8 can't be absolute: a plot that's far enough off starts another track. With the default
   errors that's up to 3 in 1,000 flights of twelve sweeps at 250 m/s, and 10 at 500 m/s. Wider gates
-  for tentative tracks would about halve that, but confirm a third more false tracks.
+  for tentative tracks would cut that, but confirm more false tracks.
+- **Must tracks survive a clock that's set back?** Rules 1 and 8 assume that it isn't. After 1.9 s, an
+  aircraft at 250 m/s gets a new number if a 1 s radar follows it. After over 2 s they all do, and a
+  plot that's sent again starts a second track. The server could move its tracks back with the clock,
+  but that's only right if the simulated aircraft don't fly by that clock too.
+- **Does an exercise need a long `--max-delay`?** A radar's quota of 2,000 waiting plots doesn't grow
+  with it. At 60 s, a 4 s radar overflows above 133 plots a sweep. Nor can the delay be long enough for
+  a 60 s radar to send whole turns. Higher limits would let a flood stall the picture for longer.
 
 ## Rules that must always hold
 1. A plot feeds at most one track, even if the network delivers it twice.
@@ -39,7 +47,10 @@
 - A bad line in a datagram doesn't affect its other lines. Only the first problem of each kind is
   logged for each radar.
 - A plot that's dated up to a minute ahead is held until its time.
+- Plots that arrive while the server is held up aren't late, as far as its socket has room for them.
 - Tracks that have been confirmed get their plots before tentative ones do.
+- A track passes over a plot if a better one from the next quarter turn has already arrived. Beyond a
+  quarter of a second, only that radar's next 128 plots count.
 - A track earns the sweeps that it may miss, from each radar separately. The first plot earns one and
   each later plot two, less those missed since, up to two before that radar's fourth plot and six from
   then on. A plot always leaves it at least one. The track is dropped when it has used up what it
@@ -54,5 +65,5 @@
   A plot from before that counts as new if it's sent again. The same goes for smaller steps that
   leave the clock over 2 s behind the tracks.
 - A smaller setback drops no track. But aircraft then seem to jump ahead, and two passes may be dated
-  as one sweep, so the next plot may start another track.
+  as one sweep, so the next plot may start another track, which may take over.
 - A console is disconnected after an unknown command, a line of over 256 bytes or a minute of silence.

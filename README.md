@@ -52,6 +52,10 @@ the bearing is 0 to 360 degrees, clockwise from north.
 Plots may arrive out of order or twice, but within a second of their time. If a radar sends a whole
 turn at once, allow longer, as in `--max-delay 5s`. Tracks take up a plot only after that delay.
 
+A slow radar keeps more straight flights with a delay of a quarter of its period, since a track can
+then choose among all the plots around it. But turns show later, and no more than 2,000 of a radar's
+plots can wait at once.
+
 ## Polling
 Send one command on each line. Each reply ends with the line `end`.
 
@@ -95,7 +99,8 @@ so it trusts a near radar more than a far one, and tightens in a turn.
   confirmed. From then on it's confirmed if it has a fresh plot, and coasting if it hasn't.
 - A track is dropped when it has missed the sweeps that it earned, as [NOTES.md](NOTES.md) counts
   them. So it lasts while it has a fresh plot, and never outlasts six missed sweeps of each radar.
-  Nothing else drops one but a clock that's set back by over 2 s.
+  Every plot from before then is handed out first. Nothing else drops one but a clock that's set back
+  by over 2 s.
 
 **The server**
 - An exercise has one tracker. No two of its tracks have the same number, and it never gives a number
@@ -108,23 +113,27 @@ so it trusts a near radar more than a far one, and tightens in a turn.
 
 The proofs begin once a line has been read as a plot, and end at the picture that a reply is written
 from. Receiving and reading datagrams, noticing that the clock was set back, posting a picture four
-times a second, handing it to the consoles and writing the replies are only tested.
+times a second, handing it to the consoles and writing the replies are only tested. So is everything
+about positions, including that a track is moved by the plot that it's given.
 
 ## What's only tested
 - **Which track a plot goes to, and the smoothing.** The tests fly 100 aircraft past radars that miss
   one in ten and see 50 false echoes a sweep, and check each aircraft's number every second. With a
   1 s, 2.5 s or 4 s radar, or a 4 s and a 6 s one together, all keep their tracks on straight paths at
   240 and 500 m/s, and when they cross at 30°, 90° or 180°. At least 99 do through turns of 3° a
-  second. On straight paths at 240 m/s the mean errors are under 120 m and 1.2°.
+  second at 130 m/s, and 95 at 240 m/s. On straight paths at 240 m/s the mean errors are under 120 m
+  and 1.2°. These figures are for the tests' fixed seeds.
   **A slower radar by itself keeps fewer:** about 90 straight flights at 12 s, and under half at 60 s,
-  even with few false echoes.
+  even with few false echoes. A delay of 16 s makes that about 80.
 - **That a lone aircraft has one track, which doesn't coast,** if it's seen on every pass. The test
-  draws periods, offsets and straight flights at up to 500 m/s, on every side of the radar, with
-  errors in range and bearing of up to 1.1 standard deviations. With errors of their full size, up to
-  3 flights in 1,000 get a second track at 250 m/s. At 500 m/s up to 10 do, or 20 with a coarse radar.
+  draws periods, offsets and straight flights at up to 500 m/s, on every side of one radar or two,
+  with errors in range and bearing of up to 1.1 standard deviations. With errors of their full size,
+  within 200 km of one radar, up to 3 flights in 1,000 get a second track in twelve sweeps at 250 m/s.
+  At 500 m/s up to 10 do, or 20 with a coarse radar. Longer flights and more radars add to that.
   Within two periods' flight of the radar there are more exceptions, which [NOTES.md](NOTES.md) lists.
 - **That no input stops the server in a library, or by its size,** on generated input and on the
   largest flood that it takes in.
+- **That plots which arrive on time are accepted,** even if the server is held up.
 - **When a console is disconnected.**
 
 Like a real tracker, it can be fooled. Plots have no height, so aircraft that cross at a shallow angle

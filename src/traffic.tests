@@ -219,6 +219,10 @@ test "aircraft keep their tracks through standard turns" {
   expect score.kept >= 99 and score.position_error() < 200.0
 }
 
+test "most aircraft keep their tracks through the same turns at 240 m/s" {
+  expect score_of(each(quick_radars), seed => scattered(seed, turn_rate: 3.0)).kept >= 95
+}
+
 test "aircraft that cross at one spot don't swap tracks" {
   angle = each(30.0, 90.0, 180.0)
   score = score_of(each(quick_radars), seed => crossing(seed, angle))
