@@ -1,33 +1,7 @@
 # Notes
 
-## Open questions
-- **Does an exercise need a slow radar by itself?** Rule 6 then holds poorly. A gate that allows for a
-  turn also catches false echoes and other aircraft, and a track takes one of those if its own plot is
-  missed or hasn't arrived yet. Of 100 straight flights, 20 at a time, 91 keep their tracks with a 12 s
-  radar and 50 false echoes a sweep. With a 60 s one, 46 do if it sees one false echo a sweep, and 1
-  if it sees 50. `--max-delay 16s` makes those 80 and 35. The default could grow with the slowest
-  radar's period, but every radar's turns would then show that much later.
-- **Should an aircraft keep one track when it passes very near a radar?** There, one plot for each
-  sweep (rule 2) can clash with one track for a lone aircraft (rule 8), and rule 2 wins.
-  - If it crosses north against the beam, and goes over 36° round the radar between two passes, they
-    count as one sweep. So the second plot starts another track, and the first may coast. At 250 m/s
-    that takes a path within about 1.4 km of a 4 s radar, or 21 km of a 60 s one.
-  - If it flies right over the radar, its bearing flips, and the next pass comes after half a period
-    or one and a half. A little sooner is the same sweep, and a little later is a missed one.
-- **How rare must a second track be, when it comes from a radar's errors?** They have no limit, so
-  rule 8 can't be absolute: a plot that's far enough off starts another track. With the default
-  errors that's up to 3 in 1,000 flights of twelve sweeps at 250 m/s, and 10 at 500 m/s. Wider gates
-  for tentative tracks would cut that, but confirm more false tracks.
-- **Must tracks survive a clock that's set back?** Rules 1 and 8 assume that it isn't. After 1.9 s, an
-  aircraft at 250 m/s gets a new number if a 1 s radar follows it. After over 2 s they all do, and a
-  plot that's sent again starts a second track. The server could move its tracks back with the clock,
-  but that's only right if the simulated aircraft don't fly by that clock too.
-- **Does an exercise need a long `--max-delay`?** A radar's quota of 2,000 waiting plots doesn't grow
-  with it. At 60 s, a 4 s radar overflows above 133 plots a sweep. Nor can the delay be long enough for
-  a 60 s radar to send whole turns. Higher limits would let a flood stall the picture for longer.
-
 ## Rules that must always hold
-1. A plot feeds at most one track, even if the network delivers it twice.
+1. Within an exercise, a plot feeds at most one track, even if the network delivers it twice.
 2. A track takes at most one plot from each sweep of a radar. README.md says what a sweep is.
 3. A lone echo never becomes a confirmed track.
 4. A track number is never reused during an exercise.
@@ -36,16 +10,26 @@
    as its plots can tell it from others.
 7. Nothing that a radar or a console sends stops the server.
 8. A lone aircraft that's seen on every pass has one track, which doesn't coast, whichever side of
-   the radar it flies on.
+   the radar it flies on. There are three exceptions, whose limits README.md gives:
+   - It darts across north against the beam, so near the radar that two passes count as one sweep.
+     Rule 2 wins.
+   - It flies right over the radar, so that a pass counts as the same sweep or follows a missed one.
+   - A radar's errors put a plot outside its track's gate.
+9. Within an exercise, the clock never goes back. Setting the machine's clock doesn't move it.
+10. Throughout a freeze, every reply to `tracks` is the same, and no accepted plot is lost.
+11. If the same plots are all accepted beforehand, freezes and rates make no difference to the tracks
+    at any exercise time.
+12. Commands take effect one at a time. Once one has changed something and replied, no poll gets a
+    picture from before the change.
+13. No track or waiting plot carries over into the next exercise, whose `START` is different.
 
 ## Other rules
-- Tracks coast by the server's clock, even when every radar is silent. So an exercise can't be paused
-  or run faster than life.
+- Tracks coast by the exercise clock, even when every radar is silent.
 - Nothing is saved, so a restart, even after a crash, begins a new exercise with track 1.
 - Two plots of one radar are the same plot if they agree to the millisecond, the meter and the
   thousandth of a degree.
 - A bad line in a datagram doesn't affect its other lines. Only the first problem of each kind is
-  logged for each radar.
+  logged for each radar in an exercise.
 - A plot that's dated up to a minute ahead is held until its time.
 - Plots that arrive while the server is held up aren't late, as far as its socket has room for them.
 - Tracks that have been confirmed get their plots before tentative ones do.
@@ -61,9 +45,8 @@
 - There are at most 5,000 tracks. While there's no room, a plot can feed a track but not start one.
 - In a crowd of over 64 tracks around one plot, or 128 plots and tracks that compete, the pairing is
   only approximate.
-- If the server's clock is set back by over 2 s, every track is dropped, and the numbering carries on.
-  A plot from before that counts as new if it's sent again. The same goes for smaller steps that
-  leave the clock over 2 s behind the tracks.
-- A smaller setback drops no track. But aircraft then seem to jump ahead, and two passes may be dated
-  as one sweep, so the next plot may start another track, which may take over.
-- A console is disconnected after an unknown command, a line of over 256 bytes or a minute of silence.
+- A rate's point needs a digit on each side, so `.5` and `2.` are bad rates. Leading zeros are fine.
+- Plots that reached the server before `new` belong to the old exercise, even if they were unread.
+- `START` is always the Unix time, so a `new` in the same millisecond as the last waits for the next.
+- A console is disconnected after an unknown command, a line of over 256 bytes or a real minute of
+  silence. Any command but `rate` is unknown if more words follow it.
