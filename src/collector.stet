@@ -3,30 +3,17 @@
 import net
 import tasks
 import ./console { Board }
+import ./exercise_clock { ExerciseClock }
 import ./picture { Picture, Tally }
 import ./plot
 import ./radar { Network }
 import ./tracker { Tracker }
-import ./roster { Roster }
 
 const max_datagram_size = 65_536
 const refresh_interval = 250ms
 
-// If the clock is set back, every plot is late until it catches up. Tracks can ride out this much.
-const max_setback = 2s
-
-// Only the wall clock can be set, so the steady one shows by how much it was.
-data Clocks { wall: Moment, steady: MonotonicTime }
-
-fn Clocks.now() -> Clocks { Clocks { wall: Clock.now(), steady: Clock.monotonic() } }
-
-// The two aren't read at quite the same instant, so this is in whole milliseconds.
-fn Clocks.setback_since(self, earlier: Clocks) -> Duration {
-  ((@steady - earlier.steady) - (@wall - earlier.wall)).round_down(1ms)
-}
-
 pub type Collector {
-  start: Moment,
+  clock: ExerciseClock,
   max_delay: Duration,  // how long a plot has to arrive
   tracker: Tracker,
   tallies: List<Tally>,  // one for each radar
@@ -38,65 +25,58 @@ pub type Collector {
   claim every method {
     (old @tracker.roster.origins).is_prefix_of(@tracker.roster.origins)
   }
-  claim every method { @start == old @start and @max_delay == old @max_delay }
+  claim every method {
+    @clock.start == old @clock.start and @max_delay == old @max_delay
+  }
 
-pub fn Collector.new(take network: Network, max_delay: Duration, now: Moment) -> Collector {
+pub fn Collector.new(
+  take network: Network,
+  max_delay: Duration,
+  clock: ExerciseClock,
+) -> Collector {
   tallies = network.radars.map(radar => Tally { radar: radar.name })
-  Collector { start: now, max_delay, tracker: Tracker(network, now - max_delay), tallies }
+  Collector { clock, max_delay, tracker: Tracker(network, clock.time() - max_delay), tallies }
 }
 
 // Runs until it's canceled, or the socket fails.
 pub fn Collector.run(edit self, socket: net.Socket) {
   // Each picture is of this exercise, and its statuses are as of the delay before its time. They
-  // may lag that by under a slice, or lead it by a setback that the tracks ride out.
+  // may lag that by under a slice.
   claim before Board.post(next) {
     last Tracker.reports(reporter, _) returned _
-      and next.exercise == old @start
+      and next.exercise == old @clock.start
       and has_caught_up(reporter, next.time - old @max_delay)
   }
 
   // The tracker is never asked to cut a plot's delay short.
   claim before Tracker.advance(_, until) {
-    last Clock.now returned time and until == time - old @max_delay
+    last ExerciseClock.time returned time and until == time - old @max_delay
   }
 
-  var previous = Clocks.now()
   while tasks.limit_waits(refresh_interval, () => @receive(socket)) and not tasks.is_canceled() {
-    @refresh(socket, edit previous)
+    @catch_up(socket)
+    Board.post(@picture())
   }
-}
-
-fn Collector.refresh(edit self, socket: net.Socket, edit previous: Clocks) {
-  now = Clocks.now()
-  @take_backlog(socket, now.wall)
-  @catch_up(now.wall - @max_delay, now.setback_since(previous))
-  Board.post(@picture(now.wall))
-  previous = now
 }
 
 spec fn has_caught_up(tracker: Tracker, until: Moment) -> Bool {
-  -250ms < tracker.time() - until <= 2s
+  -250ms < tracker.time() - until <= 0s
 }
 
-// Several small setbacks in a row can leave the tracker as far ahead as a large one does.
-fn Collector.catch_up(edit self, until: Moment, setback: Duration) {
-  // Every track is dropped only if the clock was set back by over 2 s.
-  claim before Roster.clear(_) { setback > 2s or old @tracker.time() - until > 2s }
-  claim has_caught_up(@tracker, until)
+// Brings the clock and the tracks up to the present.
+fn Collector.catch_up(edit self, socket: net.Socket) {
+  claim has_caught_up(@tracker, @clock.time() - @max_delay)
 
-  if max(setback, @tracker.time() - until) > max_setback {
-    Log.line("the clock was set back, so all tracks are dropped")
-    @tracker.restart(until)
-  }
-
-  @tracker.advance(until)
+  @clock.tick(Clock.monotonic())
+  @take_backlog(socket, @clock.time())
+  @tracker.advance(@clock.time() - @max_delay)
 }
 
-pub fn Collector.picture(self, now: Moment) -> Picture {
+pub fn Collector.picture(self) -> Picture {
   Picture {
-    exercise: @start,
-    time: now,
-    tracks: @tracker.reports(now),
+    exercise: @clock.start,
+    time: @clock.time(),
+    tracks: @tracker.reports(@clock.time()),
     tallies: @tallies,
     unreadable: @unreadable,
   }
@@ -109,7 +89,10 @@ fn Collector.receive(edit self, socket: net.Socket) -> Bool {
   loop {
     datagram.clear()
     match Udp.receive(socket, edit datagram, max_datagram_size) {
-      :ok(_, _) => @take_datagram(datagram, Clock.now())
+      :ok(_, _) => {
+        @clock.tick(Clock.monotonic())
+        @take_datagram(datagram, @clock.time())
+      }
       :refused | :timed_out | :canceled => return true
       :closed | :malformed => return false
     }

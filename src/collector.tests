@@ -1,5 +1,4 @@
 import fake_net
-import ./console { Latest }
 import ./helpers { hill, two_radars }
 
 type DelayMs = Int where 1 <= it <= 60_000
@@ -14,17 +13,15 @@ test "a plot that arrives on time is accepted, however the collector is held up"
   fake_net.Network.set_faults(fake_net.no_faults)
   socket = net.listen_udp("127.0.0.1", 7000)
   :ok(radar) = Udp.connect("127.0.0.1", 7000) else panic("the radar has no socket")
-  var collector = Collector(two_radars, delay * 1ms, Clock.now()), previous = Clocks.now()
-  with Board = Latest(collector.picture(Clock.now())) {
-    for pause in pauses {
-      for _ in 0..pause {
-        time = picture.unix_time(Clock.now() - delay * 1ms + 1ms)
-        expect Udp.write(radar, "hill {time} 9000 90") is :sent
-        _ = tasks.sleep(100ms)
-      }
-
-      collector.refresh(socket, edit previous)
+  var collector = Collector(two_radars, delay * 1ms, ExerciseClock(Clock.now(), Clock.monotonic()))
+  for pause in pauses {
+    for _ in 0..pause {
+      time = picture.unix_time(Clock.now() - delay * 1ms + 1ms)
+      expect Udp.write(radar, "hill {time} 9000 90") is :sent
+      _ = tasks.sleep(100ms)
     }
+
+    collector.catch_up(socket)
   }
 
   expect tasks.limit_waits(1s, () => collector.receive(socket))

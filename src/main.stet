@@ -13,6 +13,7 @@ import tasks
 import server/listener
 import ./collector { Collector }
 import ./console { Board, Latest }
+import ./exercise_clock { ExerciseClock }
 import ./radar { Network }
 import ./roster { Roster }
 import ./tracker { Tracker }
@@ -21,9 +22,8 @@ import ./tracker { Tracker }
 claim before Tracker.new(_, _) { not Tracker.new called }
 claim before Roster.new() { not Roster.new called }
 
-// Tracks end only in these two, whose own claims say when.
+// Tracks end only here, and its own claims say when.
 claim never uses Roster.drop_lost except [Tracker.advance]
-claim never uses Roster.clear except [Collector.catch_up]
 
 // The board only ever gets that tracker's latest reports.
 claim before Latest.new(first) {
@@ -48,8 +48,8 @@ fn main() {
   network = settings.json_file<Network>(radars.path())
   _serving = serving.begin()
   socket = net.listen_udp(plots.host, plots.port)
-  var collector = Collector.new(network, max_delay, Clock.now())
-  with Board = Latest.new(collector.picture(Clock.now())) {
+  var collector = Collector.new(network, max_delay, ExerciseClock(Clock.now(), Clock.monotonic()))
+  with Board = Latest.new(collector.picture()) {
     tasks.cancel_when(() => collect(edit collector, socket), () => serve_consoles(listen))
   }
 }

@@ -302,80 +302,41 @@ test "several radars and consoles can act at once" {
   })
 }
 
-test "tracking carries on with new numbers after the clock jumps either way" {
-  with_server(() => {
-    fly_east(4)
-    move_clock(each(-1h, 1h))
-    wait(1s)
-    expect poll().is_empty()
-    fly_east(1)
-    expect poll() == ["track 2 tentative 20000 0 - -"]
-  })
+fn parse_time(word: Str?) -> Moment {
+  Moment.from_ms(word?.replace(".", "").to_int() else panic("that isn't a time"))
 }
 
-// The hill's antenna turns steadily, and first meets an aircraft `phase` into a turn. The clock is
-// set back after its sixth pass, whose plot is then sent again. Returns each change in what a
-// console saw.
-fn ride_out(setback: Duration, phase: Duration) -> List<Text> {
-  var views = List<Text>()
+fn time_in(reply: Str) -> Moment { parse_time(reply.words().get(3)) }
+
+// The hill's antenna turns steadily, and first meets an aircraft `phase` into a turn. From its
+// sixth pass on, the machine's clock is moved after each pass, whose plot is then sent again.
+test "setting the machine's clock moves neither the exercise's time nor its tracks" {
+  moves = each([-1.9s, -1h, 2h], [-1ms, -1s, -2s], [1h, -2.002s, -2.3s])
+  phase = each(100ms, 3s)
   with_server(() => {
     wait(Clock.now().round_up(4s) + phase - Clock.now())
-    departure = Clock.monotonic()
-    var echo = ""
+    (departure, steady) = (Clock.now(), Clock.monotonic())
+    var echo = "", views = List<Text>()
     for time in poll_times(0s, 39s) {
-      wait(departure + time - Clock.monotonic())
+      wait(steady + time - Clock.monotonic())
       if time % 4s == 0s {
-        echo = "hill {stamp()} {20_000 + 200 * time.seconds()} {phase * 360 / 4s}"
+        place = "{20_000 + 200 * time.seconds()} {phase * 360 / 4s}"
+        echo = "hill {picture.unix_time(departure + time)} {place}"
         send_datagram(echo)
       }
 
-      if time == 21.5s { move_clock(-setback) }
-      if time == 22s { send_datagram(echo) }
+      for i, move in moves {
+        if time == 21.5s + i * 4s { move_clock(move) }
+        if time == 22s + i * 4s { send_datagram(echo) }
+      }
+
+      expect (time_in(ask("tracks")) - (departure + time)).abs() <= 251ms
       views.push(poll().map(line => number_and_status(line)).join(", "))
     }
 
-    expect ask("radars").starts_with("radar hill accepted 10 duplicate 0 late 1 ")
-  })
-
-  views.dedup()
-  views
-}
-
-test "a track rides out a small setback of the clock, and its plots still count once" {
-  expect ride_out(each(1ms, 1s), 3s) == ["", "1 tentative", "1 confirmed"]
-}
-
-const one_plot_astray: List<Text> = [
-  "",
-  "1 tentative",
-  "1 confirmed",
-  "1 confirmed, 2 tentative",
-  "1 coasting, 2 tentative",
-  "1 confirmed, 2 tentative",
-  "1 confirmed",
-]
-
-// The next plot is about 400 m ahead of the prediction, which is outside the gate. After a full 2
-// s, the one after that comes just in time to keep the track from coasting.
-test "after a setback of up to 2 s an aircraft seems to jump, but keeps its number" {
-  expect ride_out(1.9s, 3s) == one_plot_astray
-  expect ride_out(2s, 3s)
-    == ["", "1 tentative", "1 confirmed", "1 confirmed, 2 tentative", "1 confirmed"]
-}
-
-test "if a small setback dates two passes as one sweep, the aircraft still keeps its number" {
-  expect ride_out(1s, 100ms) == one_plot_astray
-}
-
-// The two clocks agree only to within a millisecond, so a setback of 2.001 s may read as 2 s.
-test "a clock that's set back by just over 2 s drops every track, wherever it is in a slice" {
-  with_server(flags: each("", "--max-delay 1100ms", "--max-delay 1200ms"), () => {
-    fly_east(4)
-    move_clock(each(-2.002s, -2.3s))
-    wait(250ms)
-    expect poll().is_empty()
-    fly_east(1)
-    expect poll() == ["track 2 tentative 20000 0 - -"]
+    views.dedup()
+    expect views == ["", "1 tentative", "1 confirmed"]
+    expect ask("radars").starts_with("radar hill accepted 10 duplicate 0 late 3 ")
   })
 }
 
@@ -387,7 +348,7 @@ test "small setbacks in quick succession can't keep a track confirmed" {
       wait(500ms)
     }
 
-    expect poll().is_empty()
+    expect poll().map(line => number_and_status(line)) == ["1 coasting"]
   })
 }
 

@@ -24,8 +24,8 @@ pub unique type Roster {
     every plot in @crowded_out { (old @crowded_out).has(plot) or old @tracks.size == 5000 }
   }
 
-  // Only these two methods end a track, or take a plot from one.
-  claim every method except [drop_lost, clear] { carry_on(old @tracks, @tracks) }
+  // Only this method ends a track, or takes a plot from one.
+  claim every method except [drop_lost] { carry_on(old @tracks, @tracks) }
 
   // No two tracks have the same number, and a number belongs to the track that it was given to.
   claim every j in 0..@tracks.size {
@@ -110,13 +110,4 @@ pub fn Roster.drop_lost(edit self, now: Moment) {
   }
 
   @tracks.retain(track => not track.is_lost(now))
-}
-
-// Forgets every track and plot, but not which numbers have been given out.
-pub fn Roster.clear(edit self) {
-  claim @spent.size == 0
-
-  @tracks.clear()
-  @spent = proof_only([])
-  @crowded_out = proof_only([])
 }

@@ -18,7 +18,7 @@ pub type Tracker {
   pub readonly network: Network,
   inbox: Inbox,
   pub readonly roster: Roster,
-  accepted: ProofOnly<List<Plot>> = proof_only([]),  // since the last restart
+  accepted: ProofOnly<List<Plot>> = proof_only([]),
 }
   // No accepted plot is lost. It waits for its time, and is then on a live track for as long as
   // it's fresh, unless there was no room for one.
@@ -27,7 +27,7 @@ pub type Tracker {
     if plot.is_fresh(@inbox.closed_until) { @roster.accounts_for(plot) }
   }
 
-  claim every method except [restart] { (old @accepted).is_prefix_of(@accepted) }
+  claim every method { (old @accepted).is_prefix_of(@accepted) }
 
   // A track that's lost is gone.
   claim every track in @roster.tracks { not track.is_lost(@inbox.closed_until) }
@@ -74,13 +74,6 @@ pub fn Tracker.reports(self, now: Moment) -> List<TrackReport> {
   })
 }
 
-// Forgets every plot and track, and goes on from `time`. The numbering carries on.
-pub fn Tracker.restart(edit self, time: Moment) {
-  @inbox = Inbox(time.round_down(slice))
-  @roster.clear()
-  @accepted = proof_only([])
-}
-
 // Works through the whole slices before `until`. How often it's called makes no difference.
 pub fn Tracker.advance(edit self, until: Moment) {
   claim terminates
@@ -90,7 +83,6 @@ pub fn Tracker.advance(edit self, until: Moment) {
 
   // No track is dropped before its time.
   claim before Roster.drop_lost(_, time) { time <= max(old @time(), until) }
-  claim never uses Roster.clear
 
   // Nor while a plot that might have saved it is still waiting.
   claim before Roster.drop_lost(roster, time) { has_had_all(roster, old @accepted, time) }
