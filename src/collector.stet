@@ -1,9 +1,10 @@
-// Receives the radars' datagrams, and posts a new picture for the consoles several times a second.
-// It runs as one task, which owns all that it changes, so no console can see a change half made.
+// Receives the radars' datagrams and the consoles' orders, and posts a new picture several times a
+// second. One task owns all that it changes, so no console can see a change half made.
 import net
 import tasks
-import ./console { Board }
-import ./exercise_clock { ExerciseClock }
+import server/mailbox
+import ./console { Board, Orders }
+import ./exercise_clock { Adjustment, ExerciseClock }
 import ./picture { Picture, Tally }
 import ./plot
 import ./radar { Network }
@@ -53,10 +54,36 @@ pub fn Collector.run(edit self, socket: net.Socket) {
     last ExerciseClock.time returned time and until == time - old @max_delay
   }
 
-  while tasks.limit_waits(refresh_interval, () => @receive(socket)) and not tasks.is_canceled() {
+  var posted = Clock.monotonic()
+  loop {
+    due = posted + refresh_interval
+    (is_open, call) = tasks.limit_waits(due - Clock.monotonic(), () => {
+      tasks.race(() => @receive(socket), () => mailbox.receive(Orders))
+    })
+
+    if not is_open or tasks.is_canceled() { return }
+    if call is some((ticket, order)) {
+      match order {
+        :read_clock => @clock.tick(Clock.monotonic())
+        :adjust(adjustment) => @adjust(adjustment, socket)
+      }
+
+      Orders.reply(ticket, @clock)
+    }
+
+    if Clock.monotonic() < due { continue }
     @catch_up(socket)
     Board.post(@picture())
+    posted = Clock.monotonic()
   }
+}
+
+// A picture is posted at once, so that no poll after the reply gets one from before the change.
+fn Collector.adjust(edit self, adjustment: Adjustment, socket: net.Socket) {
+  if not @clock.is_changed_by(adjustment) { return @clock.tick(Clock.monotonic()) }
+  @catch_up(socket)
+  @clock.adjust(adjustment)
+  Board.post(@picture())
 }
 
 spec fn has_caught_up(tracker: Tracker, until: Moment) -> Bool {

@@ -2,6 +2,8 @@
 import net
 import tasks
 import server/listener
+import server/mailbox
+import ./exercise_clock { Adjustment, ExerciseClock }
 import ./picture { Picture }
 
 const max_line_size = 256
@@ -21,9 +23,23 @@ pub fn Latest.new(take first: Picture) -> Latest { Latest { current: Frozen.of(f
 fn Latest.post(edit self, take next: Picture) { @current = Frozen.of(next) }
 fn Latest.picture(self) -> Frozen<Picture> { @current }
 
-type Command = tracks | radars
+// The collector carries out orders one at a time, and answers each with the clock as it left it.
+pub shared port Orders = mailbox.Mailbox<Order, ExerciseClock>
 
-fn parse_command(line: [u8]) -> Command? { Command.from_name((try line.utf8()).trim()) }
+pub type Order = read_clock | adjust(Adjustment)
+
+type Command = tracks | radars | order(Order) | unknown
+
+fn parse_command(line: [u8]) -> Command {
+  match line.utf8_lossy().words().list() {
+    ["tracks"] => :tracks
+    ["radars"] => :radars
+    ["clock"] => :order(:read_clock)
+    ["freeze"] => :order(:adjust(:freeze))
+    ["resume"] => :order(:adjust(:resume))
+    else => :unknown
+  }
+}
 
 pub fn handle_connection(edit connection: listener.Connection) {
   // A list of tracks is written from the picture that was last fetched from the board.
@@ -34,12 +50,15 @@ pub fn handle_connection(edit connection: listener.Connection) {
   loop {
     connection.mark_idle()
     line = connection.read_line(max_line_size)
-
-    // A bad line closes the connection, since the client may be speaking some other protocol.
-    command = parse_command(line) else return connection.send("error unknown command\n")
-    connection.send(match command {
+    connection.send(match parse_command(line) {
       :tracks => Board.picture().tracks_reply()
       :radars => Board.picture().radars_reply()
+
+      // The call fails only if this connection or the server is ending.
+      :order(order) => mailbox.call(Orders, order).reply() catch _ { return }
+
+      // A bad line closes the connection, since the client may be speaking some other protocol.
+      :unknown => return connection.send("error unknown command\n")
     })
   }
 }

@@ -1,12 +1,19 @@
 // An exercise's own time. It begins at the Unix time, and from then on follows only the machine's
 // steady clock, which nobody can set.
+import ./picture { exercise_line }
+
+pub type Adjustment = freeze | resume
 
 pub type ExerciseClock {
   pub readonly start: Moment,  // to the millisecond
+  pub readonly is_frozen: Bool = false,
   exact_time: Moment,
   last_tick: MonotonicTime,
 }
   claim every method { @start == old @start and @time() >= old @time() }
+  claim every method {
+    if old @is_frozen { @time() == old @time() }
+  }
 
 pub fn ExerciseClock.new(unix_time: Moment, now: MonotonicTime) -> ExerciseClock {
   ExerciseClock { start: unix_time.round_down(1ms), exact_time: unix_time, last_tick: now }
@@ -17,6 +24,27 @@ pub fn ExerciseClock.time(self) -> Moment { @exact_time.round_down(1ms) }
 
 pub fn ExerciseClock.tick(edit self, now: MonotonicTime) {
   if now <= @last_tick { return }
-  @exact_time += now - @last_tick
+  if not @is_frozen { @exact_time += now - @last_tick }
   @last_tick = now
+}
+
+// It takes effect from the last tick.
+pub fn ExerciseClock.adjust(edit self, adjustment: Adjustment) {
+  claim @exact_time == old @exact_time
+
+  match adjustment {
+    :freeze => @is_frozen = true
+    :resume => @is_frozen = false
+  }
+}
+
+pub fn ExerciseClock.is_changed_by(self, adjustment: Adjustment) -> Bool {
+  var adjusted = self
+  adjusted.adjust(adjustment)
+  adjusted != self
+}
+
+pub fn ExerciseClock.reply(self) -> Text {
+  state = if @is_frozen { "frozen" } else { "running" }
+  "{exercise_line(@start, @time())}\nclock {state} rate 1.00\nend\n"
 }

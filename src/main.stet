@@ -11,8 +11,9 @@ import serving
 import settings
 import tasks
 import server/listener
+import server/mailbox
 import ./collector { Collector }
-import ./console { Board, Latest }
+import ./console { Board, Latest, Orders }
 import ./exercise_clock { ExerciseClock }
 import ./radar { Network }
 import ./roster { Roster }
@@ -49,7 +50,7 @@ fn main() {
   _serving = serving.begin()
   socket = net.listen_udp(plots.host, plots.port)
   var collector = Collector.new(network, max_delay, ExerciseClock(Clock.now(), Clock.monotonic()))
-  with Board = Latest.new(collector.picture()) {
+  with Board = Latest.new(collector.picture()), Orders = mailbox.new() {
     tasks.cancel_when(() => collect(edit collector, socket), () => serve_consoles(listen))
   }
 }

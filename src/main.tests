@@ -1,7 +1,8 @@
 // These tests run the real main on a simulated network and clock.
 import tasks
 import server/scenarios {
-  checkpoint, kill, move_clock, run_command, send_sigterm, start, udp_connect_to, wait, write_bytes,
+  checkpoint, close, kill, move_clock, run_command, send_sigterm, start, udp_connect_to, wait,
+  write_bytes,
 }
 import ./picture
 
@@ -349,6 +350,70 @@ test "small setbacks in quick succession can't keep a track confirmed" {
     }
 
     expect poll().map(line => number_and_status(line)) == ["1 coasting"]
+  })
+}
+
+// The first line of a reply.
+fn header(reply: Str) -> Text { reply.lines()[0] }
+
+fn send_from_hill(time: Moment, range: Int) {
+  send_datagram("hill {picture.unix_time(time)} {range} 90")
+}
+
+test "the clock gives the Unix time at first, and not the last picture's" {
+  with_server(() => {
+    wait(each(10ms, 1.2s))
+    last_picture = ask("tracks")
+    sent = Clock.now()
+    reply = ask("clock")
+    expect reply == "{header(reply)}\nclock running rate 1.00\nend\n"
+    expect time_in(reply) == sent.round_down(1ms) + 1ms  // The simulated network takes 1 ms.
+    expect reply.words().get(1) == last_picture.words().get(1)
+  })
+}
+
+test "a freeze outlasts its connection, and the exercise resumes from where it stopped" {
+  with_server(() => {
+    fly_east(5)
+    frozen = ask("freeze")
+    expect frozen == "{header(frozen)}\nclock frozen rate 1.00\nend\n"
+    still = ask("tracks")
+    expect header(still) == header(frozen) and still.contains("track 1 confirmed ")
+    close("console")
+
+    wait(10m)
+    expect ask("tracks") == still and ask("clock") == frozen and ask("freeze") == frozen
+    expect ask("resume") == frozen.replace("frozen", "running")
+    resumed = Clock.now()
+    wait(1s)
+    running = ask("resume")
+    expect (time_in(running) - time_in(frozen) - (Clock.now() - resumed)).abs() < 1ms
+    expect poll().map(line => number_and_status(line)) == ["1 confirmed"]
+  })
+}
+
+// Some of these are late, and some are dated before the frozen time but still within the delay.
+test "no plot changes a frozen picture, and those that are accepted are used afterward" {
+  with_server(flags: each("", "--max-delay 1ms", "--max-delay 1100ms"), () => {
+    wait(each(2s, 2.1s, 2.24s))
+    time = time_in(ask("freeze"))
+    still = ask("tracks")
+    for i in 0..40 { send_from_hill(time - 1.5s + i * 50ms, 10_000 * (i + 1)) }
+    wait(5s)
+    expect ask("tracks") == still
+
+    accepted = ask("radars").words().get(3)?.to_int() else panic("there's no count")
+    _ = ask("resume")
+    wait(3s)
+    expect 10 <= accepted < 40 and poll().size == accepted
+  })
+}
+
+test "a poll that comes right behind a freeze gets the frozen time" {
+  with_server(() => {
+    wait(1.1s)
+    lines = ask("freeze\ntracks").lines()
+    expect lines.size == 5 and lines[3] == lines[0]
   })
 }
 

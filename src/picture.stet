@@ -24,7 +24,7 @@ pub data Picture {
 }
 
 pub fn Picture.tracks_reply(self) -> Text {
-  var reply = "exercise {unix_time(@exercise)} time {unix_time(@time)}\n"
+  var reply = "{exercise_line(@exercise, @time)}\n"
   for report in @tracks { reply.add("{report.line()}\n") }
   reply + "end\n"
 }
@@ -37,6 +37,10 @@ pub fn Picture.radars_reply(self) -> Text {
   }
 
   reply + "unreadable {@unreadable}\nend\n"
+}
+
+pub fn exercise_line(start: Moment, time: Moment) -> Text {
+  "exercise {unix_time(start)} time {unix_time(time)}"
 }
 
 fn TrackReport.line(self) -> Text {
