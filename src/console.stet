@@ -28,7 +28,7 @@ pub shared port Orders = mailbox.Mailbox<Order, ExerciseClock>
 
 pub type Order = read_clock | adjust(Adjustment)
 
-type Command = tracks | radars | order(Order) | unknown
+type Command = tracks | radars | order(Order) | bad_rate | unknown
 
 fn parse_command(line: [u8]) -> Command {
   match line.utf8_lossy().words().list() {
@@ -37,6 +37,8 @@ fn parse_command(line: [u8]) -> Command {
     ["clock"] => :order(:read_clock)
     ["freeze"] => :order(:adjust(:freeze))
     ["resume"] => :order(:adjust(:resume))
+    ["rate", text] if exercise_clock.parse_rate(text) is some(rate) => :order(:adjust(:rate(rate)))
+    ["rate", ..] => :bad_rate
     else => :unknown
   }
 }
@@ -53,6 +55,7 @@ pub fn handle_connection(edit connection: listener.Connection) {
     connection.send(match parse_command(line) {
       :tracks => Board.picture().tracks_reply()
       :radars => Board.picture().radars_reply()
+      :bad_rate => "error bad rate\nend\n"
 
       // The call fails only if this connection or the server is ending.
       :order(order) => mailbox.call(Orders, order).reply() catch _ { return }

@@ -2,11 +2,26 @@
 // steady clock, which nobody can set.
 import ./picture { exercise_line }
 
-pub type Adjustment = freeze | resume
+// How many seconds of the exercise pass in each real one.
+type Hundredths = Decimal(2)
+pub type Rate = Hundredths where 0.25 <= it <= 8
+
+// A Decimal's own reader would also take a sign, an exponent or more zeros.
+pub fn parse_rate(text: Str) -> Rate? {
+  (whole, fraction) = text.cut('.')
+  if not is_digits(whole) { return none }
+  if fraction is some(digits) and not (is_digits(digits) and digits.size <= 2) { return none }
+  Rate.of(try Hundredths.read(text))
+}
+
+fn is_digits(text: Str) -> Bool { not text.is_empty() and text.bytes.all(c => c.is_digit()) }
+
+pub type Adjustment = freeze | resume | rate(Rate)
 
 pub type ExerciseClock {
   pub readonly start: Moment,  // to the millisecond
   pub readonly is_frozen: Bool = false,
+  pub readonly rate: Rate = 1,
   exact_time: Moment,
   last_tick: MonotonicTime,
 }
@@ -24,7 +39,7 @@ pub fn ExerciseClock.time(self) -> Moment { @exact_time.round_down(1ms) }
 
 pub fn ExerciseClock.tick(edit self, now: MonotonicTime) {
   if now <= @last_tick { return }
-  if not @is_frozen { @exact_time += now - @last_tick }
+  if not @is_frozen { @exact_time += (now - @last_tick) * @rate.units / 100 }
   @last_tick = now
 }
 
@@ -35,6 +50,7 @@ pub fn ExerciseClock.adjust(edit self, adjustment: Adjustment) {
   match adjustment {
     :freeze => @is_frozen = true
     :resume => @is_frozen = false
+    :rate(rate) => @rate = rate
   }
 }
 
@@ -46,5 +62,5 @@ pub fn ExerciseClock.is_changed_by(self, adjustment: Adjustment) -> Bool {
 
 pub fn ExerciseClock.reply(self) -> Text {
   state = if @is_frozen { "frozen" } else { "running" }
-  "{exercise_line(@start, @time())}\nclock {state} rate 1.00\nend\n"
+  "{exercise_line(@start, @time())}\nclock {state} rate {@rate}\nend\n"
 }

@@ -417,6 +417,91 @@ test "a poll that comes right behind a freeze gets the frozen time" {
   })
 }
 
+fn clock_reply(earlier: Str, state: Str) -> Text { "{header(earlier)}\nclock {state}\nend\n" }
+
+// Waits for this time on a clock that's running at rate 1.
+fn statuses_at(time: Moment) -> List<Text> {
+  wait(time - time_in(ask("clock")))
+  poll().map(line => number_and_status(line))
+}
+
+test "an instructor freezes an exercise, hurries through it, and talks it over" {
+  with_server(hill_alone, () => {
+    frozen = ask("freeze")
+    t = time_in(frozen)
+    for sweep in 0..4 { send_from_hill(t + 1s + sweep * 4s, 20_000 + 800 * sweep) }
+    wait(5s)
+    expect ask("radars").starts_with("radar hill accepted 4 ")
+    expect ask("tracks") == "{header(frozen)}\nend\n"
+    expect ask("clock") == frozen and ask("freeze") == frozen
+
+    expect ask("rate 4") == clock_reply(frozen, "frozen rate 4.00")
+    resumed = Clock.now()
+    expect ask("resume") == clock_reply(frozen, "running rate 4.00")
+    wait(resumed + 4s - Clock.now())
+    refrozen = ask("freeze")
+    expect (time_in(refrozen) - (t + 16s)).abs() <= 10ms
+    still = ask("tracks", "trainee")
+    east = still.words().get(7)?.to_int() else panic("there's no track")
+    expect still == "{header(refrozen)}\ntrack 1 confirmed {east} 0 90.0 200\nend\n"
+    expect (east - 23_000).abs() <= 5
+
+    for connection in ["console", "trainee"] { close(connection) }
+    wait(2m)
+    for _ in 0..2 { send_from_hill(t + 17s, 23_200) }
+    send_from_hill(t + 13s, 22_400)
+    send_from_hill(t + 90s, 30_000)
+    wait(1s)
+    expect header(ask("radars")) == "radar hill accepted 5 duplicate 1 late 1 early 1 overflow 0"
+    expect ask("tracks") == still
+
+    _ = ask("rate 1\nresume")
+    expect statuses_at(t + 22s) == ["1 confirmed"]
+    expect statuses_at(t + 26s) == ["1 coasting"]
+    expect statuses_at(t + 50s).is_empty()
+    send_from_hill(t + 51s, 20_000)
+    expect statuses_at(t + 53s) == ["2 tentative"]
+  })
+}
+
+test "a bad rate changes nothing, and leaves the connection open" {
+  with_server(() => {
+    for rest in ["", " 0", " 0.24", " 8.01", " 1.234", " -1", " 1e0", " fast", " ", " 2 2"] {
+      expect ask("rate{rest}") == "error bad rate\nend\n"
+    }
+
+    not_text = write_bytes("console", concat(["rate ", [0xff], "\n"]), 1s)
+    expect not_text.bytes() == "error bad rate\nend\n" and not not_text.is_closed()
+    expect ask("clock").ends_with("\nclock running rate 1.00\nend\n")
+    expect ask("rate 8").ends_with("\nclock running rate 8.00\nend\n")
+    expect ask("rate 0.25").ends_with("\nclock running rate 0.25\nend\n")
+  })
+}
+
+test "there are four pictures in a real second, at any rate, however often the clock is read" {
+  rate = each("0.25", "1", "2.5", "8")
+  with_server(() => {
+    _ = ask("rate {rate}")
+    end = Clock.now() + 10s
+    var times = Set<Moment>()
+    while Clock.now() < end {
+      times.add(time_in(ask("tracks\nclock\nresume\nrate {rate}")))
+    }
+
+    expect 40 <= times.size <= 41
+  })
+}
+
+test "a console's minute of silence is in real time" {
+  with_server(() => {
+    _ = ask(each("freeze", "rate 8", "rate 0.25"))
+    wait(59s)
+    expect not write_bytes("console", "", 100ms).is_closed()
+    wait(2s)
+    expect write_bytes("console", "", 100ms).is_closed()
+  })
+}
+
 test "a restart begins another exercise" {
   with_server(() => {
     fly_east(1)
@@ -430,7 +515,7 @@ test "a restart begins another exercise" {
 
 test "a bad line closes the connection" {
   with_server(() => {
-    reply = write_bytes("a", "launch\nradars\n", 1s)
+    reply = write_bytes("a", "{each("launch", "", "rate2", "freeze now")}\nradars\n", 1s)
     expect reply.bytes() == "error unknown command\n" and reply.is_closed()
     expect ask("x".repeat(300), "b") == "error line too long\n"
   })
