@@ -11,7 +11,11 @@ import ./radar { Network }
 import ./tracker { Tracker }
 
 const max_datagram_size = 65_536
-const refresh_interval = 250ms
+const refresh_interval = 250ms  // in real time
+
+// A plot isn't late, and counts toward its radar's quota, until the tracks have passed it. So at a
+// high rate they also catch up between pictures, after this much of the exercise's time.
+const catch_up_interval = 250ms
 
 pub type Collector {
   clock: ExerciseClock,
@@ -54,9 +58,9 @@ pub fn Collector.run(edit self, socket: net.Socket) {
     last ExerciseClock.time returned time and until == time - old @max_delay
   }
 
-  var posted = Clock.monotonic()
+  var posted = Clock.monotonic(), caught_up = posted
   loop {
-    due = posted + refresh_interval
+    due = min(posted + refresh_interval, caught_up + @clock.real_time_for(catch_up_interval))
     (is_open, call) = tasks.limit_waits(due - Clock.monotonic(), () => {
       tasks.race(() => @receive(socket), () => mailbox.receive(Orders))
     })
@@ -71,10 +75,13 @@ pub fn Collector.run(edit self, socket: net.Socket) {
       Orders.reply(ticket, @clock)
     }
 
-    if Clock.monotonic() < due { continue }
+    now = Clock.monotonic()
+    if now < due { continue }
     @catch_up(socket)
+    caught_up = Clock.monotonic()
+    if now < posted + refresh_interval { continue }
     Board.post(@picture())
-    posted = Clock.monotonic()
+    posted = caught_up
   }
 }
 

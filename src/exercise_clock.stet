@@ -37,6 +37,9 @@ pub fn ExerciseClock.new(unix_time: Moment, now: MonotonicTime) -> ExerciseClock
 // The time at the last tick. It's in whole milliseconds, so that a reply gives it exactly.
 pub fn ExerciseClock.time(self) -> Moment { @exact_time.round_down(1ms) }
 
+// How much real time it takes to run for this long.
+pub fn ExerciseClock.real_time_for(self, span: Duration) -> Duration { span * 100 / @rate.units }
+
 pub fn ExerciseClock.tick(edit self, now: MonotonicTime) {
   if now <= @last_tick { return }
   if not @is_frozen { @exact_time += (now - @last_tick) * @rate.units / 100 }

@@ -478,6 +478,22 @@ test "a bad rate changes nothing, and leaves the connection open" {
   })
 }
 
+test "at any rate, a plot has --max-delay on the exercise clock to arrive" {
+  (text, percent) = each(("0.25", 25), ("1.5", 150), ("8", 800))
+  with_server(() => {
+    _ = ask("rate {text}")
+    for i in 0..25 {
+      wait(i * 10ms)
+      now = time_in(ask("clock")) + 100ms * percent / 100  // `ask` returns 100 ms after the reply.
+      on_time = picture.unix_time(now - 950ms)
+      send_datagram("hill {on_time} 9000 0\nhill {picture.unix_time(now - 1.52s)} 9000 180")
+    }
+
+    wait(1s)
+    expect ask("radars").starts_with("radar hill accepted 25 duplicate 0 late 25 ")
+  })
+}
+
 test "there are four pictures in a real second, at any rate, however often the clock is read" {
   rate = each("0.25", "1", "2.5", "8")
   with_server(() => {
