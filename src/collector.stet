@@ -17,6 +17,7 @@ const refresh_interval = 250ms  // in real time
 // high rate they also catch up between pictures, after this much of the exercise's time.
 const catch_up_interval = 250ms
 
+// All that belongs to one exercise.
 pub type Collector {
   clock: ExerciseClock,
   max_delay: Duration,  // how long a plot has to arrive
@@ -43,8 +44,31 @@ pub fn Collector.new(
   Collector { clock, max_delay, tracker: Tracker(network, clock.time() - max_delay), tallies }
 }
 
-// Runs until it's canceled, or the socket fails.
-pub fn Collector.run(edit self, socket: net.Socket) {
+// Runs one exercise after another, until it's canceled or the socket fails.
+pub fn run_exercises(edit current: Collector, socket: net.Socket) {
+  while current.run(socket) is some(ticket) {
+    current = current.successor(socket) else return
+    Board.post(current.picture())
+    Orders.reply(ticket, current.clock)
+  }
+}
+
+// Returns the next exercise, or none if it's canceled. Consoles tell exercises apart by their
+// starts, so this may have to wait for the next millisecond.
+fn Collector.successor(edit self, socket: net.Socket) -> Collector? {
+  var clock = ExerciseClock(Clock.now(), Clock.monotonic())
+  while clock.start == @clock.start {
+    if tasks.sleep(1ms) is not :woke { return none }
+    clock = ExerciseClock(Clock.now(), Clock.monotonic())
+  }
+
+  @take_backlog(socket, @clock.time())  // What's still in the socket was sent to this exercise.
+  Collector(@tracker.network, @max_delay, clock)
+}
+
+// Runs until a console orders a new exercise, and returns the ticket for that order's reply.
+// Returns none if it's canceled, or the socket fails.
+fn Collector.run(edit self, socket: net.Socket) -> mailbox.Ticket? {
   // Each picture is of this exercise, and its statuses are as of the delay before its time. They
   // may lag that by under a slice.
   claim before Board.post(next) {
@@ -65,11 +89,12 @@ pub fn Collector.run(edit self, socket: net.Socket) {
       tasks.race(() => @receive(socket), () => mailbox.receive(Orders))
     })
 
-    if not is_open or tasks.is_canceled() { return }
+    if not is_open or tasks.is_canceled() { return none }
     if call is some((ticket, order)) {
       match order {
         :read_clock => @clock.tick(Clock.monotonic())
         :adjust(adjustment) => @adjust(adjustment, socket)
+        :new_exercise => return ticket
       }
 
       Orders.reply(ticket, @clock)

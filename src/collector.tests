@@ -27,3 +27,16 @@ test "a plot that arrives on time is accepted, however the collector is held up"
   expect tasks.limit_waits(1s, () => collector.receive(socket))
   expect collector.tallies[hill].count(:accepted) == pauses.sum(pause => Int(pause))
 }
+
+test "a plot that's still in the socket doesn't carry over into a new exercise" with fake_net {
+  fake_net.Network.set_faults(fake_net.no_faults)
+  socket = net.listen_udp("127.0.0.1", 7000)
+  :ok(radar) = Udp.connect("127.0.0.1", 7000) else panic("the radar has no socket")
+  var first = Collector(two_radars, 1s, ExerciseClock(Clock.now(), Clock.monotonic()))
+  expect Udp.write(radar, "hill {picture.unix_time(Clock.now() + 5s)} 9000 90") is :sent
+  _ = tasks.sleep(100ms)
+
+  var second = first.successor(socket) else panic("nothing cancels it")
+  second.catch_up(socket)
+  expect second.tallies[hill].verdicts.is_empty()
+}

@@ -26,7 +26,7 @@ fn Latest.picture(self) -> Frozen<Picture> { @current }
 // The collector carries out orders one at a time, and answers each with the clock as it left it.
 pub shared port Orders = mailbox.Mailbox<Order, ExerciseClock>
 
-pub type Order = read_clock | adjust(Adjustment)
+pub type Order = read_clock | adjust(Adjustment) | new_exercise
 
 type Command = tracks | radars | order(Order) | bad_rate | unknown
 
@@ -35,6 +35,7 @@ fn parse_command(line: [u8]) -> Command {
     ["tracks"] => :tracks
     ["radars"] => :radars
     ["clock"] => :order(:read_clock)
+    ["new"] => :order(:new_exercise)
     ["freeze"] => :order(:adjust(:freeze))
     ["resume"] => :order(:adjust(:resume))
     ["rate", text] if exercise_clock.parse_rate(text) is some(rate) => :order(:adjust(:rate(rate)))

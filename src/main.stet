@@ -49,15 +49,15 @@ fn main() {
   network = settings.json_file<Network>(radars.path())
   _serving = serving.begin()
   socket = net.listen_udp(plots.host, plots.port)
-  var collector = Collector.new(network, max_delay, ExerciseClock(Clock.now(), Clock.monotonic()))
-  with Board = Latest.new(collector.picture()), Orders = mailbox.new() {
-    tasks.cancel_when(() => collect(edit collector, socket), () => serve_consoles(listen))
+  var current = Collector.new(network, max_delay, ExerciseClock(Clock.now(), Clock.monotonic()))
+  with Board = Latest.new(current.picture()), Orders = mailbox.new() {
+    tasks.cancel_when(() => collect(edit current, socket), () => serve_consoles(listen))
   }
 }
 
 // Without plots the picture would freeze, so a failed socket ends the server.
-fn collect(edit collector: Collector, socket: net.Socket) {
-  collector.run(socket)
+fn collect(edit current: Collector, socket: net.Socket) {
+  collector.run_exercises(edit current, socket)
   if not tasks.is_canceled() {
     Log.line("the socket for plots has failed")
     tasks.quit(1)

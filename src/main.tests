@@ -518,6 +518,41 @@ test "a console's minute of silence is in real time" {
   })
 }
 
+fn start_in(reply: Str) -> Moment { parse_time(reply.words().get(1)) }
+
+test "a new exercise keeps nothing but the consoles, and begins at the Unix time" {
+  with_server(() => {
+    no_counts = ask("radars", "trainee")
+    fly_east(5)
+    _ = ask("rate 0.25")
+    frozen = ask("freeze")
+    send_from_hill(time_in(frozen) + 5s, 90_000)
+    send_datagram("nonsense")
+    wait(1s)
+    expect ask("radars").starts_with("radar hill accepted 6 duplicate 5 ")
+    move_clock(each(0s, -1h, 1h))
+
+    sent = Clock.now()
+    reply = ask("new\ntracks\nradars")
+    expect reply == clock_reply(reply, "running rate 1.00") + "{header(reply)}\nend\n{no_counts}"
+    expect start_in(reply) != start_in(frozen) and time_in(reply) == start_in(reply)
+    expect sent.round_down(1ms) <= start_in(reply) <= Clock.now() - 100ms
+    expect start_in(ask("tracks", "trainee")) == start_in(reply)
+    while Clock.now() < sent + 10s { expect poll("trainee").is_empty() }
+    expect ask("radars", "trainee") == no_counts
+
+    fly_east(1)
+    expect poll("trainee") == ["track 1 tentative 20000 0 - -"]
+  })
+}
+
+test "exercises that are ordered in one write have different starts" {
+  with_server(() => {
+    headers = ask("new\nnew\nnew").lines().filter(line => line.starts_with("exercise "))
+    expect Set.of(headers.map(line => start_in(line))).size == 3
+  })
+}
+
 test "a restart begins another exercise" {
   with_server(() => {
     fly_east(1)
