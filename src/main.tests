@@ -4,7 +4,9 @@ import server/scenarios {
   checkpoint, close, kill, move_clock, run_command, send_sigterm, start, udp_connect_to, wait,
   write_bytes,
 }
-import ./picture
+import ./exercise_clock { Adjustment }
+import ./helpers { hill, polar_plot, two_radars }
+import ./picture { Picture }
 
 with scenarios
 
@@ -550,6 +552,61 @@ test "exercises that are ordered in one write have different starts" {
   with_server(() => {
     headers = ask("new\nnew\nnew").lines().filter(line => line.starts_with("exercise "))
     expect Set.of(headers.map(line => start_in(line))).size == 3
+  })
+}
+
+test "commands that several consoles send at once take effect one at a time" {
+  with_server(() => simulate(only: [], () => {
+    starts = tasks.map_index(3, i => start_in(ask("new", "console-{i}")))
+    expect Set.of(starts).size == 3 and starts.max() == start_in(ask("tracks"))
+
+    replies = tasks.map_index(3, i => ask("rate {i + 2}\nfreeze\ntracks", "console-{i}"))
+    frozen = header(ask("clock"))
+    for i, reply in replies {
+      lines = reply.lines()
+      expect lines[1].ends_with(" rate {i + 2}.00") and lines[3] == frozen and lines[6] == frozen
+    }
+  }))
+}
+
+type RealMs = Int where 0 <= it <= 3000
+type Lesson = List<(Adjustment, RealMs)> where it.size <= 12
+type Tenths = Int where 0 <= it < 400
+type Near = Int where 0 <= it < 4
+type Echoes = List<(Tenths, Near)> where it.size <= 20
+
+// An aircraft flies east among false echoes. Each picture is compared with that of a fresh tracker,
+// which goes straight to its time.
+test "freezes and rates make no difference to the tracks" (lesson: Lesson, echoes: Echoes) {
+  with_server(() => {
+    t = time_in(ask("freeze"))
+    plots = (List.filled_by<(Tenths, Near)>(8, i => (40 * i, 0)) + echoes).map(((tenths, near)) => {
+      (time, range) = (t + tenths * 100ms, 20_000 + 20 * tenths + 200 * near)
+      send_from_hill(time, range)
+      polar_plot(hill, time - Moment.epoch(), F64(range), 90.0)
+    })
+
+    var latest = time_in(ask("resume"))
+    for (adjustment, pause) in lesson {
+      changed = time_in(ask(match adjustment {
+        :freeze => "freeze"
+        :resume => "resume"
+        :rate(rate) => "rate {rate}"
+      }))
+
+      expect changed >= latest
+      wait(pause * 1ms)
+      reply = ask("tracks")
+      time = time_in(reply)
+      latest = max(changed, time)
+
+      var tracker = Tracker(two_radars, t)
+      for plot in plots { _ = tracker.add(plot, t) }
+      tracker.advance(time - 1s)
+      tracks = tracker.reports(time)
+      plain = Picture { exercise: start_in(reply), time, tracks, tallies: [], unreadable: 0 }
+      expect reply == plain.tracks_reply()
+    }
   })
 }
 

@@ -1,5 +1,5 @@
 // Checks the built server on real sockets, with heavy traffic, a pause and then the largest flood
-// that it takes in.
+// that it takes in, at rate 1 and through a freeze.
 import exec
 import io
 import net
@@ -33,13 +33,19 @@ fn Client.send(self, lines: [Text]) {
   }
 }
 
+fn time_in(reply: Str) -> Moment {
+  Moment.from_ms(
+    reply.words().get(3)?.replace(".", "").to_int() else panic("the reply has no time")
+  )
+}
+
 // Polls until the picture is from this time or later.
 fn Client.tracks_at(self, time: Moment) -> Text {
+  deadline = Clock.monotonic() + 30s
   loop {
     reply = @ask("tracks")
-    seconds = reply.words().get(3)?.to_float() else panic("the picture has no time")
-    if seconds * 1000.0 >= F64(time.ms()) { return reply }
-    if Clock.now() > time + 30s { panic("the picture is frozen") }
+    if time_in(reply) >= time { return reply }
+    if Clock.monotonic() > deadline { panic("the picture is stuck") }
     _ = tasks.sleep(100ms)
   }
 }
@@ -88,14 +94,17 @@ fn check_pause(client: Client, server: exec.Child) {
 
 // Every radar fills its quota with plots of one moment. With a small `spacing` they all fit every
 // track, and with a large one each has to be compared with them all.
-fn check_flood(client: Client, spacing: Int) {
-  time = Clock.now() + 2s
+fn send_flood(client: Client, time: Moment, spacing: Int) {
   for radar in 0..radar_count {
     client.send(List.filled_by(max_waiting, i => {
       line(radar, time, 9000 + spacing * (40 * (i / 50) + radar), F64(spacing * (i % 50)) / 100.0)
     }))
   }
+}
 
+fn check_flood(client: Client, spacing: Int) {
+  time = Clock.now() + 2s
+  send_flood(client, time, spacing)
   count = client.tracks_at(time + 1.3s).count("track ")
   Console.print("{count} tracks, {Clock.now() - time} after the flood's time")
   if count > max_tracks { panic("the flood made too many tracks") }
@@ -104,6 +113,34 @@ fn check_flood(client: Client, spacing: Int) {
   if counts.count("overflow 0") != radar_count or not counts.contains("unreadable 0") {
     panic("the flood wasn't taken in")
   }
+}
+
+// A flood waits through a freeze, while commands keep interrupting the reading of it. Then it's
+// played at the highest rate, and a new exercise does away with it.
+fn check_frozen_flood(client: Client) {
+  time = time_in(client.ask("new")) + 2s
+  _ = client.ask("freeze")
+  still = client.ask("tracks")
+  tasks.all(
+    () => send_flood(client, time, 600),
+    () => {
+      for i in 0..200 {
+        _ = client.ask(if i % 5 == 0 { "rate {1 + i % 8}" } else { "clock" })
+      }
+    },
+  )
+
+  _ = client.ask("rate 8")
+  _ = tasks.sleep(1s)
+  if client.ask("radars").count("accepted {max_waiting} ") != radar_count {
+    panic("plots were lost during a freeze")
+  }
+
+  if client.ask("tracks") != still { panic("a frozen picture changed") }
+  _ = client.ask("resume")
+  client.send([line(0, time_in(client.tracks_at(time + 4s)) + 30s, 9000, 0.0)])
+  _ = client.ask("new")
+  if client.ask("radars").count("accepted 0 ") != radar_count { panic("a count carried over") }
 }
 
 fn main() {
@@ -127,5 +164,6 @@ fn main() {
   check_pause(client, server)
   _ = client.tracks_at(Clock.now() + 4s)  // The aircraft's tracks are lost by then.
   for spacing in [1, 600] { check_flood(client, spacing) }
+  check_frozen_flood(client)
   if exec.stop(server, :term, 10s) is not :exited(0) { panic("the server didn't stop cleanly") }
 }
