@@ -100,11 +100,10 @@ fn Collector.run(edit self, socket: net.Socket) -> mailbox.Ticket? {
       Orders.reply(ticket, @clock)
     }
 
-    now = Clock.monotonic()
-    if now < due { continue }
+    if Clock.monotonic() < due { continue }
     @catch_up(socket)
     caught_up = Clock.monotonic()
-    if now < posted + refresh_interval { continue }
+    if caught_up < posted + refresh_interval { continue }
     Board.post(@picture())
     posted = caught_up
   }
