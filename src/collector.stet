@@ -27,6 +27,10 @@ pub type Collector {
 }
   claim @tallies.size == @tracker.network.radars.size
 
+  // The clock never goes back, and the tracks never get ahead of it.
+  claim every method { @clock.time() >= old @clock.time() }
+  claim @tracker.time() <= @clock.time() - @max_delay
+
   // A number that has been given out stays given.
   claim every method {
     (old @tracker.roster.origins).is_prefix_of(@tracker.roster.origins)
@@ -40,12 +44,21 @@ pub fn Collector.new(
   max_delay: Duration,
   clock: ExerciseClock,
 ) -> Collector {
+  claim result.is_blank() and result.clock == clock
+
   tallies = network.radars.map(radar => Tally { radar: radar.name })
   Collector { clock, max_delay, tracker: Tracker(network, clock.time() - max_delay), tallies }
 }
 
+spec fn Collector.is_blank(self) -> Bool {
+  @tracker.is_blank() and @unreadable == 0 and every tally in @tallies { tally.verdicts.size == 0 }
+}
+
 // Runs one exercise after another, until it's canceled or the socket fails.
 pub fn run_exercises(edit current: Collector, socket: net.Socket) {
+  // An exercise is replaced only on a console's order.
+  claim before Collector.successor(_, _) { last Collector.run returned some(_) }
+
   while current.run(socket) is some(ticket) {
     current = current.successor(socket) else return
     Board.post(current.picture())
@@ -56,6 +69,13 @@ pub fn run_exercises(edit current: Collector, socket: net.Socket) {
 // Returns the next exercise, or none if it's canceled. Consoles tell exercises apart by their
 // starts, so this may have to wait for the next millisecond.
 fn Collector.successor(edit self, socket: net.Socket) -> Collector? {
+  claim if result is some(next) {
+    next.is_blank()
+      and next.clock.start != @clock.start
+      and not next.clock.is_frozen
+      and next.clock.rate == 1
+  }
+
   var clock = ExerciseClock(Clock.now(), Clock.monotonic())
   while clock.start == @clock.start {
     if tasks.sleep(1ms) is not :woke { return none }

@@ -20,8 +20,10 @@ import ./roster { Roster }
 import ./tracker { Tracker }
 
 // An exercise has one tracker, with one roster, and so one numbering.
-claim before Tracker.new(_, _) { not Tracker.new called }
-claim before Roster.new() { not Roster.new called }
+claim before first_exercise(_, _) { not first_exercise called }
+claim never uses Collector.new except [first_exercise, Collector.successor]
+claim never uses Tracker.new except [Collector.new]
+claim never uses Roster.new except [Tracker.new]
 
 // Tracks end only here, and its own claims say when.
 claim never uses Roster.drop_lost except [Tracker.advance]
@@ -49,13 +51,17 @@ fn main() {
   network = settings.json_file<Network>(radars.path())
   _serving = serving.begin()
   socket = net.listen_udp(plots.host, plots.port)
-  var current = Collector.new(network, max_delay, ExerciseClock(Clock.now(), Clock.monotonic()))
+  var current = first_exercise(network, max_delay)
   with Board = Latest.new(current.picture()), Orders = mailbox.new() {
     tasks.cancel_when(() => collect(edit current, socket), () => serve_consoles(listen))
   }
 }
 
-// Without plots the picture would freeze, so a failed socket ends the server.
+fn first_exercise(network: Network, max_delay: Duration) -> Collector {
+  Collector(network, max_delay, ExerciseClock(Clock.now(), Clock.monotonic()))
+}
+
+// Without plots the picture would go stale, so a failed socket ends the server.
 fn collect(edit current: Collector, socket: net.Socket) {
   collector.run_exercises(edit current, socket)
   if not tasks.is_canceled() {

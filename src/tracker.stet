@@ -45,6 +45,11 @@ pub fn Tracker.new(take network: Network, start: Moment) -> Tracker {
   Tracker { network, inbox: Inbox(start.round_down(slice)), roster: Roster() }
 }
 
+// It has no track or waiting plot, and has given out no number.
+pub spec fn Tracker.is_blank(self) -> Bool {
+  @roster.tracks.size == 0 and @inbox.waiting.size == 0 and @roster.origins.size == 0
+}
+
 // The tracks account for every plot from before this time.
 pub fn Tracker.time(self) -> Moment { @inbox.closed_until }
 
