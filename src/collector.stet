@@ -31,6 +31,15 @@ pub type Collector {
   claim every method { @clock.time() >= old @clock.time() }
   claim @tracker.time() <= @clock.time() - @max_delay
 
+  // While the clock is frozen, nothing changes that a list of tracks is made from. Only `run` can
+  // both resume the clock and go on from there.
+  claim if @clock.is_frozen { has_caught_up(@tracker, @clock.time() - @max_delay) }
+  claim every method except [run] {
+    if old @clock.is_frozen {
+      @clock.time() == old @clock.time() and @tracker.has_tracks_of(old @tracker)
+    }
+  }
+
   // A number that has been given out stays given.
   claim every method {
     (old @tracker.roster.origins).is_prefix_of(@tracker.roster.origins)
@@ -131,6 +140,10 @@ fn Collector.run(edit self, socket: net.Socket) -> mailbox.Ticket? {
 
 // A picture is posted at once, so that no poll after the reply gets one from before the change.
 fn Collector.adjust(edit self, adjustment: Adjustment, socket: net.Socket) {
+  claim if @clock.is_frozen != old @clock.is_frozen or @clock.rate != old @clock.rate {
+    last Board.post(shown) returned _ and shown.time == @clock.time()
+  }
+
   if not @clock.is_changed_by(adjustment) { return @clock.tick(Clock.monotonic()) }
   @catch_up(socket)
   @clock.adjust(adjustment)

@@ -50,6 +50,10 @@ pub spec fn Tracker.is_blank(self) -> Bool {
   @roster.tracks.size == 0 and @inbox.waiting.size == 0 and @roster.origins.size == 0
 }
 
+pub spec fn Tracker.has_tracks_of(self, other: Tracker) -> Bool {
+  @time() == other.time() and identical(@roster.tracks, other.roster.tracks)
+}
+
 // The tracks account for every plot from before this time.
 pub fn Tracker.time(self) -> Moment { @inbox.closed_until }
 
@@ -92,6 +96,10 @@ pub fn Tracker.advance(edit self, until: Moment) {
   // Nor while a plot that might have saved it is still waiting.
   claim before Roster.drop_lost(roster, time) { has_had_all(roster, old @accepted, time) }
 
+  // Nothing happens until there's a whole slice to work through.
+  claim if until - old @time() < 250ms { @has_tracks_of(old self) }
+
+  if until - @time() < slice { return }
   while @inbox.earliest() is some(time) and until - time.round_down(slice) >= slice {
     invariant @time() <= max(old @time(), until)
     decreases until.micros() - @time().micros()
