@@ -1,7 +1,8 @@
 # Training radar track builder
 
 A server that joins unlabeled plots from simulated radars into steady aircraft tracks. Radars send
-plots over UDP, and a training console polls over TCP. An exercise is one run of the server.
+plots over UDP, and a training console polls over TCP. An instructor can freeze an exercise, change
+its speed or begin another.
 
 ## Try it
     stet build
@@ -21,6 +22,24 @@ The reply looks like this:
     track 1 confirmed 23980 0 90.0 200
     end
 
+Freeze the exercise before that track is dropped, and it stays there until you resume:
+
+    echo freeze >&3; head -n 3 <&3
+    sleep 45; echo tracks >&3; head -n 3 <&3
+    echo resume >&3; head -n 3 <&3
+
+All three replies have the same time:
+
+    exercise 1799339000.120 time 1799339027.371
+    clock frozen rate 1.00
+    end
+    exercise 1799339000.120 time 1799339027.371
+    track 1 confirmed 24280 0 90.0 200
+    end
+    exercise 1799339000.120 time 1799339027.371
+    clock running rate 1.00
+    end
+
 Neither port asks who is calling, so keep both on the exercise's own network.
 
 ## The radar file
@@ -31,7 +50,7 @@ Neither port asks who is calling, so keep both on the exercise's own network.
 | `name` | up to 32 letters, digits, dashes or underscores | |
 | `east`, `north` | where it stands, in meters | |
 | `period` | how long a turn of the antenna takes, from 1 to 60 seconds | |
-| `sweep_offset` | a Unix time at which a turn begins, with the beam pointing north | 0 |
+| `sweep_offset` | a time on the exercise clock at which a turn begins, with the beam pointing north | 0 |
 | `range_error` | the standard deviation of its ranges, in meters | 50 |
 | `bearing_error` | the standard deviation of its bearings, in degrees | 0.15 |
 
@@ -45,9 +64,9 @@ A sweep is one pass of the beam over an aircraft. Two plots of one radar are fro
 Any other two are from different sweeps. One track may take both, and both count toward confirming it.
 
 ## Sending plots
-A datagram has one or more lines of `RADAR TIME RANGE BEARING`, and gets no reply. The time is Unix
-time in seconds, on the server's clock. The range is in meters along the ground, up to 1,000 km, and
-the bearing is 0 to 360 degrees, clockwise from north.
+A datagram has one or more lines of `RADAR TIME RANGE BEARING`, and gets no reply. The time is in
+seconds, on the [exercise clock](#the-exercise-clock). The range is in meters along the ground, up to
+1,000 km, and the bearing is 0 to 360 degrees, clockwise from north.
 
 Plots may arrive out of order or twice, but within a second of their time. If a radar sends a whole
 turn at once, allow longer, as in `--max-delay 5s`. Tracks take up a plot only after that delay.
@@ -61,8 +80,9 @@ Send one command on each line. Each reply ends with the line `end`.
 
 `tracks` gives `exercise START time NOW`, and then a line for each track:
 `track NUMBER STATUS EAST NORTH HEADING SPEED`. Positions are in meters, predicted for `NOW`, which
-moves on four times a second. The heading is in degrees and the speed in m/s, and both are `-` until
-a radar has seen the track twice. If `START` changes, a new exercise has begun.
+is on the exercise clock, and moves on four times in a real second. The heading is in degrees and the
+speed in m/s, and both are `-` until a radar has seen the track twice. If `START` changes, a new
+exercise has begun.
 
 | Status | Meaning |
 |-|-|
@@ -74,20 +94,69 @@ a radar has seen the track twice. If `START` changes, a new exercise has begun.
 `early` (over a minute ahead) or as `overflow` (2,000 of that radar's were already waiting). It also
 counts the `unreadable` lines. Look here first if tracks don't appear.
 
+## The exercise clock
+Each exercise has its own clock, which starts at the Unix time, running at rate 1. Setting the
+machine's clock doesn't move it. Sweeps, speeds, coasting, dropping, late and early plots and
+`--max-delay` all go by it. Any console may send these commands, which outlast its connection:
+
+| Command | What it does |
+|-|-|
+| `freeze` | Stops the clock. `tracks` shows exactly that time. Plots are still judged and counted, and those that are accepted wait |
+| `resume` | Runs it on from where it stopped |
+| `rate R` | Makes it run R seconds for each real one. A frozen clock keeps the rate for later |
+| `new` | Begins another exercise, with a new clock and `START`, no tracks, plots or counts, and numbers from 1. Consoles stay connected |
+| `clock` | Changes nothing |
+
+Each replies as `freeze` does [above](#try-it), with the clock's time when it took effect. R is 0.25
+to 8, in plain digits, with at most two after a point. Any other gets `error bad rate` and `end`.
+
+**To keep in step,** a simulator sends `clock` several times a second. The exercise's time is the
+reply's, plus the rate times the real time since then, or just the reply's if it says `frozen`. The
+simulator moves its aircraft and antennas by that time, dates its plots by it, and starts over when
+`START` changes.
+
+**A simulator that goes on dating plots by Unix time** is in step only until someone freezes the
+exercise, changes its rate or sets the machine's clock. `new` puts it back in step.
+- A freeze or a rate under 1 puts its plots ahead of the clock. They wait for their time, so the
+  picture trails the simulator, and they may overflow the quota. Over a minute ahead, they're `early`.
+- A rate over 1 soon leaves its plots behind. They're `late`, so its tracks coast and are dropped.
+
+**A high rate leaves plots less real time to arrive.** At rate 8, the default delay is an eighth of a
+real second, and a simulator has no longer than that to notice the change of rate. A longer
+`--max-delay` gives it more.
+
+## Limits
+- **Very near a radar, a lone aircraft can get a second track,** and its first may coast.
+  - If it crosses north against the beam, and goes over 36° round the radar between two passes, they
+    count as one sweep. At 250 m/s that takes a path within about 1.4 km of a 4 s radar, or 21 km of
+    a 60 s one.
+  - If it flies right over the radar, its bearing flips, and the next pass comes after half a period
+    or one and a half. A little sooner is the same sweep, and a little later is a missed one.
+- **A radar's errors can give it one too,** since a plot that's far enough off starts another track.
+  With the default errors that's up to 3 in 1,000 flights of twelve sweeps at 250 m/s, and 10 at
+  500 m/s.
+- **A slow radar by itself loses tracks,** since a gate that allows for a turn also catches false
+  echoes and other aircraft. Of 100 straight flights, 20 at a time, 91 keep their tracks with a 12 s
+  radar and 50 false echoes a sweep. With a 60 s one, 46 do if it sees one false echo a sweep, and 1
+  if it sees 50. `--max-delay 16s` makes those 80 and 35.
+- **A radar's quota of 2,000 waiting plots doesn't grow with `--max-delay`.** At the longest, 60 s, a
+  4 s radar overflows above 133 plots a sweep, and a 60 s radar still can't send whole turns.
+
 ## How it works
 Plots wait in an [inbox](src/inbox.stet), and the [tracker](src/tracker.stet) takes them in order, a
 quarter of a second at a time. It [pairs](src/association.stet) each radar's plots with predicted
 tracks, choosing the pairs that are best as a whole, and a plot that's left over starts a
 [track](src/track.stet). The [alpha-beta filter](src/filter.stet) works out its gains for each plot,
-so it trusts a near radar more than a far one, and tightens in a turn.
+so it trusts a near radar more than a far one, and tightens in a turn. One task, the
+[collector](src/collector.stet), owns all that and the [clock](src/exercise_clock.stet), and carries
+out the consoles' commands in turn.
 
 ## What's proved
 **Plots**
-- A plot feeds at most one track, however often it's delivered. The one exception is a plot that's
-  sent again after the server's clock was set back by over 2 s.
+- Within an exercise, a plot feeds at most one track, however often it's delivered.
 - No plot is lost. Once it's read, it's accepted unless it's late, early, a duplicate or over its
   radar's quota. When its time comes it feeds a track or starts one, unless there are 5,000 already.
-  The same setback is the exception, since it empties the inbox.
+  It waits through any freeze, but not beyond the end of its exercise.
 - The pairing gives a track at most one plot at a time, and one that it can take. The library's
   solver isn't proved, so its answer is checked on every call, and a pair that clashed would be left
   out.
@@ -99,22 +168,29 @@ so it trusts a near radar more than a far one, and tightens in a turn.
   confirmed. From then on it's confirmed if it has a fresh plot, and coasting if it hasn't.
 - A track is dropped when it has missed the sweeps that it earned, as [NOTES.md](NOTES.md) counts
   them. So it lasts while it has a fresh plot, and never outlasts six missed sweeps of each radar.
-  Every plot from before then is handed out first. Nothing else drops one but a clock that's set back
-  by over 2 s.
+  Every plot from before then is handed out first. Nothing else drops one but the end of the exercise.
+
+**The clock**
+- Within an exercise, the clock never goes back, and `freeze`, `resume` and `rate` don't make it jump.
+- While it's frozen, receiving plots, catching up and adjusting the clock change neither its time nor
+  anything about a track. That the replies are then the same, byte for byte, is only tested.
+- A new exercise has no tracks, waiting plots or counts, and has given out no number. Its clock is
+  running at rate 1, and its `START` differs from the one before.
 
 **The server**
 - An exercise has one tracker. No two of its tracks have the same number, and it never gives a number
   out again.
 - Each picture that's posted for the consoles has all of that tracker's tracks, with their numbers and
   statuses. Those are judged as of `--max-delay` before the picture's time, less up to a quarter of a
-  second. Just after the clock is set back, they may be up to 2 s ahead of that.
+  second.
 - No index, sum or conversion in the server's own code can fail, short of a count running past 2⁵⁶.
   That doesn't cover the libraries that it calls, or running out of memory or time.
 
 The proofs begin once a line has been read as a plot, and end at the picture that a reply is written
-from. Receiving and reading datagrams, noticing that the clock was set back, posting a picture four
-times a second, handing it to the consoles and writing the replies are only tested. So is everything
-about positions, including that a track is moved by the plot that it's given.
+from. Receiving and reading datagrams, reading commands and doing the one that was sent, how fast the
+clock runs, posting a picture four times a second, handing it to the consoles and writing the replies
+are only tested. So is everything about positions, including that a track is moved by the plot that
+it's given.
 
 ## What's only tested
 - **Which track a plot goes to, and the smoothing.** The tests fly 100 aircraft past radars that miss
@@ -134,6 +210,9 @@ about positions, including that a track is moved by the plot that it's given.
 - **That no input stops the server in a library, or by its size,** on generated input and on the
   largest flood that it takes in.
 - **That plots which arrive on time are accepted,** even if the server is held up.
+- **That freezes and rates make no difference to the tracks,** if the same plots were accepted
+  beforehand, and that setting the machine's clock makes none.
+- **That commands take effect one at a time,** and that no poll after a reply gets an older picture.
 - **When a console is disconnected.**
 
 Like a real tracker, it can be fooled. Plots have no height, so aircraft that cross at a shallow angle

@@ -75,7 +75,7 @@ fn Flight.plots(self, network: Network, errors: [Error], index: Size = 0) -> Lis
   })
 }
 
-// Near the radar, the rules can mistake what the beam did. NOTES.md has that as an open question.
+// Near the radar, the rules can mistake what the beam did. NOTES.md names these exceptions.
 // Two passes count as one sweep if the aircraft darts across north against the beam. Right
 // overhead its bearing flips, so the next pass may look like the same sweep, or like a missed one.
 fn has_mistaken_pass(plots: [Plot]) -> Bool {

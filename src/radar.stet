@@ -19,7 +19,7 @@ pub data Radar is Json {
   east: Coordinate,                    // meters from the shared origin
   north: Coordinate,                   // meters from the shared origin
   period: Period,                      // how long one turn of the antenna takes
-  sweep_offset: time.Seconds = 0s,     // a Unix time at which a turn begins
+  sweep_offset: time.Seconds = 0s,     // an exercise time at which a turn begins
   range_error: RangeError = 50.0,      // the standard deviation, in meters
   bearing_error: BearingError = 0.15,  // the standard deviation, in degrees
 }

@@ -239,8 +239,8 @@ test "a slow radar beside a quick one doesn't cost aircraft their tracks" {
   expect score.kept == 100 and score.absences == 0 and score.extra_tracks <= max_extra
 }
 
-// A slow radar's gates are wide enough to catch false echoes and other aircraft. NOTES.md has that
-// as an open question. These floors are just under what's kept today, so that it can't get worse.
+// A slow radar's gates are wide enough to catch false echoes and other aircraft. README.md gives
+// that as a limit. These floors are just under what's kept today, so that it can't get worse.
 test "a slow radar alone keeps fewer tracks" {
   (period, clutter, straight, turning, crossed) = each(
     (6s, usual_clutter, 99, 95, 94),
