@@ -629,14 +629,22 @@ test "a bad line closes the connection" {
   })
 }
 
-test "no bytes from a radar or a console disturb a track" (datagram: List<u8>, line: List<u8>) {
+test "no bytes from a radar or a console disturb a track, except `new`" (
+  datagram: List<u8>,
+  line: List<u8>,
+) {
   with_server(() => {
     fly_east(4)
     send_datagram(datagram)
     send_datagram(concat(["hill {stamp()} ", datagram]))
     _ = write_bytes("stranger", concat([line, "\n"]), 100ms)
+    _ = ask("rate 1")  // If the line set a high rate, the silent aircraft would rightly coast.
     wait(2s)
-    expect poll()[0].starts_with("track 1 confirmed ")
+    if line.split('\n').any(command => command.trim() == "new") {
+      expect poll().is_empty()
+    } else {
+      expect poll()[0].starts_with("track 1 confirmed ")
+    }
   })
 }
 
