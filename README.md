@@ -171,7 +171,7 @@ out the consoles' commands in turn.
   Every plot from before then is handed out first. Nothing else drops one but the end of the exercise.
 
 **The clock**
-- Within an exercise, the clock never goes back, and `freeze`, `resume` and `rate` don't make it jump.
+- Within an exercise, the clock never goes back.
 - While it's frozen, receiving plots, catching up and adjusting the clock change neither its time nor
   anything about a track. That the replies are then the same, byte for byte, is only tested.
 - A new exercise has no tracks, waiting plots or counts, and has given out no number. Its clock is
@@ -212,6 +212,7 @@ it's given.
 - **That plots which arrive on time are accepted,** even if the server is held up.
 - **That freezes and rates make no difference to the tracks,** if the same plots were accepted
   beforehand, and that setting the machine's clock makes none.
+- **That the clock runs at its rate,** and doesn't jump forward at `freeze`, `resume` or `rate`.
 - **That commands take effect one at a time,** and that no poll after a reply gets an older picture.
 - **When a console is disconnected.**
 
