@@ -637,10 +637,11 @@ test "no bytes from a radar or a console disturb a track, except `new`" (
     fly_east(4)
     send_datagram(datagram)
     send_datagram(concat(["hill {stamp()} ", datagram]))
-    _ = write_bytes("stranger", concat([line, "\n"]), 100ms)
+    replies = write_bytes("stranger", concat([line, "\n"]), 100ms).bytes().utf8_lossy()
+    answered = line.split('\n').list().first_items(replies.count("end\n"))
     _ = ask("rate 1")  // If the line set a high rate, the silent aircraft would rightly coast.
     wait(2s)
-    if line.split('\n').any(command => command.trim() == "new") {
+    if answered.any(command => command.trim() == "new") {
       expect poll().is_empty()
     } else {
       expect poll()[0].starts_with("track 1 confirmed ")
