@@ -1,9 +1,18 @@
 # Notes
 
+## Open questions
+The ticket for `confirm` has it confirm any tentative track. In two cases that would break a rule
+below which the ticket doesn't name, so the rule wins and `confirm` is refused.
+- **May a controller confirm a track that no radar has seen twice?** For now, no. It may be a lone
+  echo (rule 3), even if several radars each saw it once. With a 12 s radar, the controller waits 12
+  seconds from the first plot.
+- **May a controller confirm a tentative track during a freeze?** For now, no. It would change the
+  reply to `tracks` (rule 10). They can once the exercise resumes.
+
 ## Rules that must always hold
 1. Within an exercise, a plot feeds at most one track, even if the network delivers it twice.
 2. A track takes at most one plot from each sweep of a radar. README.md says what a sweep is.
-3. A lone echo never becomes a confirmed track.
+3. A lone echo never becomes a confirmed track, even by hand.
 4. A track number is never reused during an exercise.
 5. A track that has no fresh plots is never shown as confirmed.
 6. An aircraft keeps its one track through false echoes, missed sweeps and crossing paths, as far
@@ -17,11 +26,15 @@
    - A radar's errors put a plot outside its track's gate.
 9. Within an exercise, the clock never goes back. Setting the machine's clock doesn't move it.
 10. Throughout a freeze, every reply to `tracks` is the same, and no accepted plot is lost.
-11. If the same plots are all accepted beforehand, freezes and rates make no difference to the tracks
-    at any exercise time.
+11. If the same plots are all accepted beforehand, and the same tracks are confirmed by hand at the
+    same exercise times, freezes and rates make no difference to the tracks at any exercise time.
 12. Commands take effect one at a time. Once one has changed something and replied, no poll gets a
     picture from before the change.
 13. No track or waiting plot carries over into the next exercise, whose `START` is different.
+14. Once `confirm` has replied with a track's line, no later poll on any connection shows that track
+    as tentative.
+15. When it takes effect, `confirm` changes no other track, and doesn't move or renumber this one. If
+    it's refused, it changes nothing.
 
 ## Other rules
 - Tracks coast by the exercise clock, even when every radar is silent.
@@ -32,21 +45,22 @@
   logged for each radar in an exercise.
 - A plot that's dated up to a minute ahead is held until its time.
 - Plots that arrive while the server is held up aren't late, as far as its socket has room for them.
-- Tracks that have been confirmed get their plots before tentative ones do.
+- Tracks that have been confirmed, by their plots or by hand, get their plots before tentative ones do.
 - A track passes over a plot if a better one from the next quarter turn has already arrived. Beyond a
   quarter of a second, only that radar's next 128 plots count.
 - A track earns the sweeps that it may miss, from each radar separately. The first plot earns one and
   each later plot two, less those missed since, up to two before that radar's fourth plot and six from
   then on. A plot always leaves it at least one. The track is dropped when it has used up what it
-  earned from every radar.
+  earned from every radar. Being confirmed by hand earns it nothing.
 - A new track can follow speeds of up to about 500 m/s, even if its first two plots are each off by
   nearly two standard deviations.
 - Numbers count up from 1. Tentative tracks use them too, so false echoes leave gaps.
 - There are at most 5,000 tracks. While there's no room, a plot can feed a track but not start one.
 - In a crowd of over 64 tracks around one plot, or 128 plots and tracks that compete, the pairing is
   only approximate.
-- A rate's point needs a digit on each side, so `.5` and `2.` are bad rates. Leading zeros are fine.
+- A rate's point needs a digit on each side, so `.5` and `2.` are bad rates. Leading zeros are fine,
+  there and in a track's number.
 - Plots that reached the server before `new` belong to the old exercise, even if they were unread.
 - `START` is always the Unix time, so a `new` in the same millisecond as the last waits for the next.
 - A console is disconnected after an unknown command, a line of over 256 bytes or a real minute of
-  silence. Any command but `rate` is unknown if more words follow it.
+  silence. Any command but `rate` and `confirm` is unknown if more words follow it.
