@@ -92,7 +92,12 @@ fn Flight.is_near(self, network: Network) -> Bool {
   @plots(network, no_errors).any(plot => plot.range * 1000 <= 2 * @speed * plot.period.ms())
 }
 
+// It's flown twice: once left alone, and once confirmed by hand as soon as it can be.
 fn expect_one_track(network: Network, plots: [Plot]) {
+  for sweeps in [4, 2] { expect_confirmed_after(sweeps, network, plots) }
+}
+
+fn expect_confirmed_after(needed: Int, network: Network, plots: [Plot]) {
   var tracker = Tracker(network, plots[0].time), seen = 0
   while seen < plots.size {
     now = tracker.time() + poll_interval
@@ -103,7 +108,9 @@ fn expect_one_track(network: Network, plots: [Plot]) {
 
     tracker.advance(now)
     sweeps = plots[..seen].group_by(plot => plot.radar)
-    status: Status = if sweeps.all((_, each) => each.size < 4) { :tentative } else { :confirmed }
+    is_due = sweeps.any((_, each) => each.size >= needed)
+    if is_due and needed < 4 { tracker.confirm(0) }
+    status: Status = if is_due { :confirmed } else { :tentative }
     expect tracker.reports(now).map(report => (report.number, report.status)) == [(1, status)]
   }
 }

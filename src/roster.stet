@@ -102,6 +102,12 @@ pub fn Roster.feed(edit self, index: Size, plot: Plot, measurement: Measurement)
   @tracks[index].feed(plot, measurement)
 }
 
+pub fn Roster.confirm(edit self, index: Size) {
+  proved require index < @tracks.size and not @tracks[index].may_be_lone_echo()
+
+  @tracks[index].confirm()
+}
+
 pub fn Roster.drop_lost(edit self, now: Moment) {
   claim @spent == old @spent
   claim identical(@tracks, (old @tracks).filter(track => not track.is_lost(now)))

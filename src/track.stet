@@ -49,6 +49,11 @@ spec fn from_radar(plots: [Plot], radar: Size) -> [Plot] {
   plots.filter(plot => plot.radar == radar)
 }
 
+// One radar has given at least this many of the plots.
+pub spec fn has_sweeps(plots: [Plot], sweeps: Int) -> Bool {
+  any plot in plots { plots.count(other => other.radar == plot.radar) >= sweeps }
+}
+
 fn Contact.missed(self, now: Moment) -> Int {
   claim result == missed_since(@latest, now)
   claim (result == 0) == @latest.is_fresh(now)
@@ -70,6 +75,7 @@ pub type Track {
   pub readonly estimate: Estimate,
   contacts: Map<Size, Contact>,               // by radar
   pub readonly plots: ProofOnly<List<Plot>>,  // all that have fed it, in that order
+  pub readonly is_confirmed_by_hand: Bool = false,
 }
   // It has at most one plot from each sweep of each radar.
   claim every j in 0..@plots.size {
@@ -79,6 +85,8 @@ pub type Track {
   claim every a in @plots {
     every b in @plots { periods_agree(a, b) }
   }
+
+  claim if @is_confirmed_by_hand { has_sweeps(@plots, 2) }
 
   // The contacts are true to the plots.
   claim @plots.size > 0
@@ -143,13 +151,25 @@ fn Track.was_seen_on(self, sweeps: Int) -> Bool {
   @contacts.any((_, contact) => contact.sweeps >= sweeps)
 }
 
-pub fn Track.is_established(self) -> Bool { @was_seen_on(sweeps_to_confirm) }
+pub fn Track.is_established(self) -> Bool {
+  @is_confirmed_by_hand or @was_seen_on(sweeps_to_confirm)
+}
+
 pub fn Track.has_velocity(self) -> Bool { @was_seen_on(2) }
+pub fn Track.may_be_lone_echo(self) -> Bool { not @was_seen_on(2) }
+
+pub fn Track.confirm(edit self) {
+  proved require not @may_be_lone_echo()
+
+  @is_confirmed_by_hand = true
+}
 
 pub fn Track.status(self, now: Moment) -> Status {
-  // A lone echo is never confirmed: it takes four plots from one radar.
-  claim (result is not :tentative)
-    == any plot in @plots { @plots.count(other => other.radar == plot.radar) >= 4 }
+  // It's tentative until it has four plots from one radar, or a controller confirms it.
+  claim (result is not :tentative) == (@is_confirmed_by_hand or has_sweeps(@plots, 4))
+
+  // A lone echo is never confirmed, even if several radars see it.
+  claim result is :tentative or has_sweeps(@plots, 2)
 
   // From then on, it's confirmed if it has a fresh plot, and never otherwise.
   claim (result is :confirmed)

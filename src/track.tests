@@ -79,3 +79,36 @@ test "a track may miss more sweeps as it's seen more often, up to six" {
 test "one plot after a long coast doesn't earn another as long" {
   expect seen_at([0s, 4s, 8s, 12s, 16s, 40s]).is_lost_at(54s)
 }
+
+test "a track may be a lone echo until one radar has seen it twice" {
+  var track = seen_at([0s])
+  expect track.may_be_lone_echo()
+  track.see(echo(each(0s, 3s), coast))
+  expect track.may_be_lone_echo()
+  track.see(echo(4s))
+  expect not track.may_be_lone_echo()
+}
+
+fn confirmed_by_hand(times: [Duration]) -> Track {
+  var track = seen_at(times)
+  track.confirm()
+  track
+}
+
+test "a track that's confirmed by hand coasts, and is confirmed again, like any other" {
+  var track = confirmed_by_hand([0s, 4s])
+  expect track.status(at(9.999s)) == :confirmed
+  expect track.status(at(10s)) == :coasting
+
+  track.see(echo(12s))
+  expect track.status(at(13s)) == :confirmed
+}
+
+test "being confirmed by hand earns a track no missed sweeps" {
+  var track = confirmed_by_hand([0s, 4s])
+  expect track.is_lost_at(14s)
+  for (time, end) in [(8s, 18s), (12s, 30s), (16s, 42s)] {
+    track.see(echo(time))
+    expect track.is_lost_at(end)
+  }
+}

@@ -7,6 +7,7 @@ import ./picture { TrackReport }
 import ./plot { Plot, periods_agree }
 import ./radar { Network, Radar, max_period }
 import ./roster { Roster }
+import ./track { Track }
 
 // A slice and a quarter of a period have to fit in half of that period.
 const slice = 250ms
@@ -75,12 +76,22 @@ pub fn Tracker.reports(self, now: Moment) -> List<TrackReport> {
     result[i].number == track.number and result[i].status == track.status(@time())
   }
 
-  @roster.tracks.map(track => TrackReport {
+  @roster.tracks.map(track => @report(track, now))
+}
+
+pub fn Tracker.report(self, track: Track, now: Moment) -> TrackReport {
+  TrackReport {
     number: track.number,
     status: track.status(@time()),
     position: track.estimate.position_at(now),
     velocity: if track.has_velocity() { track.estimate.velocity } else { none },
-  })
+  }
+}
+
+pub fn Tracker.confirm(edit self, index: Size) {
+  proved require index < @roster.tracks.size and not @roster.tracks[index].may_be_lone_echo()
+
+  @roster.confirm(index)
 }
 
 // Works through the whole slices before `until`. How often it's called makes no difference.

@@ -96,6 +96,21 @@ test "an established track wins a plot from a nearer new one" {
   expect tracked(plots, 23s).statuses() == [(1, :confirmed)]
 }
 
+test "a track that's confirmed by hand wins a plot from a nearer tentative one" {
+  var tracker = tracked(eastbound([0, 4]) + eastbound([1, 5], north: 40_300.0), 6s)
+  is_confirmed = each(false, true)
+  if is_confirmed { tracker.confirm(0) }
+  tracker.run(eastbound([9], north: 40_300.0), 16s)
+  expect tracker.statuses() == if is_confirmed { [(1, :coasting)] } else { [(2, :tentative)] }
+}
+
+test "confirming a track by hand changes only its status" {
+  var tracker = tracked(eastbound([0, 4]) + eastbound([1, 5], north: 60_000.0), 6s)
+  [first, second] = tracker.reports(at(7s)) else panic("there aren't two tracks")
+  tracker.confirm(1)
+  expect tracker.reports(at(7s)) == [first, TrackReport { ..second, status: :confirmed }]
+}
+
 // A square of 225 aircraft hovers east of a radar, which sees them on six sweeps, misses some, and
 // sees them again. Returns the numbers of the confirmed tracks.
 fn after_outage(period: Duration, spacing: F64, missed: Int) -> List<Int> {
