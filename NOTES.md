@@ -53,7 +53,7 @@ below which the ticket doesn't name, so the rule wins and `confirm` is refused.
   then on. A plot always leaves it at least one. The track is dropped when it has used up what it
   earned from every radar. Being confirmed by hand earns it nothing.
 - A new track can follow speeds of up to about 500 m/s, even if its first two plots are each off by
-  nearly two standard deviations.
+  nearly two standard deviations. Confirming it by hand doesn't take that away.
 - Numbers count up from 1. Tentative tracks use them too, so false echoes leave gaps.
 - There are at most 5,000 tracks. While there's no room, a plot can feed a track but not start one.
 - In a crowd of over 64 tracks around one plot, or 128 plots and tracks that compete, the pairing is

@@ -69,8 +69,7 @@ fn pair_up(edit owners: [Size?], tracks: [Track], sightings: [Sighting], is_esta
     }
 
     if track.is_established() == is_established {
-      reach = track.estimate.reach(from, to, track.gate(), max_variance)
-      rivals.push(Rival { track: index, reach })
+      rivals.push(Rival { track: index, reach: track.reach(from, to, max_variance) })
     }
   }
 
@@ -111,7 +110,7 @@ fn links_for(index: Position, sighting: Sighting, tracks: [Track], rivals: [Riva
     if nearby > max_nearby_tracks { break }
     track = tracks[rival.track]
     if not track.can_take(sighting.plot) { continue }
-    misfit = track.estimate.misfit(sighting.measurement, track.gate()) else continue
+    misfit = track.misfit(sighting.measurement) else continue
     links.push(Link { plot: index, track: rival.track, gain: gain(misfit) })
   }
 

@@ -209,12 +209,17 @@ test "a new track follows 500 m/s, even if the errors of its first two plots add
   expect_one_track(network, flight.plots(network, errors))
 }
 
-// Returns the numbers of the tracks that there are after each plot.
-fn numbers_shown(network: Network, plots: [Plot]) -> List<List<Int>> {
+// Returns the numbers of the tracks that there are after each plot. `by_hand` confirms a lone track
+// as soon as it can be.
+fn numbers_shown(network: Network, plots: [Plot], by_hand: Bool = false) -> List<List<Int>> {
   var tracker = Tracker(network, plots[0].time)
   plots.map(plot => {
     expect tracker.add(plot, plot.time) == :accepted
     tracker.advance(plot.time + poll_interval)
+    if by_hand and tracker.roster.tracks is [only] and not only.may_be_lone_echo() {
+      tracker.confirm(0)
+    }
+
     tracker.roster.tracks.map(track => track.number)
   })
 }
@@ -229,6 +234,7 @@ test "a new track doesn't reach for a plot that would take much over 500 m/s" {
 
 test "errors of a radar's full size seldom give a lone aircraft a second track" {
   speed = each(250, 500)
+  by_hand = each(false, true)
   (range_error, bearing_error, max_fast_strays) =
     each((50.0, 0.15, 10), (5.0, 0.02, 10), (200.0, 0.3, 20))
   usual = lone_radar(each(1s, 4s, 12s, 60s)).radars[0]
@@ -243,10 +249,29 @@ test "errors of a radar's full size seldom give a lone aircraft a second track" 
 
     plots = flight.plots(network, errors)
     if has_mistaken_pass(plots) and flight.is_near(network) { continue }
-    if numbers_shown(network, plots).any(numbers => numbers != [1]) { strays += 1 }
+    if numbers_shown(network, plots, by_hand).any(numbers => numbers != [1]) { strays += 1 }
   }
 
   expect strays <= if speed == 500 { max_fast_strays } else { 3 }
+}
+
+test "confirming a fast aircraft by hand doesn't lose it, even if a sweep is then missed" {
+  network = lone_radar(each(1s, 2s, 4s, 12s))
+  missed = each(0, 1)
+  var rng = random.new(1)
+  for _ in 0..500 {
+    range = 50_000 + rng.below(250_000)
+    flight = Flight { range, bearing: rng.below(360), heading: rng.below(360), speed: 500 }
+    errors = List.filled_by(passes, _ => {
+      Error { range: normal_error(edit rng), bearing: normal_error(edit rng) }
+    })
+
+    own = flight.plots(network, errors)
+    plots = own[..2] + own[2 + missed..4 + missed]
+    if numbers_shown(network, plots).all(numbers => numbers == [1]) {
+      expect numbers_shown(network, plots, by_hand: true).all(numbers => numbers == [1])
+    }
+  }
 }
 
 fn normal_error(edit rng: random.Rng) -> Int {

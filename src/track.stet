@@ -1,5 +1,6 @@
 // The life of one track: which plots it may take, when it's confirmed, and when it's lost.
 import ./filter { Estimate, Gate, Measurement }
+import ./geometry { Disc }
 import ./plot { Plot, in_order, periods_agree, same_sweep }
 
 const sweeps_to_confirm = 4
@@ -127,8 +128,26 @@ pub fn Track.can_take(self, plot: Plot) -> Bool {
   plot.turn > contact.latest.turn and gap * 2 >= plot.period
 }
 
-pub fn Track.gate(self) -> Gate {
+fn Track.gate(self) -> Gate {
   if @is_established() { :wide } else { :narrow }
+}
+
+// Only the narrow gate allows for how far a new track can lag behind a fast aircraft. So one that's
+// confirmed by hand keeps that gate too, for as long as it would have been tentative.
+fn Track.has_both_gates(self) -> Bool {
+  @is_confirmed_by_hand and not @was_seen_on(sweeps_to_confirm)
+}
+
+pub fn Track.misfit(self, measurement: Measurement) -> F64? {
+  if not @has_both_gates() { return @estimate.misfit(measurement, @gate()) }
+  Gate.all.filter_map(gate => @estimate.misfit(measurement, gate)).min()
+}
+
+pub fn Track.reach(self, from: Moment, to: Moment, max_variance: F64) -> Disc {
+  reach = @estimate.reach(from, to, @gate(), max_variance)
+  if not @has_both_gates() { return reach }
+  narrow = @estimate.reach(from, to, :narrow, max_variance)
+  if narrow.radius > reach.radius { narrow } else { reach }
 }
 
 pub fn Track.feed(edit self, plot: Plot, measurement: Measurement) {

@@ -104,6 +104,15 @@ test "a track that's confirmed by hand wins a plot from a nearer tentative one" 
   expect tracker.statuses() == if is_confirmed { [(1, :coasting)] } else { [(2, :tentative)] }
 }
 
+test "a track that's confirmed by hand follows a turn that a tentative one would lose" {
+  var tracker = tracked([0, 4, 8].map(second => plot_of(200.0 * F64(second), 0.0, second * 1s)), 9s)
+  is_confirmed = each(false, true)
+  if is_confirmed { tracker.confirm(0) }
+  tracker.run([plot_of(2900.0, 1100.0, 16s)], 17s)
+  expect tracker.statuses()
+    == if is_confirmed { [(1, :confirmed)] } else { [(1, :tentative), (2, :tentative)] }
+}
+
 test "confirming a track by hand changes only its status" {
   var tracker = tracked(eastbound([0, 4]) + eastbound([1, 5], north: 60_000.0), 6s)
   [first, second] = tracker.reports(at(7s)) else panic("there aren't two tracks")
