@@ -3,7 +3,7 @@
 import net
 import tasks
 import server/mailbox
-import ./console { Board, Orders }
+import ./console { Answer, Board, Orders }
 import ./exercise_clock { Adjustment, ExerciseClock }
 import ./picture { Picture, Tally }
 import ./plot
@@ -71,7 +71,7 @@ pub fn run_exercises(edit current: Collector, socket: net.Socket) {
   while current.run(socket) is some(ticket) {
     current = current.successor(socket) else return
     Board.post(current.picture())
-    Orders.reply(ticket, current.clock)
+    Orders.reply(ticket, :clock(current.clock))
   }
 }
 
@@ -120,13 +120,20 @@ fn Collector.run(edit self, socket: net.Socket) -> mailbox.Ticket? {
 
     if not is_open or tasks.is_canceled() { return none }
     if call is some((ticket, order)) {
-      match order {
-        :read_clock => @clock.tick(Clock.monotonic())
-        :adjust(adjustment) => @adjust(adjustment, socket)
+      answer: Answer = match order {
+        :read_clock => {
+          @clock.tick(Clock.monotonic())
+          :clock(@clock)
+        }
+        :adjust(adjustment) => {
+          @adjust(adjustment, socket)
+          :clock(@clock)
+        }
+        :confirm(number) => @confirm(number, socket)
         :new_exercise => return ticket
       }
 
-      Orders.reply(ticket, @clock)
+      Orders.reply(ticket, answer)
     }
 
     if Clock.monotonic() < due { continue }
@@ -148,6 +155,28 @@ fn Collector.adjust(edit self, adjustment: Adjustment, socket: net.Socket) {
   @catch_up(socket)
   @clock.adjust(adjustment)
   Board.post(@picture())
+}
+
+// A picture is posted even if the order changes nothing, since catching up may have confirmed or
+// dropped the track, and no later poll should say otherwise.
+fn Collector.confirm(edit self, number: Int, socket: net.Socket) -> Answer {
+  @catch_up(socket)
+  answer = @confirm_track(number)
+  Board.post(@picture())
+  answer
+}
+
+fn Collector.confirm_track(edit self, number: Int) -> Answer {
+  index = @tracker.roster.tracks.find_where(track => track.number == number)
+    else return :refused(:no_such_track)
+
+  if not @tracker.roster.tracks[index].is_established() {
+    if @tracker.roster.tracks[index].may_be_lone_echo() { return :refused(:lone_echo) }
+    if @clock.is_frozen { return :refused(:frozen) }  // A frozen picture never changes.
+    @tracker.confirm(index)
+  }
+
+  :track(@clock, @tracker.report(@tracker.roster.tracks[index], @clock.time()))
 }
 
 spec fn has_caught_up(tracker: Tracker, until: Moment) -> Bool {

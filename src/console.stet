@@ -4,7 +4,7 @@ import tasks
 import server/listener
 import server/mailbox
 import ./exercise_clock { Adjustment, ExerciseClock }
-import ./picture { Picture }
+import ./picture { Picture, TrackReport, exercise_line }
 
 const max_line_size = 256
 
@@ -23,12 +23,30 @@ pub fn Latest.new(take first: Picture) -> Latest { Latest { current: Frozen.of(f
 fn Latest.post(edit self, take next: Picture) { @current = Frozen.of(next) }
 fn Latest.picture(self) -> Frozen<Picture> { @current }
 
-// The collector carries out orders one at a time, and answers each with the clock as it left it.
-pub shared port Orders = mailbox.Mailbox<Order, ExerciseClock>
+// The collector carries out orders one at a time, and answers each with what it left.
+pub shared port Orders = mailbox.Mailbox<Order, Answer>
 
-pub type Order = read_clock | adjust(Adjustment) | new_exercise
+pub type Order = read_clock | adjust(Adjustment) | new_exercise | confirm(Int)
+pub type Answer = clock(ExerciseClock) | track(ExerciseClock, TrackReport) | refused(Refusal)
 
-type Command = tracks | radars | order(Order) | bad_rate | unknown
+pub table Refusal | reason: Str {
+  bad_rate        | "bad rate"
+  no_such_track   | "no such track"
+  lone_echo       | "no radar has seen the track twice"
+  frozen          | "the exercise is frozen"
+}
+
+fn Refusal.reply(self) -> Text { "error {@reason}\nend\n" }
+
+fn Answer.reply(self) -> Text {
+  match self {
+    :clock(clock) => clock.reply()
+    :track(clock, report) => "{exercise_line(clock.start, clock.time())}\n{report.line()}\nend\n"
+    :refused(refusal) => refusal.reply()
+  }
+}
+
+type Command = tracks | radars | order(Order) | refused(Refusal) | unknown
 
 fn parse_command(line: [u8]) -> Command {
   match line.utf8_lossy().words().list() {
@@ -39,7 +57,9 @@ fn parse_command(line: [u8]) -> Command {
     ["freeze"] => :order(:adjust(:freeze))
     ["resume"] => :order(:adjust(:resume))
     ["rate", text] if exercise_clock.parse_rate(text) is some(rate) => :order(:adjust(:rate(rate)))
-    ["rate", ..] => :bad_rate
+    ["rate", ..] => :refused(:bad_rate)
+    ["confirm", text] if text.parse_digits(10) is some(number) => :order(:confirm(number))
+    ["confirm", ..] => :refused(:no_such_track)
     else => :unknown
   }
 }
@@ -56,7 +76,7 @@ pub fn handle_connection(edit connection: listener.Connection) {
     connection.send(match parse_command(line) {
       :tracks => Board.picture().tracks_reply()
       :radars => Board.picture().radars_reply()
-      :bad_rate => "error bad rate\nend\n"
+      :refused(refusal) => refusal.reply()
 
       // The call fails only if this connection or the server is ending.
       :order(order) => mailbox.call(Orders, order).reply() catch _ { return }

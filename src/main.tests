@@ -569,14 +569,197 @@ test "commands that several consoles send at once take effect one at a time" {
   }))
 }
 
+const no_such_track = "error no such track\nend\n"
+
+// Begins an exercise, and queues plots for it during a freeze. Each is a time since the freeze, and
+// then a range and a bearing from the hill. Returns the frozen time.
+fn stage(plots: [(Duration, Text)]) -> Moment {
+  _ = ask("new")
+  t = time_in(ask("freeze"))
+  for (time, place) in plots { send_datagram("hill {picture.unix_time(t + time)} {place}") }
+  _ = ask("resume")
+  t
+}
+
+// The number and status in the reply to a `confirm` that isn't refused.
+fn confirm(number: Str, connection: Str = "console") -> Text {
+  reply = ask("confirm {number}", connection)
+  [first, line, "end"] = reply.lines() else panic("{reply}")
+  expect first.starts_with("exercise ") and line.starts_with("track ")
+  number_and_status(line)
+}
+
+const departures: List<(Duration, Text)> = [
+  (1s, "20000 90"),
+  (5s, "20800 90"),
+  (9s, "21600 90"),
+  (3s, "30000 270"),
+  (7s, "30800 270"),
+  (11s, "31600 270"),
+  (15s, "32400 270"),
+]
+
+// Where a reply's first track was at this time, if it's flying east at 196 m/s.
+fn east_at(time: Moment, reply: Str) -> Int {
+  east = reply.words().get(7)?.to_int() else panic("there's no track")
+  east + 196 * (time - time_in(reply)).ms() / 1000
+}
+
+test "a controller confirms a departure, which then coasts and is dropped as its plots have earned" {
+  with_server(hill_alone, () => {
+    t = stage(departures)
+    expect statuses_at(t + 9s) == ["1 tentative", "2 tentative"]
+    before = ask("tracks")
+    reply = ask("confirm 1")
+    east = east_at(time_in(reply), reply)
+    expect reply == "{header(reply)}\ntrack 1 confirmed {east} 0 90.0 196\nend\n"
+    expect (east_at(t + 9s, reply) - 21_550).abs() <= 50
+    expect (east_at(t + 9s, reply) - east_at(t + 9s, before)).abs() <= 2
+    expect poll("trainee").map(line => number_and_status(line)) == ["1 confirmed", "2 tentative"]
+
+    expect confirm("1") == "1 confirmed"
+    expect statuses_at(t + 14s) == ["1 confirmed", "2 tentative"]
+    expect statuses_at(t + 18s) == ["1 coasting", "2 confirmed"]
+    expect confirm("1") == "1 coasting" and confirm("2") == "2 confirmed"
+    expect confirm("000000000000000000000002") == "2 confirmed"
+    expect statuses_at(t + 22s).map(each => each.starts_with("2 ")) == [true]
+    expect ask("confirm 1") == no_such_track
+
+    for rest in ["", "0", "3", "-2", "+2", "2.0", "two", "2 2", "9".repeat(23)] {
+      expect ask("confirm {rest}".trim()) == no_such_track
+    }
+
+    expect poll().map(line => number_and_status(line)) == ["2 coasting"]
+    _ = ask("new")
+    expect ask("confirm 2") == no_such_track
+  })
+}
+
+test "a confirmation outlasts its connection and a missed sweep, but not its exercise" {
+  with_server(hill_alone, () => {
+    expect statuses_at(stage(departures) + 9s).size == 2
+    expect confirm("1") == "1 confirmed"
+
+    u = stage([(1s, "20000 90"), (5s, "20800 90"), (13s, "22400 90")])
+    expect statuses_at(u + 8s) == ["1 tentative"]
+    expect confirm("1", "controller") == "1 confirmed"
+    close("controller")
+    expect statuses_at(u + 13s) == ["1 coasting"]
+    expect statuses_at(u + 16s) == ["1 confirmed"]
+    expect statuses_at(u + 25s).is_empty()
+  })
+}
+
+test "`confirm` takes effect at the clock's time, and a poll right behind it agrees" {
+  with_server(hill_alone, () => {
+    _ = statuses_at(stage(departures) + 9s + each(0ms, 80ms, 160ms))
+    lines = ask("clock\nconfirm 2\ntracks").lines()
+    expect lines.size == 10 and lines[3] == lines[0] and lines[6] == lines[0]
+    expect lines[7].starts_with("track 1 tentative ")
+    expect lines[4].starts_with("track 2 confirmed ") and lines[8] == lines[4]
+  })
+}
+
+test "a track with no fresh plot coasts as soon as it's confirmed by hand" {
+  with_server(hill_alone, () => {
+    t = stage(departures[..2])
+    expect statuses_at(t + 13s) == ["1 tentative"]
+    expect confirm("1") == "1 coasting"
+    expect statuses_at(t + 14s) == ["1 coasting"]
+  })
+}
+
+test "a lone echo can't be confirmed by hand, even if both radars see it" {
+  radars = each(["hill"], ["hill", "coast"])
+  with_server(() => {
+    for radar in radars {
+      send_datagram("{radar} {stamp()} 30000 {if radar == "hill" { 90 } else { 270 }}")
+    }
+
+    wait(2s)
+    expect ask("confirm 1") == "error no radar has seen the track twice\nend\n"
+    expect poll() == ["track 1 tentative 30000 0 - -"]
+
+    wait(2s)
+    send_from_hill(Clock.now(), 30_000)
+    wait(2s)
+    expect poll().map(line => number_and_status(line)) == ["1 tentative"]
+    expect confirm("1") == "1 confirmed"
+  })
+}
+
+test "`confirm` changes nothing during a freeze" {
+  with_server(hill_alone, () => {
+    _ = statuses_at(stage(departures) + 9s)
+    expect confirm("1") == "1 confirmed"
+    _ = ask("freeze")
+    still = ask("tracks")
+    expect ask("confirm 1") == "{header(still)}\n{still.lines()[1]}\nend\n"
+    expect ask("confirm 2") == "error the exercise is frozen\nend\n"
+    expect ask("confirm 3") == no_such_track
+    expect ask("tracks") == still
+
+    _ = ask("resume")
+    expect poll().map(line => number_and_status(line)) == ["1 confirmed", "2 tentative"]
+    expect confirm("2") == "2 confirmed"
+  })
+}
+
+// The fourth plot is taken up at some point among these, often between two pictures.
+test "no poll shows a track as tentative after `confirm` has found it confirmed by its plots" {
+  with_server(hill_alone, () => {
+    t = stage(departures)
+    wait(t + 15.9s + each(0..12) * 40ms - time_in(ask("clock")))
+    lines = ask("confirm 2\ntracks").lines()
+    expect lines[1].starts_with("track 2 confirmed ") and lines[5] == lines[1]
+  })
+}
+
+test "a `confirm` that races with others, a freeze or a new exercise is done whole or not at all" {
+  rival = each("confirm 2", "freeze", "new")
+  with_server(hill_alone, () => {
+    _ = statuses_at(stage(departures) + 9s)
+    simulate(only: [], () => {
+      replies = tasks.map_index(3, i => {
+        ask("{if i == 0 { rival } else { "confirm 1" }}\ntracks", "console-{i}")
+      })
+
+      last = ask("tracks")
+      for reply in replies[1..] {
+        if reply.starts_with("error ") {
+          refusal = if rival == "new" {
+            no_such_track
+          } else {
+            "error the exercise is frozen\nend\n"
+          }
+
+          expect rival != "confirm 2" and reply.starts_with(refusal)
+        } else {
+          expect reply.lines()[1].starts_with("track 1 confirmed ")
+          expect not (reply + last).contains("track 1 tentative ")
+        }
+      }
+
+      if replies[1..].all(reply => reply.starts_with("error ")) {
+        expect not last.contains("track 1 confirmed ")
+      }
+
+      if rival == "freeze" { expect replies[0].ends_with(last) }
+      if rival == "new" { expect last == "{header(last)}\nend\n" }
+      expect last.contains("track 2 confirmed ") == (rival == "confirm 2")
+    })
+  })
+}
+
 type RealMs = Int where 0 <= it <= 3000
-type Lesson = List<(Adjustment, RealMs)> where it.size <= 12
+type TrackNumber = Int where 1 <= it <= 3
+type Lesson = List<(Adjustment, RealMs, TrackNumber?)> where it.size <= 12
 type Tenths = Int where 0 <= it < 400
 type Near = Int where 0 <= it < 4
 type Echoes = List<(Tenths, Near)> where it.size <= 20
 
 // An aircraft flies east among false echoes. Each picture is compared with that of a fresh tracker,
-// which goes straight to its time.
+// which goes straight to each confirmation that was given, and then to the picture's time.
 test "freezes and rates make no difference to the tracks" (lesson: Lesson, echoes: Echoes) {
   with_server(() => {
     t = time_in(ask("freeze"))
@@ -586,8 +769,8 @@ test "freezes and rates make no difference to the tracks" (lesson: Lesson, echoe
       polar_plot(hill, time - Moment.epoch(), F64(range), 90.0)
     })
 
-    var latest = time_in(ask("resume"))
-    for (adjustment, pause) in lesson {
+    var latest = time_in(ask("resume")), confirmations = List<(Moment, Int)>()
+    for (adjustment, pause, number) in lesson {
       changed = time_in(ask(match adjustment {
         :freeze => "freeze"
         :resume => "resume"
@@ -602,10 +785,20 @@ test "freezes and rates make no difference to the tracks" (lesson: Lesson, echoe
 
       var tracker = Tracker(two_radars, t)
       for plot in plots { _ = tracker.add(plot, t) }
+      for (given, confirmed) in confirmations {
+        tracker.advance(given - 1s)
+        index = tracker.roster.tracks.find_where(track => track.number == confirmed)
+        tracker.confirm(index else panic("there was no such track"))
+      }
+
       tracker.advance(time - 1s)
       tracks = tracker.reports(time)
       plain = Picture { exercise: start_in(reply), time, tracks, tallies: [], unreadable: 0 }
       expect reply == plain.tracks_reply()
+
+      chosen = number else continue
+      answer = ask("confirm {chosen}")
+      if answer.starts_with("exercise ") { confirmations.push((time_in(answer), chosen)) }
     }
   })
 }

@@ -43,7 +43,7 @@ pub fn exercise_line(start: Moment, time: Moment) -> Text {
   "exercise {unix_time(start)} time {unix_time(time)}"
 }
 
-fn TrackReport.line(self) -> Text {
+pub fn TrackReport.line(self) -> Text {
   motion = if @velocity is some(velocity) {
     "{heading(velocity)} {whole(velocity.length())}"
   } else {
