@@ -8,6 +8,8 @@ import ./exercise_clock { Adjustment, ExerciseClock }
 import ./picture { Picture, Tally }
 import ./plot
 import ./radar { Network }
+import ./roster { only_confirms }
+import ./track { has_sweeps }
 import ./tracker { Tracker }
 
 const max_datagram_size = 65_536
@@ -160,6 +162,12 @@ fn Collector.adjust(edit self, adjustment: Adjustment, socket: net.Socket) {
 // A picture is posted even if the order changes nothing, since catching up may have confirmed or
 // dropped the track, and no later poll should say otherwise.
 fn Collector.confirm(edit self, number: Int, socket: net.Socket) -> Answer {
+  claim if result is :track(clock, report) {
+    last Board.post(shown) returned _
+      and shown.time == clock.time()
+      and every each in shown.tracks { each.number != number or each.status == report.status }
+  }
+
   @catch_up(socket)
   answer = @confirm_track(number)
   Board.post(@picture())
@@ -167,6 +175,31 @@ fn Collector.confirm(edit self, number: Int, socket: net.Socket) -> Answer {
 }
 
 fn Collector.confirm_track(edit self, number: Int) -> Answer {
+  spec before = old @tracker.roster.tracks
+
+  // It's refused only if there's no such track, or confirming it would break another rule.
+  claim (result is :track(_, _)) == any track in before {
+    track.number == number
+      and (track.is_established() or (has_sweeps(track.plots, 2) and not @clock.is_frozen))
+  }
+
+  // The answer is that track's, which isn't tentative.
+  claim if result is :track(_, report) {
+    report.number == number
+      and report.status is not :tentative
+      and every track in @tracker.roster.tracks {
+        track.number != number or track.status(@tracker.time()) == report.status
+      }
+  }
+
+  // Nothing else changes, and nothing at all if it's refused or the track wasn't tentative.
+  claim if result is :track(_, _)
+      and any track in before { track.number == number and not track.is_established() } {
+    only_confirms(before, @tracker.roster.tracks, number)
+  } else {
+    identical(self, old self)
+  }
+
   index = @tracker.roster.tracks.find_where(track => track.number == number)
     else return :refused(:no_such_track)
 

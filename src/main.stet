@@ -17,6 +17,7 @@ import ./console { Board, Latest, Orders }
 import ./exercise_clock { ExerciseClock }
 import ./radar { Network }
 import ./roster { Roster }
+import ./track { Track }
 import ./tracker { Tracker }
 
 // An exercise has one tracker, with one roster, and so one numbering.
@@ -27,6 +28,9 @@ claim never uses Roster.new except [Tracker.new]
 
 // Tracks end only here, and its own claims say when.
 claim never uses Roster.drop_lost except [Tracker.advance]
+
+// A track is confirmed by hand only here.
+claim never uses Track.confirm except [Collector.confirm]
 
 // The board only ever gets that tracker's latest reports.
 claim before Latest.new(first) {

@@ -24,7 +24,7 @@ pub unique type Roster {
     every plot in @crowded_out { (old @crowded_out).has(plot) or old @tracks.size == 5000 }
   }
 
-  // Only this method ends a track, or takes a plot from one.
+  // Only this method ends a track, or takes a plot from one. None makes a track tentative again.
   claim every method except [drop_lost] { carry_on(old @tracks, @tracks) }
 
   // No two tracks have the same number, and a number belongs to the track that it was given to.
@@ -52,7 +52,9 @@ pub unique type Roster {
 
 pub spec fn carry_on(before: [Track], after: [Track]) -> Bool {
   before.size <= after.size and every i, track in before {
-    after[i].number == track.number and track.plots.is_prefix_of(after[i].plots)
+    after[i].number == track.number
+      and track.plots.is_prefix_of(after[i].plots)
+      and (after[i].is_established() or not track.is_established())
   }
 }
 
@@ -102,8 +104,20 @@ pub fn Roster.feed(edit self, index: Size, plot: Plot, measurement: Measurement)
   @tracks[index].feed(plot, measurement)
 }
 
+// The track with this number has been confirmed by hand, and nothing else differs.
+pub spec fn only_confirms(before: [Track], after: [Track], number: Int) -> Bool {
+  before.size == after.size and every i, track in before {
+    if track.number == number {
+      after[i].is_confirmation_of(track)
+    } else {
+      identical(after[i], track)
+    }
+  }
+}
+
 pub fn Roster.confirm(edit self, index: Size) {
   proved require index < @tracks.size and not @tracks[index].may_be_lone_echo()
+  claim only_confirms(old @tracks, @tracks, (old @tracks)[index].number)
 
   @tracks[index].confirm()
 }

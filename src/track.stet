@@ -87,7 +87,14 @@ pub type Track {
     every b in @plots { periods_agree(a, b) }
   }
 
+  // A lone echo can't be confirmed by hand, and only `confirm` does that.
   claim if @is_confirmed_by_hand { has_sweeps(@plots, 2) }
+  claim every method except [confirm] { @is_confirmed_by_hand == old @is_confirmed_by_hand }
+
+  // It's never tentative again.
+  claim every method {
+    if (old self).is_established() { @is_established() }
+  }
 
   // The contacts are true to the plots.
   claim @plots.size > 0
@@ -107,7 +114,7 @@ pub type Track {
   }
 
 pub fn Track.new(number: Int, plot: Plot, measurement: Measurement) -> Track {
-  claim result.number == number and result.plots == [plot]
+  claim result.number == number and result.plots == [plot] and not result.is_confirmed_by_hand
 
   var contacts = Map<Size, Contact>()
   contacts[plot.radar] = Contact { latest: plot }
@@ -158,6 +165,7 @@ pub fn Track.feed(edit self, plot: Plot, measurement: Measurement) {
   @plots = proof_only(@plots + [plot])
   if edit @contacts.get(plot.radar) is some(contact) {
     contact.renew(plot)
+    prove contact.credit == earned(from_radar(@plots, plot.radar))
   } else {
     @contacts[plot.radar] = Contact { latest: plot }
   }
@@ -175,10 +183,21 @@ pub fn Track.is_established(self) -> Bool {
 }
 
 pub fn Track.has_velocity(self) -> Bool { @was_seen_on(2) }
-pub fn Track.may_be_lone_echo(self) -> Bool { not @was_seen_on(2) }
+
+pub fn Track.may_be_lone_echo(self) -> Bool {
+  claim result == not has_sweeps(@plots, 2)
+
+  not @was_seen_on(2)
+}
+
+// It's the other track in every way, except that it has been confirmed by hand.
+pub spec fn Track.is_confirmation_of(self, other: Track) -> Bool {
+  identical(self, Track { ..other, is_confirmed_by_hand: true })
+}
 
 pub fn Track.confirm(edit self) {
   proved require not @may_be_lone_echo()
+  claim @is_confirmation_of(old self)
 
   @is_confirmed_by_hand = true
 }

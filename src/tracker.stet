@@ -6,7 +6,7 @@ import ./inbox { Inbox, Verdict }
 import ./picture { TrackReport }
 import ./plot { Plot, periods_agree }
 import ./radar { Network, Radar, max_period }
-import ./roster { Roster }
+import ./roster { Roster, only_confirms }
 import ./track { Track }
 
 // A slice and a quarter of a period have to fit in half of that period.
@@ -90,6 +90,7 @@ pub fn Tracker.report(self, track: Track, now: Moment) -> TrackReport {
 
 pub fn Tracker.confirm(edit self, index: Size) {
   proved require index < @roster.tracks.size and not @roster.tracks[index].may_be_lone_echo()
+  claim only_confirms(old @roster.tracks, @roster.tracks, (old @roster.tracks)[index].number)
 
   @roster.confirm(index)
 }
