@@ -1,5 +1,5 @@
 // Checks the built server on real sockets, with heavy traffic, a pause and then the largest flood
-// that it takes in, at rate 1 and through a freeze.
+// that it takes in, at rate 1 and through a freeze. Last, it confirms tracks in a full picture.
 import exec
 import io
 import net
@@ -143,6 +143,32 @@ fn check_frozen_flood(client: Client) {
   if client.ask("radars").count("accepted 0 ") != radar_count { panic("a count carried over") }
 }
 
+// Each of five radars sees its own aircraft twice, which makes as many tracks as there can be. The
+// clock is slowed so that they last while a controller confirms every fiftieth.
+fn check_confirming(client: Client) {
+  time = time_in(client.ask("freeze"))
+  for sweep in 0..2 {
+    for radar in 0..max_tracks / aircraft_count {
+      client.send(List.filled_by(aircraft_count, i => {
+        line(radar, time + sweep * 1s, 50_000 + 5000 * (10 * radar + i / 100), 3.6 * F64(i % 100))
+      }))
+    }
+  }
+
+  _ = client.ask("resume")
+  _ = client.tracks_at(time + 2.25s)
+  _ = client.ask("rate 0.25")
+  for number in 50..=max_tracks by 50 {
+    reply = client.ask("confirm {number}")
+    if not reply.contains("\ntrack {number} ") or reply.contains("tentative") { panic("{reply}") }
+  }
+
+  reply = client.ask("tracks")
+  if reply.count("track ") != max_tracks or reply.count("tentative") != max_tracks - 100 {
+    panic("other tracks were changed")
+  }
+}
+
 fn main() {
   program = Env.get("PROGRAM") else panic("PROGRAM isn't set")
   port = settings.port("PORT") else panic("PORT isn't set")
@@ -165,5 +191,6 @@ fn main() {
   _ = client.tracks_at(Clock.now() + 4s)  // The aircraft's tracks are lost by then.
   for spacing in [1, 600] { check_flood(client, spacing) }
   check_frozen_flood(client)
+  check_confirming(client)
   if exec.stop(server, :term, 10s) is not :exited(0) { panic("the server didn't stop cleanly") }
 }
