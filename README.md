@@ -2,7 +2,7 @@
 
 A server that joins unlabeled plots from simulated radars into steady aircraft tracks. Radars send
 plots over UDP, and a training console polls over TCP. An instructor can freeze an exercise, change
-its speed or begin another.
+its speed or begin another, and a controller can confirm a new track by hand.
 
 ## Try it
     stet build
@@ -86,13 +86,33 @@ exercise has begun.
 
 | Status | Meaning |
 |-|-|
-| `tentative` | No radar has seen it on four sweeps yet, so it may be false echoes |
-| `confirmed` | One has, and it has a fresh plot: one under one and a half of its radar's periods old |
-| `coasting` | It was confirmed, but has no fresh plot. It's dropped after at most six missed sweeps |
+| `tentative` | No radar has seen it on four sweeps yet, and nobody has [confirmed it by hand](#confirming-a-track-by-hand), so it may be false echoes |
+| `confirmed` | One of those has happened, and it has a fresh plot: one under one and a half of its radar's periods old |
+| `coasting` | One of those has happened, but it has no fresh plot. It's dropped after at most six missed sweeps |
 
 `radars` counts each radar's plots that were `accepted`, or ignored as a `duplicate`, as `late`, as
 `early` (over a minute ahead) or as `overflow` (2,000 of that radar's were already waiting). It also
 counts the `unreadable` lines. Look here first if tracks don't appear.
+
+## Confirming a track by hand
+Any console may send `confirm NUMBER`, which confirms that tentative track at once. The reply has the
+clock's time when it took effect, and the track's line:
+
+    exercise 1799339000.120 time 1799339009.131
+    track 1 confirmed 21532 0 90.0 196
+    end
+
+From then on it's like any other confirmed track. It gets its plots before tentative tracks do, and
+it coasts whenever it has no fresh plot, which may be at once. It still earns the sweeps that it may
+miss from its plots alone. A track that's already confirmed or coasting is just shown as it is.
+
+A refusal is one of these lines, and then `end`. It changes nothing, and leaves the connection open.
+
+| Refusal | When |
+|-|-|
+| `error no such track` | NUMBER is missing, isn't plain digits, has more words after it or isn't a live track's |
+| `error no radar has seen the track twice` | It may be a lone echo, which is never confirmed. Try again once it shows a heading |
+| `error the exercise is frozen` | The track is tentative, and a frozen picture never changes. Try again after `resume` |
 
 ## The exercise clock
 Each exercise has its own clock, which starts at the Unix time, running at rate 1. Setting the
@@ -164,16 +184,26 @@ out the consoles' commands in turn.
 **Tracks**
 - A track never has two plots from one [sweep](#sweeps) of a radar. It's free to take any plot that's
   from a later sweep than those it has, though whether the pairing gives it that plot is only tested.
-- A track is tentative until it has plots from four sweeps of one radar, so a lone echo is never
-  confirmed. From then on it's confirmed if it has a fresh plot, and coasting if it hasn't.
+- A track is tentative until it has plots from four sweeps of one radar, or is confirmed by hand. That
+  takes two such sweeps, so a lone echo is never confirmed. From then on it's confirmed if it has a
+  fresh plot, and coasting if it hasn't. It's never tentative again.
 - A track is dropped when it has missed the sweeps that it earned, as [NOTES.md](NOTES.md) counts
   them. So it lasts while it has a fresh plot, and never outlasts six missed sweeps of each radar.
   Every plot from before then is handed out first. Nothing else drops one but the end of the exercise.
 
+**Confirming by hand**
+- `confirm` is refused just when there's no such track, or it's tentative and either no radar has seen
+  it twice or the clock is frozen. Which refusal is given is only tested.
+- Otherwise the answer is for that track, which is no longer tentative, and a picture that agrees is
+  posted first.
+- Like `freeze`, it first brings the tracks up to the present. Beyond that it only marks the one
+  tentative track as confirmed, and changes nothing if it's refused or the track wasn't tentative.
+  Nothing else marks a track.
+
 **The clock**
 - Within an exercise, the clock never goes back.
-- While it's frozen, receiving plots, catching up and adjusting the clock change neither its time nor
-  anything about a track. That the replies are then the same, byte for byte, is only tested.
+- While it's frozen, receiving plots, catching up, adjusting the clock and `confirm` change neither its
+  time nor anything about a track. That the replies are then the same, byte for byte, is only tested.
 - A new exercise has no tracks, waiting plots or counts, and has given out no number. Its clock is
   running at rate 1, and its `START` differs from the one before.
 
@@ -207,11 +237,14 @@ it's given.
   within 200 km of one radar, up to 3 flights in 1,000 get a second track in twelve sweeps at 250 m/s.
   At 500 m/s up to 10 do, or 20 with a coarse radar. Longer flights and more radars add to that.
   Within two periods' flight of the radar there are more exceptions, which [NOTES.md](NOTES.md) lists.
+- **That a track which is confirmed by hand gets its plots first,** and follows a lone aircraft as
+  well as one that's left alone.
 - **That no input stops the server in a library, or by its size,** on generated input and on the
   largest flood that it takes in.
 - **That plots which arrive on time are accepted,** even if the server is held up.
 - **That freezes and rates make no difference to the tracks,** if the same plots were accepted
-  beforehand, and that setting the machine's clock makes none.
+  beforehand and the same tracks confirmed at the same times, and that setting the machine's clock
+  makes none.
 - **That the clock runs at its rate,** and doesn't jump forward at `freeze`, `resume` or `rate`.
 - **That commands take effect one at a time,** and that no poll after a reply gets an older picture.
 - **When a console is disconnected.**
