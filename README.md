@@ -196,9 +196,9 @@ out the consoles' commands in turn.
   it twice or the clock is frozen. Which refusal is given is only tested.
 - Otherwise the answer is for that track, which is no longer tentative, and a picture that agrees is
   posted first.
-- Like `freeze`, it first brings the tracks up to the present. Beyond that it only marks the one
-  tentative track as confirmed, and changes nothing if it's refused or the track wasn't tentative.
-  Nothing else marks a track.
+- When it takes effect, it changes no other track, and nothing about this one but that it's confirmed.
+  It changes nothing if it's refused, or the track wasn't tentative. That it first brings the tracks
+  up to the present, and that it's done only when a console sends it, are only tested.
 
 **The clock**
 - Within an exercise, the clock never goes back.
