@@ -90,6 +90,8 @@ exercise has begun.
 | `confirmed` | One of those has happened, and it has a fresh plot: one under one and a half of its radar's periods old |
 | `coasting` | One of those has happened, but it has no fresh plot. It's dropped after at most six missed sweeps |
 
+Statuses trail `NOW` by `--max-delay`, so a track starts to coast, and is dropped, that much later.
+
 `radars` counts each radar's plots that were `accepted`, or ignored as a `duplicate`, as `late`, as
 `early` (over a minute ahead) or as `overflow` (2,000 of that radar's were already waiting). It also
 counts the `unreadable` lines. Look here first if tracks don't appear.
@@ -184,18 +186,20 @@ out the consoles' commands in turn.
 **Tracks**
 - A track never has two plots from one [sweep](#sweeps) of a radar. It's free to take any plot that's
   from a later sweep than those it has, though whether the pairing gives it that plot is only tested.
-- A track is tentative until it has plots from four sweeps of one radar, or is confirmed by hand. That
-  takes two such sweeps, so a lone echo is never confirmed. From then on it's confirmed if it has a
-  fresh plot, and coasting if it hasn't. It's never tentative again.
+- A track is tentative until it has plots from four sweeps of one radar, or is confirmed by hand. From
+  then on it's confirmed if it has a fresh plot, and coasting if it hasn't. It's never tentative again.
+- A lone echo is never confirmed: even by hand, a track needs plots from two sweeps of one radar.
 - A track is dropped when it has missed the sweeps that it earned, as [NOTES.md](NOTES.md) counts
   them. So it lasts while it has a fresh plot, and never outlasts six missed sweeps of each radar.
-  Every plot from before then is handed out first. Nothing else drops one but the end of the exercise.
+  It isn't dropped while an accepted plot from before then is still waiting. Nothing else drops one
+  but the end of the exercise.
 
 **Confirming by hand**
-- `confirm` is refused just when there's no such track, or it's tentative and either no radar has seen
-  it twice or the clock is frozen. Which refusal is given is only tested.
-- Otherwise the answer is for that track, which is no longer tentative, and a picture that agrees is
-  posted first.
+- The check behind `confirm` refuses in just three cases: there's no such track, no radar has seen it
+  twice, or it's tentative and the clock is frozen. That the console gets this check's answer, and the
+  right reason for a refusal, is only tested.
+- If it isn't refused, the track is no longer tentative, and the picture that consoles poll is updated
+  to agree before the reply.
 - When it takes effect, it changes no other track, and nothing about this one but that it's confirmed.
   It changes nothing if it's refused, or the track wasn't tentative. That it first brings the tracks
   up to the present, and that it's done only when a console sends it, are only tested.
@@ -203,7 +207,8 @@ out the consoles' commands in turn.
 **The clock**
 - Within an exercise, the clock never goes back.
 - While it's frozen, receiving plots, catching up, adjusting the clock and `confirm` change neither its
-  time nor anything about a track. That the replies are then the same, byte for byte, is only tested.
+  time nor anything about a track. That it stays frozen until `resume` or `new`, and that the replies
+  are the same, byte for byte, are only tested.
 - A new exercise has no tracks, waiting plots or counts, and has given out no number. Its clock is
   running at rate 1, and its `START` differs from the one before.
 
@@ -211,8 +216,7 @@ out the consoles' commands in turn.
 - An exercise has one tracker. No two of its tracks have the same number, and it never gives a number
   out again.
 - Each picture that's posted for the consoles has all of that tracker's tracks, with their numbers and
-  statuses. Those are judged as of `--max-delay` before the picture's time, less up to a quarter of a
-  second.
+  statuses. Those trail the picture's time by `--max-delay`, and by up to a quarter of a second more.
 - No index, sum or conversion in the server's own code can fail, short of a count running past 2⁵⁶.
   That doesn't cover the libraries that it calls, or running out of memory or time.
 
@@ -220,7 +224,7 @@ The proofs begin once a line has been read as a plot, and end at the picture tha
 from. Receiving and reading datagrams, reading commands and doing the one that was sent, how fast the
 clock runs, posting a picture four times a second, handing it to the consoles and writing the replies
 are only tested. So is everything about positions, including that a track is moved by the plot that
-it's given.
+it's given. No proof says that an aircraft has only one track, or keeps it.
 
 ## What's only tested
 - **Which track a plot goes to, and the smoothing.** The tests fly 100 aircraft past radars that miss
