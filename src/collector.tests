@@ -40,3 +40,58 @@ test "a plot that's still in the socket doesn't carry over into a new exercise" 
   second.catch_up(socket)
   expect second.tallies[hill].verdicts.is_empty()
 }
+
+// Returns the collector's socket, which has room for all that these tests send, and the radars'.
+fn open_sockets(port: net.Port) -> (net.Socket, net.Socket) {
+  fake_net.Network.set_faults(fake_net.Faults { ..fake_net.no_faults, buffer_bytes: 2 << 20 })
+  socket = net.listen_udp("127.0.0.1", port)
+  :ok(radars) = Udp.connect("127.0.0.1", port) else panic("the radars have no socket")
+  (socket, radars)
+}
+
+fn new_exercise() -> Collector {
+  Collector(two_radars, 1s, ExerciseClock(Clock.now(), Clock.monotonic()))
+}
+
+// A thousand aircraft fly outward at 100 m/s, and the hill sees one of them every 4 ms.
+fn busy_line(start: Moment, count: Int) -> Text {
+  (aircraft, elapsed) = (count % 1000, count * 4ms)
+  range = 30_000 + 4000 * (37 * aircraft % 50) + elapsed.ms() / 10
+  "hill {picture.unix_time(start + elapsed)} {range} {(0.36 * F64(aircraft)).to_fixed(2)}"
+}
+
+test "a busy radar loses no plot or track to a pause of four real seconds at rate 8" with fake_net {
+  (socket, radars) = open_sockets(7000)
+  var collector = new_exercise()
+  collector.clock.adjust(:rate(exercise_clock.parse_rate("8") else panic("that is a rate")))
+  start = collector.clock.time()
+  for fifth in 0..76 * 5 {
+    _ = tasks.sleep(25ms)
+    lines = List.filled_by(50, i => busy_line(start, 50 * fifth + i))
+    expect Udp.write(radars, lines.join("\n")) is :sent
+    if not (24 * 5 <= fifth < 56 * 5) { collector.catch_up(socket) }
+  }
+
+  shown = collector.picture()
+  expect shown.tallies[hill].verdicts.entry_list().map(each => (each.key, each.value))
+    == [(:accepted, 19_000)]
+  expect shown.tracks.map(track => track.number) == List.filled_by(1000, i => i + 1)
+  expect shown.tracks.all(track => track.status is :confirmed)
+}
+
+test "a pause doesn't lift the quota for plots of one moment, even once that has passed"
+    with fake_net {
+  (is_frozen, pause) = each((true, 0s), (true, 20s), (false, 5s), (false, 20s))
+  (socket, radars) = open_sockets(7000)
+  var collector = new_exercise()
+  if is_frozen { collector.clock.adjust(:freeze) }
+  time = picture.unix_time(collector.clock.time() + 10s)
+  for chunk in List.filled_by(2001, i => "hill {time} {20_000 + 100 * i} 90").chunks(1000) {
+    expect Udp.write(radars, chunk.join("\n")) is :sent
+  }
+
+  _ = tasks.sleep(pause)
+  collector.catch_up(socket)
+  tally = collector.tallies[hill]
+  expect tally.count(:accepted) == 2000 and tally.count(:overflow) == 1
+}

@@ -92,6 +92,22 @@ fn check_pause(client: Client, server: exec.Child) {
   }
 }
 
+// The same, but the plots that pile up in the socket are twice the radar's quota.
+fn check_busy_pause(client: Client, server: exec.Child) {
+  signal(server, :stop)
+  for _ in 0..4 {
+    time = Clock.now()
+    client.send(List.filled_by(aircraft_count, i => line(3, time, 200_000 + 500 * i, 90.0)))
+    _ = tasks.sleep(1s)
+  }
+
+  signal(server, :cont)
+  _ = client.tracks_at(Clock.now() + 500ms)
+  if not client.ask("radars").contains("radar r3 accepted {4 * aircraft_count} ") {
+    panic("a busy radar's plots were lost in a pause")
+  }
+}
+
 // Every radar fills its quota with plots of one moment. With a small `spacing` they all fit every
 // track, and with a large one each has to be compared with them all.
 fn send_flood(client: Client, time: Moment, spacing: Int) {
@@ -188,6 +204,7 @@ fn main() {
   client = Client { plots, console: net.connect("127.0.0.1", port) }
   check_traffic(client)
   check_pause(client, server)
+  check_busy_pause(client, server)
   _ = client.tracks_at(Clock.now() + 4s)  // The aircraft's tracks are lost by then.
   for spacing in [1, 600] { check_flood(client, spacing) }
   check_frozen_flood(client)
