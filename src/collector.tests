@@ -95,3 +95,54 @@ test "a pause doesn't lift the quota for plots of one moment, even once that has
   tally = collector.tallies[hill]
   expect tally.count(:accepted) == 2000 and tally.count(:overflow) == 1
 }
+
+// A quarter of a radar's quota, which is sent after a wait, and dated from a second ago to 3 s
+// ahead. The collector that's being held up may then get a turn, at either of the places where it
+// reads its socket.
+type Turn = receive | catch_up
+type Wait = Int where 0 <= it <= 15
+type Lead = Int where -10 <= it <= 30
+data Burst { wait: Wait, lead: Lead, from_coast: Bool, turn: Turn? }
+type Bursts = List<Burst> where it.size <= 12
+
+const burst_size = 500
+
+// Returns true if the whole burst was accepted.
+fn Collector.takes_at_once(edit self, socket: net.Socket, radars: net.Socket, burst: Str) -> Bool {
+  accepted = @tallies.sum(tally => tally.count(:accepted))
+  @catch_up(socket)
+  expect Udp.write(radars, burst) is :sent
+  @catch_up(socket)
+  @tallies.sum(tally => tally.count(:accepted)) == accepted + burst_size
+}
+
+// One collector reads each burst as it comes. The other is sent those that the first accepted.
+test "a collector that's held up accepts all that a prompt one does, and makes the same tracks" (
+  bursts: Bursts,
+) with fake_net {
+  (socket, radars) = open_sockets(7000)
+  (held_socket, held_radars) = open_sockets(7001)
+  var prompt = new_exercise(), held = new_exercise(), sent = 0
+  for i, burst in List.filled(4, Burst { wait: 3, lead: 0, from_coast: false, turn: none })
+      + bursts {
+    _ = tasks.sleep(burst.wait * 100ms)
+    radar = if burst.from_coast { "coast" } else { "hill" }
+    time = picture.unix_time(Clock.now() + burst.lead * 100ms)
+    lines = List.filled_by(burst_size, n => "{radar} {time} {1000 + 1999 * n} {20 * i}").join("\n")
+    if prompt.takes_at_once(socket, radars, lines) {
+      expect Udp.write(held_radars, lines) is :sent
+      sent += burst_size
+    }
+
+    match burst.turn {
+      some(:receive) => expect tasks.limit_waits(1ms, () => held.receive(held_socket))
+      some(:catch_up) => held.catch_up(held_socket)
+      none => {}
+    }
+  }
+
+  prompt.catch_up(socket)
+  held.catch_up(held_socket)
+  expect held.tallies.sum(tally => tally.count(:accepted)) == sent
+  expect held.picture().tracks == prompt.picture().tracks
+}
