@@ -35,6 +35,8 @@ below which the ticket doesn't name, so the rule wins and `confirm` is refused.
     as tentative.
 15. When it takes effect, `confirm` changes no other track, and doesn't move or renumber this one. If
     it's refused, it changes nothing.
+16. Holding the server up loses no plot that its socket kept and that would otherwise have been
+    accepted. README.md gives the one exception, for a radar that was over its quota anyway.
 
 ## Other rules
 - Tracks coast by the exercise clock, even when every radar is silent.
@@ -44,7 +46,8 @@ below which the ticket doesn't name, so the rule wins and `confirm` is refused.
 - A bad line in a datagram doesn't affect its other lines. Only the first problem of each kind is
   logged for each radar in an exercise.
 - A plot that's dated up to a minute ahead is held until its time.
-- Plots that arrive while the server is held up aren't late, as far as its socket has room for them.
+- The socket doesn't say when a plot arrived. So one that was read after a pause gets the benefit of
+  the doubt, and may be accepted though it would have been late, early or over the quota.
 - Tracks that have been confirmed, by their plots or by hand, get their plots before tentative ones do.
 - A track passes over a plot if a better one from the next quarter turn has already arrived. Beyond a
   quarter of a second, only that radar's next 128 plots count.

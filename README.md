@@ -163,6 +163,10 @@ real second, and a simulator has no longer than that to notice the change of rat
   if it sees 50. `--max-delay 16s` makes those 80 and 35.
 - **A radar's quota of 2,000 waiting plots doesn't grow with `--max-delay`.** At the longest, 60 s, a
   4 s radar overflows above 133 plots a sweep, and a 60 s radar still can't send whole turns.
+- **If the server is held up, its socket keeps 2 MiB at most,** or less if the system allows less. Those
+  plots aren't late, and don't use up the quota once their delay is over. But nothing says when each
+  arrived. So if a radar sends plots ahead of time that would have been `early` or `overflow`, they may
+  be accepted, and take the room of its later ones.
 
 ## How it works
 Plots wait in an [inbox](src/inbox.stet), and the [tracker](src/tracker.stet) takes them in order, a
@@ -245,7 +249,8 @@ it's given. No proof says that an aircraft has only one track, or keeps it.
   well as one that's left alone.
 - **That no input stops the server in a library, or by its size,** on generated input and on the
   largest flood that it takes in.
-- **That plots which arrive on time are accepted,** even if the server is held up.
+- **That plots which arrive on time are accepted,** even if the server is held up. On drawn traffic, a
+  collector that's held up accepts all that a prompt one does, and makes the same tracks.
 - **That freezes and rates make no difference to the tracks,** if the same plots were accepted
   beforehand and the same tracks confirmed at the same times, and that setting the machine's clock
   makes none.

@@ -5,8 +5,9 @@ import tasks
 import server/mailbox
 import ./console { Answer, Board, Orders }
 import ./exercise_clock { Adjustment, ExerciseClock }
+import ./inbox { Verdict }
 import ./picture { Picture, Tally }
-import ./plot
+import ./plot { Plot }
 import ./radar { Network }
 import ./roster { only_confirms }
 import ./track { has_sweeps }
@@ -14,6 +15,11 @@ import ./tracker { Tracker }
 
 const max_datagram_size = 65_536
 const refresh_interval = 250ms  // in real time
+
+// No more bytes than this are read at once, so that a flood can't freeze the picture. It's twice
+// what the socket holds. A time limit wouldn't do, since a pause could use that up.
+const max_backlog = 4 << 20
+const datagram_overhead = 256  // The socket spends more than this on each.
 
 // A plot isn't late, and counts toward its radar's quota, until the tracks have passed it. So at a
 // high rate they also catch up between pictures, after this much of the exercise's time.
@@ -93,7 +99,7 @@ fn Collector.successor(edit self, socket: net.Socket) -> Collector? {
     clock = ExerciseClock(Clock.now(), Clock.monotonic())
   }
 
-  @take_backlog(socket, @clock.time())  // What's still in the socket was sent to this exercise.
+  @take_backlog(socket)  // What's still in the socket was sent to this exercise.
   Collector(@tracker.network, @max_delay, clock)
 }
 
@@ -110,7 +116,7 @@ fn Collector.run(edit self, socket: net.Socket) -> mailbox.Ticket? {
 
   // The tracker is never asked to cut a plot's delay short.
   claim before Tracker.advance(_, until) {
-    last ExerciseClock.time returned time and until == time - old @max_delay
+    last ExerciseClock.time returned time and until <= time - old @max_delay
   }
 
   var posted = Clock.monotonic(), caught_up = posted
@@ -220,8 +226,7 @@ spec fn has_caught_up(tracker: Tracker, until: Moment) -> Bool {
 fn Collector.catch_up(edit self, socket: net.Socket) {
   claim has_caught_up(@tracker, @clock.time() - @max_delay)
 
-  @clock.tick(Clock.monotonic())
-  @take_backlog(socket, @clock.time())
+  @take_backlog(socket)
   @tracker.advance(@clock.time() - @max_delay)
 }
 
@@ -242,37 +247,43 @@ fn Collector.receive(edit self, socket: net.Socket) -> Bool {
   loop {
     datagram.clear()
     match Udp.receive(socket, edit datagram, max_datagram_size) {
-      :ok(_, _) => {
-        @clock.tick(Clock.monotonic())
-        @take_datagram(datagram, @clock.time())
-      }
+      :ok(_, _) => @take_backlog(socket, datagram)
       :refused | :timed_out | :canceled => return true
       :closed | :malformed => return false
     }
   }
 }
 
-// If the server was held up, plots that arrived on time are still in the socket, and catching up
-// would make them late. The deadline keeps a flood from freezing the picture.
-fn Collector.take_backlog(edit self, socket: net.Socket, now: Moment) {
-  deadline = Clock.monotonic() + refresh_interval
-  var datagram = List<u8>()
-  while Clock.monotonic() < deadline
-      and Udp.receive_now(socket, edit datagram, max_datagram_size) is :ok(_, _) {
-    @take_datagram(datagram, now)
-    datagram.clear()
-  }
-}
+// Brings the clock up to the present, and takes what's in the socket, after any datagram that has
+// just been received. If the server was held up, those may have arrived long ago, and on time. So
+// all of them are read before the tracks move on, which would make them late.
+fn Collector.take_backlog(edit self, socket: net.Socket, received: [u8] = []) {
+  // Every plot that's read is offered to the tracker.
+  claim after plot.parse returned some(parsed) { Tracker.add(plot: parsed) called }
 
-fn Collector.take_datagram(edit self, datagram: [u8], now: Moment) {
-  for line in datagram.split('\n') { @take_line(line, now) }
+  var lines = copy received, overhead = 0
+  while lines.size + overhead < max_backlog {
+    @clock.tick(Clock.monotonic())
+    lines.push('\n')
+    overhead += datagram_overhead
+    if Udp.receive_now(socket, edit lines, max_datagram_size) is not :ok(_, _) { break }
+  }
+
+  var plots = List<Plot>()
+  for line in lines.split('\n') {
+    invariant every echo in plots { echo.is_from(@tracker.network) }
+    invariant every echo: Plot {
+      if plot.parse returned some(echo) { plots.has(echo) }
+    }
+
+    @read_line(line, edit plots)
+  }
+
+  @take_plots(plots)
 }
 
 // Only the first problem of each kind is logged, so that a broken radar can't fill the log.
-fn Collector.take_line(edit self, line: [u8], now: Moment) {
-  // Every plot that's read is offered to the tracker.
-  claim after plot.parse returned some(parsed) { Tracker.add(plot: parsed, now: now) called }
-
+fn Collector.read_line(edit self, line: [u8], edit plots: List<Plot>) {
   if line.trim().is_empty() { return }
   echo = plot.parse(@tracker.network, line) else {
     if @unreadable == 0 { Log.line("ignoring a line that isn't a known radar's plot") }
@@ -280,7 +291,35 @@ fn Collector.take_line(edit self, line: [u8], now: Moment) {
     return
   }
 
-  verdict = @tracker.add(echo, now)
+  plots.push(echo)
+}
+
+// A plot whose delay is up would have left the inbox by now, but for a pause, so it mustn't use up
+// the quota. Such plots go first, oldest first, and the tracks can take them up to make room.
+fn Collector.take_plots(edit self, plots: [Plot]) {
+  proved require every echo in plots { echo.is_from(@tracker.network) }
+  claim every echo in plots { Tracker.add(plot: echo, now: old @clock.time()) called }
+
+  now = @clock.time()
+  due = now - @max_delay
+  in_turn = plots.sorted_by(each => min(each.time, due))
+  for at, echo in in_turn {
+    invariant every done in in_turn[..at] { Tracker.add(plot: done, now: now) called }
+    invariant every each in in_turn { each.is_from(@tracker.network) }
+
+    var verdict = @tracker.add(echo, now)
+    if verdict is :overflow {
+      @tracker.advance(min(echo.time, due))
+      verdict = @tracker.add(echo, now)
+    }
+
+    @count(echo, verdict)
+  }
+}
+
+fn Collector.count(edit self, echo: Plot, verdict: Verdict) {
+  proved require echo.is_from(@tracker.network)
+
   edit tally = @tallies[echo.radar]
   if verdict is not :accepted and tally.count(verdict) == 0 {
     Log.line("ignoring a plot from {tally.radar}: {verdict.name}, with the time {echo.time}")
