@@ -5,6 +5,7 @@ import server/scenarios {
   write_bytes,
 }
 import ./exercise_clock { Adjustment }
+import ./geometry { Vector }
 import ./helpers { hill, polar_plot, two_radars }
 import ./picture { Picture }
 
@@ -285,6 +286,58 @@ test "a slow radar's false echo doesn't take a track just because the beam meets
     expect own.starts_with("track 1 confirmed ") and own.ends_with(" 0 90.0 100")
     expect echo == "track 2 tentative 49384 7822 - -"
   })
+}
+
+const three_radars = """
+  \{"radars": [
+    \{"name": "hill", "east": 0, "north": 0, "period": 4},
+    \{"name": "slow", "east": 0, "north": 0, "period": 12},
+    \{"name": "far", "east": 220000, "north": 0, "period": 4, "bearing_error": 3}
+  ]}
+  """
+
+// Each plot is a radar, a time since the exercise was frozen, and a range and a bearing. It's sent
+// half a minute ahead. The film begins when the exercise resumes.
+fn play(plots: [(Str, Duration, Text)], until: Duration) -> Film {
+  var polls = List<List<Text>>()
+  with_server(three_radars, () => {
+    t = time_in(ask("freeze"))
+    resumed = Clock.now()
+    _ = ask("resume")
+    for now in poll_times(0s, until) {
+      wait(resumed + now - Clock.now())
+      polls.push(poll())
+      for (radar, time, place) in plots {
+        if max(time - 30s, 0s).round_up(poll_interval) != now { continue }
+        send_datagram("{radar} {picture.unix_time(t + time)} {place}")
+      }
+    }
+  })
+
+  Film { polls }
+}
+
+data Motion { position: Vector, heading: F64, speed: F64 }
+
+fn motion_in(line: Str) -> Motion {
+  [_, east, north, heading, speed] =
+    line.words().filter_map(word => word.to_float()) else panic("{line}")
+  Motion { position: Vector { east, north }, heading, speed }
+}
+
+fn Motion.distance_from(self, east: F64) -> F64 { @position.minus(Vector { east }).length() }
+
+// The far radar's bearings are 4° off, which is 1.3 standard deviations.
+test "a coarse radar doesn't double an aircraft that a good one follows" {
+  good = List.filled_by(15, i => ("hill"[..], 1s + i * 4s, "{20_000 + 800 * i} 90"))
+  coarse = List.filled_by(11, i => ("far"[..], 19s + i * 4s, "{196_400 - 800 * i} 274"))
+  film = play(good + coarse, 60s)
+  expect film.polls.all(lines => lines.all(line => line.starts_with("track 1 ")))
+  for time in poll_times(15s, 60s) {
+    expect film.statuses(time) == ["1 confirmed"]
+    east = 20_000.0 + 200.0 * (time - 1s).float_seconds()
+    expect motion_in(film.at(time)[0]).distance_from(east) <= 500.0
+  }
 }
 
 test "several radars and consoles can act at once" {
