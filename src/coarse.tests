@@ -1,0 +1,46 @@
+// Flies a lone aircraft past radars whose bearings or ranges are far poorer than the default.
+import random
+import ./flights { Aircraft, Conditions, plots_of, watch }
+import ./geometry { Vector }
+import ./helpers { at }
+import ./radar { Network, Radar }
+
+fn Radar.moved(self, range: F64, edit rng: random.Rng) -> Radar {
+  site = Vector.toward(360.0 * rng.float()).times(range)
+  Radar { ..self, east: site.east, north: site.north }
+}
+
+const good: Radar = Radar { name: "hill", east: 0.0, north: 0.0, period: 4s }
+
+// Of 300 flights of two minutes past the origin, counts those that got a second track. The coarse
+// radar sees all of each, and the good one joins in at the given time, if there is one.
+fn doubled(coarse: Radar, range: F64, good_from: Duration?) -> Int {
+  var rng = random.new(1), count = 0
+  for _ in 0..300 {
+    network = Network { radars: [coarse.moved(range, edit rng), good.moved(40_000.0, edit rng)] }
+    heading = 360.0 * rng.float()
+    aircraft = Aircraft { position: Vector.toward(heading).times(-15_000.0), heading, speed: 250.0 }
+    plots = plots_of(network, [aircraft], 120.0, Conditions { errors: 1.0 }, edit rng)
+      .filter(plot => plot.radar == 0 or (good_from is some(time) and plot.time >= at(time)))
+    if watch(network, plots, 120.0).any(poll => poll.any(report => report.number != 1)) {
+      count += 1
+    }
+  }
+
+  count
+}
+
+test "a radar's ordinary errors seldom give a second track, alone or beside a good radar" {
+  (bearing_error, range_error, period, range) = each(
+    (1.0, 50.0, 4s, 200_000.0),
+    (3.0, 50.0, 4s, 200_000.0),
+    (3.0, 15.0, 12s, 200_000.0),
+    (3.0, 50.0, 4s, 30_000.0),
+    (3.0, 50.0, 4s, 800_000.0),
+    (10.0, 50.0, 4s, 200_000.0),
+    (0.15, 2000.0, 4s, 200_000.0),
+  )
+
+  coarse = Radar { ..good, name: "far", period, range_error, bearing_error }
+  expect doubled(coarse, range, each<Duration?>(none, 0s, 60s)) <= 3
+}
