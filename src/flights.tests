@@ -68,7 +68,9 @@ pub fn plots_of(
         seen = aircraft.seen_from(radar, time)
         range = seen.length() + conditions.errors * radar.range_error * rng.normal()
         bearing = seen.bearing() + conditions.errors * radar.bearing_error * rng.normal()
-        if not rng.chance(conditions.misses) { plots.push(echo(network, index, time, range, bearing)) }
+        if not rng.chance(conditions.misses) {
+          plots.push(echo(network, index, time, range, bearing))
+        }
       }
     }
 

@@ -340,6 +340,15 @@ test "a coarse radar doesn't double an aircraft that a good one follows" {
   }
 }
 
+test "an aircraft that flies straight at a distant, coarse radar is confirmed at its speed" {
+  film = play(List.filled_by(10, i => ("far"[..], 1s + i * 4s, "{200_000 - 800 * i} 270")), 39s)
+  for time in [15s, 39s] {
+    expect film.statuses(time) == ["1 confirmed"]
+    motion = motion_in(film.at(time)[0])
+    expect (motion.heading - 90.0).abs() <= 1.0 and 180.0 <= motion.speed <= 220.0
+  }
+}
+
 test "several radars and consoles can act at once" {
   with_server(() => {
     lines = ["hill {stamp()} 30000 90", "coast {stamp()} 30000 270", "hill {stamp()} 30000 90"]
