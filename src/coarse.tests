@@ -44,3 +44,35 @@ test "a radar's ordinary errors seldom give a second track, alone or beside a go
   coarse = Radar { ..good, name: "far", period, range_error, bearing_error }
   expect doubled(coarse, range, each<Duration?>(none, 0s, 60s)) <= 3
 }
+
+type PeriodMs = Int where 4000 <= it <= 60_000
+type Hundredths = Int where 0 <= it <= 300
+type Kilometers = Int where 1 <= it <= 750
+type Degrees = Int where 0 <= it < 360
+type Speed = Int where 10 <= it <= 500
+
+// The flight lasts eight sweeps, and is at `range` at its nearer end.
+test "a flight straight toward or away from a radar shows its speed once it's confirmed" (
+  period: PeriodMs,
+  bearing_error: Hundredths,
+  range: Kilometers,
+  bearing: Degrees,
+  speed: Speed,
+) {
+  radar = Radar { ..good, period: period * 1ms, bearing_error: F64(bearing_error) / 100.0 }
+  network = Network { radars: [radar] }
+  until = 8.0 * radar.period.float_seconds()
+  position = Vector.toward(F64(bearing)).times(1000.0 * F64(range))
+  outbound = Aircraft { position, heading: F64(bearing), speed: F64(speed) }
+  inbound = Aircraft { ..outbound, position: outbound.position_at(until), speed: -F64(speed) }
+  var rng = random.new(1)
+  for aircraft in [outbound, inbound] {
+    polls = watch(network, plots_of(network, [aircraft], until, Conditions {}, edit rng), until)
+    confirmed = polls.flat_map(poll => poll.filter(report => report.status is :confirmed))
+    expect not confirmed.is_empty()
+    for report in confirmed {
+      velocity = report.velocity else panic("a confirmed track has a velocity")
+      expect velocity.minus(aircraft.velocity_at(0.0)).length() <= 0.1 * F64(speed)
+    }
+  }
+}
