@@ -2,8 +2,9 @@
 //
 // Fixed gains need evenly spaced plots of equal accuracy, and several radars that miss sweeps give
 // neither. So the filter also keeps how uncertain it is, and works out alpha and beta for each plot
-// from that. On a steady run of sweeps they settle to constants, and in a turn they rise.
-import ./geometry { Disc, Vector }
+// from that. On a steady run of sweeps they settle to constants, and in a turn they rise. They
+// differ by direction, since a radar may be hundreds of times surer along its beam than across it.
+import ./geometry { Disc, Matrix, Vector }
 import ./plot { Plot }
 import ./radar { Radar }
 
@@ -21,6 +22,10 @@ const drift_memory = 0.6
 const calm_drift = 5.0
 const agility_per_drift = 60.0
 
+// For smoothing, a range is taken to be as poor as its bearing, which gives steadier headings and
+// leaves room for a turn. But beyond this many meters, the filter would be slow to learn a speed.
+const max_range_padding = 300.0
+
 // A plot fits if it's within this many standard deviations of the prediction.
 const gate_size = 4.0
 
@@ -29,7 +34,6 @@ const gate_size = 4.0
 // standard deviations.
 const max_speed = 500.0
 const lag_margin = 2.0 * 2.0.sqrt()
-const quarter_circle = [(1.0, 0.0), (0.96, 0.28), (0.8, 0.6), (0.6, 0.8), (0.28, 0.96), (0.0, 1.0)]
 
 // A gate allows for a turn that began after the last plot. The narrow one is for a track that may
 // be made of false echoes, and the wide one for an aircraft that mustn't be lost.
@@ -42,60 +46,92 @@ pub table Gate | min_agility: F64 {
 // each second of the radar's period. Beyond that it would mostly catch false echoes.
 const max_spread = 150.0
 
+// An error in a bearing moves a plot round its radar, and not along a straight line. With a coarse
+// radar, the difference is many times the error in a range.
+data Arc { center: Vector, max_angle: F64 }
+
+// How many times to find where two arcs meet, each time from the last answer.
+const arc_refinements = 3
+
+// Takes the arc through `position`, and unrolls it onto its tangent where it passes `place`.
+// Returns where that puts `position`, and how the arc's direction there differs.
+fn Arc.unrolled(self, position: Vector, place: Vector) -> (Vector, Matrix) {
+  (from, to) = (position.minus(@center), place.minus(@center))
+  angle = to.cross(from).atan2(to.dot(from)).clamp(-@max_angle, @max_angle)
+  turn = Matrix.rotation(angle)
+  radius = turn.apply(from)
+  (@center.plus(radius).minus(radius.to_right().times(angle)), turn)
+}
+
 // A plot in the shared coordinates. Its error is an ellipse, which far from the radar is much wider
 // across the beam than along it.
 pub type Measurement {
   time: Moment,
   period: Duration,  // the radar's
   pub readonly position: Vector,
-  beam: Vector,  // a unit vector, from the radar toward the plot
-  along_variance: F64,
-  across_variance: F64,
+  variance: Matrix,
+  padded_variance: Matrix,  // for smoothing
+  arc: Arc?,                // none if it bends by less than the error in a range
 }
 
 pub fn Measurement.new(radar: Radar, plot: Plot) -> Measurement {
+  site = Vector { east: radar.east, north: radar.north }
   beam = Vector.toward(F64(plot.bearing) / 1000.0)
   range = F64(plot.range)
 
   // Close to the radar, a bearing is no more exact than a range.
   across_error = max(range * radar.bearing_error.to_radians(), radar.range_error)
+  padded_error = max(min(across_error, max_range_padding), radar.range_error)
+  max_angle = gate_size * radar.bearing_error.to_radians()
+  bend = range * (1.0 - max_angle.cos())
   Measurement {
     time: plot.time,
     period: plot.period,
-    position: Vector { east: radar.east, north: radar.north }.plus(beam.times(range)),
-    beam,
-    along_variance: radar.range_error.powi(2),
-    across_variance: across_error.powi(2),
+    position: site.plus(beam.times(range)),
+    variance: Matrix.oval(beam, radar.range_error.powi(2), across_error.powi(2)),
+    padded_variance: Matrix.oval(beam, padded_error.powi(2), across_error.powi(2)),
+    arc: if bend > radar.range_error { Arc { center: site, max_angle } } else { none },
   }
 }
 
 // Where the wide gate stops growing, for a track that lives on such plots.
 pub fn Measurement.max_variance(self) -> F64 {
-  (max_spread * @period.float_seconds()).powi(2) + @across_variance
+  (max_spread * @period.float_seconds()).powi(2) + @variance.largest()
 }
 
-// The variances are the same for both axes.
+fn Measurement.straightened_at(self, place: Vector) -> Measurement {
+  (position, turn) = (@arc else return self).unrolled(@position, place)
+  Measurement {
+    ..self,
+    position,
+    variance: turn.carry(@variance),
+    padded_variance: turn.carry(@padded_variance),
+  }
+}
+
 pub type Estimate {
   time: Moment,
   pub readonly position: Vector,
   pub readonly velocity: Vector = Vector {},  // in m/s
   drift: Vector = Vector {},
-  position_variance: F64,
-  covariance: F64 = 0.0,
-  velocity_variance: F64 = initial_speed_error.powi(2),
+  position_variance: Matrix,
+  covariance: Matrix = Matrix {},  // of the velocity with the position
+  velocity_variance: Matrix = Matrix.round(initial_speed_error.powi(2)),
   max_variance: F64,  // the last plot's
+  arc: Arc?,          // the last plot's
 
   // What's left of the first guess, that the aircraft is at rest. Both fade with each plot.
-  position_lag: F64 = 0.0,  // in seconds of flight
-  velocity_lag: F64 = 1.0,  // as a share of the true velocity
+  position_lag: Matrix = Matrix {},          // in seconds of flight
+  velocity_lag: Matrix = Matrix.round(1.0),  // as a share of the true velocity
 }
 
 pub fn Estimate.new(first: Measurement) -> Estimate {
   Estimate {
     time: first.time,
     position: first.position,
-    position_variance: first.across_variance,
+    position_variance: first.padded_variance,
     max_variance: first.max_variance(),
+    arc: first.arc,
   }
 }
 
@@ -106,17 +142,48 @@ pub fn Estimate.position_at(self, time: Moment) -> Vector {
 
 fn Estimate.predicted(self, time: Moment, agility: F64) -> Estimate {
   seconds = (time - @time).float_seconds()
-  noise = agility * seconds.abs()
+  noise = Matrix.round(agility * seconds.abs())
   Estimate {
     ..self,
     time,
     position: @position_at(time),
     position_variance: @position_variance
-      + seconds * (2.0 * @covariance + seconds * (@velocity_variance + noise / 3.0)),
-    covariance: @covariance + seconds * (@velocity_variance + noise / 2.0),
-    velocity_variance: @velocity_variance + noise,
-    position_lag: @position_lag + seconds * @velocity_lag,
+      .plus(@covariance.plus(@covariance.transposed()).times(seconds))
+      .plus(@velocity_variance.plus(noise.times(1.0 / 3.0)).times(seconds * seconds)),
+    covariance: @covariance.plus(@velocity_variance.plus(noise.times(0.5)).times(seconds)),
+    velocity_variance: @velocity_variance.plus(noise),
+    position_lag: @position_lag.plus(@velocity_lag.times(seconds)),
   }
+}
+
+fn Estimate.straightened_at(self, place: Vector) -> Estimate {
+  (position, turn) = (@arc else return self).unrolled(@position, place)
+  Estimate {
+    ..self,
+    position,
+    position_variance: turn.carry(@position_variance),
+    covariance: turn.carry(@covariance),
+    velocity_variance: turn.carry(@velocity_variance),
+    position_lag: turn.carry(@position_lag),
+    velocity_lag: turn.carry(@velocity_lag),
+  }
+}
+
+// The filter takes errors to be straight. So this straightens the track's and the plot's, each at
+// the place on its arc that best agrees with the other.
+fn Estimate.straightened_with(self, measurement: Measurement) -> (Estimate, Measurement) {
+  var track = self, plot = measurement
+  if @arc is none and measurement.arc is none { return (track, plot) }
+  seconds = (plot.time - @time).float_seconds()
+  for _ in 0..arc_refinements {
+    prior = track.predicted(plot.time, agility_for(@drift))
+    pull = prior.residual_variance(plot).inverse().apply(prior.residual(plot))
+    give = track.position_variance.plus(track.covariance.transposed().times(seconds))
+    track = @straightened_at(track.position.plus(give.apply(pull)))
+    plot = measurement.straightened_at(plot.position.minus(plot.variance.apply(pull)))
+  }
+
+  (track, plot)
 }
 
 fn agility_for(drift: Vector) -> F64 {
@@ -132,80 +199,89 @@ fn Estimate.agility_in(self, gate: Gate) -> F64 { max(agility_for(@drift), gate.
 fn Estimate.expected(self, time: Moment, gate: Gate, max_variance: F64) -> Estimate {
   var prior = @predicted(time, @agility_in(gate))
   if gate is :wide {
-    prior.position_variance = min(prior.position_variance, max(max_variance, @max_variance))
+    prior.position_variance = prior.position_variance.at_most(max(max_variance, @max_variance))
   }
 
   prior
 }
 
+fn Estimate.residual(self, plot: Measurement) -> Vector { plot.position.minus(@position) }
+
+fn Estimate.residual_variance(self, plot: Measurement) -> Matrix {
+  @position_variance.plus(plot.variance)
+}
+
 // How far a plot is from this position, in standard deviations.
-fn Estimate.surprise(self, measurement: Measurement) -> Vector {
-  residual = measurement.position.minus(@position)
-  along = measurement.beam.times(residual.dot(measurement.beam))
-  across = residual.minus(along)
-  along.times(1.0 / (@position_variance + measurement.along_variance).sqrt())
-    .plus(across.times(1.0 / (@position_variance + measurement.across_variance).sqrt()))
+fn Estimate.surprise(self, plot: Measurement) -> Vector {
+  @residual_variance(plot).standardize(@residual(plot))
 }
 
 pub fn Estimate.updated(self, measurement: Measurement) -> Estimate {
-  surprise = @predicted(measurement.time, calm_agility).surprise(measurement)
+  (track, plot) = @straightened_with(measurement)
+  surprise = track.predicted(plot.time, calm_agility).surprise(plot)
   drift = @drift.times(drift_memory).plus(surprise)
-  prior = @predicted(measurement.time, agility_for(drift))
-  residual = measurement.position.minus(prior.position)
-  residual_variance = prior.position_variance + measurement.across_variance
-  alpha = prior.position_variance / residual_variance
+  prior = track.predicted(plot.time, agility_for(drift))
+  residual = prior.residual(plot)
+  residual_variance = prior.position_variance.plus(plot.padded_variance)
+  alpha = prior.position_variance.after(residual_variance.inverse())
+  kept = Matrix.round(1.0).minus(alpha)
 
   // This is beta over the time since the last plot, in a form that works even if that's zero.
-  beta_per_second = prior.covariance / residual_variance
+  beta = prior.covariance.after(residual_variance.inverse())
+
+  // There are shorter forms for the variances, but rounding can make those negative.
+  learned = beta.after(prior.covariance.transposed())
   Estimate {
     time: prior.time,
-    position: prior.position.plus(residual.times(alpha)),
-    velocity: prior.velocity.plus(residual.times(beta_per_second)),
+    position: prior.position.plus(alpha.apply(residual)),
+    velocity: prior.velocity.plus(beta.apply(residual)),
     drift,
-    position_variance: (1.0 - alpha) * prior.position_variance,
-    covariance: (1.0 - alpha) * prior.covariance,
-    velocity_variance: prior.velocity_variance - beta_per_second * prior.covariance,
-    max_variance: measurement.max_variance(),
-    position_lag: (1.0 - alpha) * prior.position_lag,
-    velocity_lag: prior.velocity_lag - beta_per_second * prior.position_lag,
+    position_variance: kept.carry(prior.position_variance).plus(alpha.carry(plot.padded_variance)),
+    covariance: prior.covariance.minus(beta.after(prior.position_variance))
+      .after(kept.transposed())
+      .plus(beta.after(plot.padded_variance).after(alpha.transposed())),
+    velocity_variance: prior.velocity_variance.minus(learned.plus(learned.transposed()))
+      .plus(beta.carry(residual_variance)),
+    max_variance: plot.max_variance(),
+    arc: plot.arc,
+    position_lag: kept.after(prior.position_lag),
+    velocity_lag: prior.velocity_lag.minus(beta.after(prior.position_lag)),
   }
 }
 
-// How far behind the fastest aircraft this position would be.
-fn Estimate.longest_lag(self) -> F64 { max_speed * @position_lag.abs() }
+// How far behind an aircraft of this speed the position could be, as the variance of an ellipse.
+fn Estimate.lag_at(self, speed: F64) -> Matrix { @position_lag.carry(Matrix.round(speed.powi(2))) }
 
 // The prediction for a straight flight, with only the uncertainty that isn't from the first guess.
 fn Estimate.without_guess(self, time: Moment) -> Estimate {
   var prior = @predicted(time, 0.0)
-  prior.position_variance -= (initial_speed_error * prior.position_lag).powi(2)
+  prior.position_variance = prior.position_variance.minus(prior.lag_at(initial_speed_error))
   prior
 }
 
-// Errors may explain part of the distance, along the beam or across it, and the lag the rest.
-fn Estimate.could_fly_to(self, measurement: Measurement) -> Bool {
-  prior = @without_guess(measurement.time)
-  residual = measurement.position.minus(prior.position)
-  along_error = lag_margin * (prior.position_variance + measurement.along_variance).sqrt()
-  across_error = lag_margin * (prior.position_variance + measurement.across_variance).sqrt()
-  quarter_circle.any(((along_share, across_share)) => {
-    along = max(residual.dot(measurement.beam).abs() - along_share * along_error, 0.0)
-    across = max(residual.cross(measurement.beam).abs() - across_share * across_error, 0.0)
-    along.powi(2) + across.powi(2) <= prior.longest_lag().powi(2)
+// Errors may explain part of the distance, and the lag the rest. If they can't, they fall short in
+// some direction, and these are the likeliest.
+fn Estimate.could_fly_to(self, plot: Measurement) -> Bool {
+  prior = @without_guess(plot.time)
+  residual = prior.residual(plot)
+  errors = prior.residual_variance(plot).times(lag_margin.powi(2))
+  lag = prior.lag_at(max_speed)
+  [residual, errors.plus(lag).inverse().apply(residual)].all(direction => {
+    direction.dot(residual) <= errors.along(direction).sqrt() + lag.along(direction).sqrt()
   })
 }
 
 // Says how badly a plot fits, as twice its negative log likelihood, or none if it's outside the
 // gate. So of two tracks that are equally near, it favors the one that's surer of its position.
 pub fn Estimate.misfit(self, measurement: Measurement, gate: Gate) -> F64? {
-  prior = @expected(measurement.time, gate, measurement.max_variance())
-  surprise = prior.surprise(measurement)
-  if surprise.length() > gate_size and not (gate is :narrow and @could_fly_to(measurement)) {
+  (track, plot) = @straightened_with(measurement)
+  prior = track.expected(plot.time, gate, plot.max_variance())
+  surprise = prior.surprise(plot)
+  if surprise.length() > gate_size and not (gate is :narrow and track.could_fly_to(plot)) {
     return none
   }
 
-  along = prior.position_variance + measurement.along_variance
-  across = prior.position_variance + measurement.across_variance
-  surprise.dot(surprise) + (along * across).ln()
+  surprise.dot(surprise) + prior.residual_variance(plot).determinant().ln()
 }
 
 // A plot from between these times, with up to this `max_variance`, can only fit if its own reach
@@ -218,12 +294,13 @@ pub fn Estimate.reach(self, from: Moment, to: Moment, gate: Gate, max_variance: 
 }
 
 fn Estimate.gate_radius(self, time: Moment, gate: Gate, max_variance: F64) -> F64 {
-  radius = gate_size * @expected(time, gate, max_variance).position_variance.sqrt()
+  radius = gate_size * @expected(time, gate, max_variance).position_variance.largest().sqrt()
   if gate is :wide { return radius }
   straight = @without_guess(time)
-  max(radius, straight.longest_lag() + lag_margin * straight.position_variance.sqrt())
+  lag = straight.lag_at(max_speed).largest().sqrt()
+  max(radius, lag + lag_margin * straight.position_variance.largest().sqrt())
 }
 
 pub fn Measurement.reach(self) -> Disc {
-  Disc { center: @position, radius: gate_size * @across_variance.sqrt() }
+  Disc { center: @position, radius: gate_size * @variance.largest().sqrt() }
 }

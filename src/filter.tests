@@ -88,7 +88,11 @@ test "a plot that fits is always within reach" {
 }
 
 test "a second plot that fits is within reach, even if the first was from a far poorer radar" {
-  first = Measurement { ..measure(plot_of(0.0, 0.0, 0s)), across_variance: each(2500.0, 1e5, 1e7) }
+  first = Measurement {
+    ..measure(plot_of(0.0, 0.0, 0s)),
+    padded_variance: Matrix.round(each(2500.0, 1e5, 1e7)),
+  }
+
   estimate =
     each(Estimate(first), Estimate(first).updated(measure(plot_of(-50.0, 0.0, 200ms, coast))))
   from = each(-250ms, 1s, 4s, 12s)
