@@ -349,6 +349,22 @@ test "an aircraft that flies straight at a distant, coarse radar is confirmed at
   }
 }
 
+test "an aircraft that's turning when a slow radar first sees it is confirmed by its fourth plot" {
+  film = play(
+    [
+      ("slow", 3s, "20389 90.09"),
+      ("slow", 15.1s, "21774 91.93"),
+      ("slow", 27.2s, "22555 95.39"),
+      ("slow", 39.3s, "22491 99.33"),
+      ("slow", 51.4s, "21600 102.62"),
+    ],
+    54s,
+  )
+
+  expect film.polls.all(lines => lines.all(line => line.starts_with("track 1 ")))
+  for time in [42s, 54s] { expect film.statuses(time) == ["1 confirmed"] }
+}
+
 test "several radars and consoles can act at once" {
   with_server(() => {
     lines = ["hill {stamp()} 30000 90", "coast {stamp()} 30000 270", "hill {stamp()} 30000 90"]
