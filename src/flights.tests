@@ -10,13 +10,30 @@ import ./tracker { Tracker }
 
 const coverage = 150_000.0  // for false echoes
 
-// It has this position at time 0. Times are in seconds.
-pub data Aircraft { position: Vector, heading: F64, speed: F64, appears: F64 = 0.0 }
+// It has this position and heading at time 0. Times are in seconds, and none is negative.
+pub data Aircraft {
+  position: Vector,
+  heading: F64,
+  speed: F64,
+  appears: F64 = 0.0,
+  turn_rate: F64 = 0.0,  // in degrees a second
+  turn_start: F64 = 0.0,
+  turn_end: F64 = F64.infinity(),
+}
 
-pub fn Aircraft.velocity_at(self, _time: F64) -> Vector { Vector.toward(@heading).times(@speed) }
+fn Aircraft.time_turning(self, time: F64) -> F64 { time.clamp(@turn_start, @turn_end) - @turn_start }
+
+pub fn Aircraft.velocity_at(self, time: F64) -> Vector {
+  Vector.toward(@heading + @turn_rate * @time_turning(time)).times(@speed)
+}
 
 pub fn Aircraft.position_at(self, time: F64) -> Vector {
-  @position.plus(@velocity_at(time).times(time))
+  (before, turning) = (min(time, @turn_start), @time_turning(time))
+  half_turn = (@turn_rate * turning / 2.0).to_radians()
+  chord = @speed * turning * (if half_turn == 0.0 { 1.0 } else { half_turn.sin() / half_turn })
+  @position.plus(@velocity_at(0.0).times(before))
+    .plus(Vector.toward(@heading + half_turn.to_degrees()).times(chord))
+    .plus(@velocity_at(time).times(time - before - turning))
 }
 
 fn Aircraft.seen_from(self, radar: Radar, time: F64) -> Vector {
