@@ -23,8 +23,10 @@ const calm_drift = 5.0
 const agility_per_drift = 60.0
 
 // For smoothing, a range is taken to be as poor as its bearing, which gives steadier headings and
-// leaves room for a turn. But beyond this many meters, the filter would be slow to learn a speed.
-const max_range_padding = 300.0
+// leaves room for a turn. But beyond this many meters for each second of the radar's period, four
+// plots wouldn't be enough to learn a speed. A quicker radar is padded as one of this period is.
+const max_padding_rate = 75.0
+const min_padding_period = 4s
 
 // A plot fits if it's within this many standard deviations of the prediction.
 const gate_size = 4.0
@@ -36,13 +38,15 @@ const max_speed = 500.0
 const lag_margin = 2.0 * 2.0.sqrt()
 
 // A gate allows for a turn that began after the last plot. The narrow one is for a track that may
-// be made of false echoes, and the wide one for an aircraft that mustn't be lost.
-pub table Gate | min_agility: F64 {
-  narrow       | 30.0
-  wide         | 500.0
+// be made of false echoes, and the wide one for an aircraft that mustn't be lost. The widest is
+// only for a plot that's known to lie on a turn, which the filter may be sweeps behind.
+pub table Gate | min_agility: F64 | max_agility: F64 {
+  narrow       | 30.0             | 300.0
+  wide         | 500.0            | 600.0
+  turning      | 3000.0           | 3000.0
 }
 
-// While a track coasts, the wide gate's standard deviation stops growing at this many meters for
+// While a track coasts, a wide gate's standard deviation stops growing at this many meters for
 // each second of the radar's period. Beyond that it would mostly catch false echoes.
 const max_spread = 150.0
 
@@ -56,8 +60,8 @@ const arc_refinements = 3
 // Takes the arc through `position`, and unrolls it onto its tangent where it passes `place`.
 // Returns where that puts `position`, and how the arc's direction there differs.
 fn Arc.unrolled(self, position: Vector, place: Vector) -> (Vector, Matrix) {
-  (from, to) = (position.minus(@center), place.minus(@center))
-  angle = to.cross(from).atan2(to.dot(from)).clamp(-@max_angle, @max_angle)
+  from = position.minus(@center)
+  angle = from.angle_to(place.minus(@center)).clamp(-@max_angle, @max_angle)
   turn = Matrix.rotation(angle)
   radius = turn.apply(from)
   (@center.plus(radius).minus(radius.to_right().times(angle)), turn)
@@ -66,10 +70,10 @@ fn Arc.unrolled(self, position: Vector, place: Vector) -> (Vector, Matrix) {
 // A plot in the shared coordinates. Its error is an ellipse, which far from the radar is much wider
 // across the beam than along it.
 pub type Measurement {
-  time: Moment,
-  period: Duration,  // the radar's
+  pub readonly time: Moment,
+  pub readonly period: Duration,  // the radar's
   pub readonly position: Vector,
-  variance: Matrix,
+  pub readonly variance: Matrix,
   padded_variance: Matrix,  // for smoothing
   arc: Arc?,                // none if it bends by less than the error in a range
 }
@@ -81,7 +85,8 @@ pub fn Measurement.new(radar: Radar, plot: Plot) -> Measurement {
 
   // Close to the radar, a bearing is no more exact than a range.
   across_error = max(range * radar.bearing_error.to_radians(), radar.range_error)
-  padded_error = max(min(across_error, max_range_padding), radar.range_error)
+  max_padding = max_padding_rate * max(plot.period, min_padding_period).float_seconds()
+  padded_error = max(min(across_error, max_padding), radar.range_error)
   max_angle = gate_size * radar.bearing_error.to_radians()
   bend = range * (1.0 - max_angle.cos())
   Measurement {
@@ -192,13 +197,15 @@ fn agility_for(drift: Vector) -> F64 {
   )
 }
 
-fn Estimate.agility_in(self, gate: Gate) -> F64 { max(agility_for(@drift), gate.min_agility) }
+fn Estimate.agility_in(self, gate: Gate) -> F64 {
+  agility_for(@drift).clamp(gate.min_agility, gate.max_agility)
+}
 
 // Where a gate looks for a plot that has this `max_variance`. The last plot's counts if it's
 // larger, so that a quick, near radar can pick up what a slow, far one has been following.
 fn Estimate.expected(self, time: Moment, gate: Gate, max_variance: F64) -> Estimate {
   var prior = @predicted(time, @agility_in(gate))
-  if gate is :wide {
+  if gate is not :narrow {
     prior.position_variance = prior.position_variance.at_most(max(max_variance, @max_variance))
   }
 
@@ -295,7 +302,7 @@ pub fn Estimate.reach(self, from: Moment, to: Moment, gate: Gate, max_variance: 
 
 fn Estimate.gate_radius(self, time: Moment, gate: Gate, max_variance: F64) -> F64 {
   radius = gate_size * @expected(time, gate, max_variance).position_variance.largest().sqrt()
-  if gate is :wide { return radius }
+  if gate is not :narrow { return radius }
   straight = @without_guess(time)
   lag = straight.lag_at(max_speed).largest().sqrt()
   max(radius, lag + lag_margin * straight.position_variance.largest().sqrt())

@@ -21,7 +21,9 @@ pub data Aircraft {
   turn_end: F64 = F64.infinity(),
 }
 
-fn Aircraft.time_turning(self, time: F64) -> F64 { time.clamp(@turn_start, @turn_end) - @turn_start }
+fn Aircraft.time_turning(self, time: F64) -> F64 {
+  time.clamp(@turn_start, @turn_end) - @turn_start
+}
 
 pub fn Aircraft.velocity_at(self, time: F64) -> Vector {
   Vector.toward(@heading + @turn_rate * @time_turning(time)).times(@speed)
@@ -31,7 +33,8 @@ pub fn Aircraft.position_at(self, time: F64) -> Vector {
   (before, turning) = (min(time, @turn_start), @time_turning(time))
   half_turn = (@turn_rate * turning / 2.0).to_radians()
   chord = @speed * turning * (if half_turn == 0.0 { 1.0 } else { half_turn.sin() / half_turn })
-  @position.plus(@velocity_at(0.0).times(before))
+  @position
+    .plus(@velocity_at(0.0).times(before))
     .plus(Vector.toward(@heading + half_turn.to_degrees()).times(chord))
     .plus(@velocity_at(time).times(time - before - turning))
 }

@@ -21,6 +21,9 @@ pub fn Vector.to_right(self) -> Vector { Vector { east: @north, north: -@east } 
 // In degrees clockwise from north.
 pub fn Vector.bearing(self) -> F64 { @east.atan2(@north).to_degrees().floor_mod(360.0) }
 
+// In radians clockwise, from -π to π.
+pub fn Vector.angle_to(self, other: Vector) -> F64 { other.cross(self).atan2(other.dot(self)) }
+
 // A linear map of the plane, given by where it takes the unit vectors. A variance in two dimensions
 // is one of these, and describes an ellipse.
 pub data Matrix { east: Vector = Vector {}, north: Vector = Vector {} }

@@ -2,6 +2,7 @@
 import ./filter { Estimate, Gate, Measurement }
 import ./geometry { Disc }
 import ./plot { Plot, in_order, periods_agree, same_sweep }
+import ./turn { Leg }
 
 const sweeps_to_confirm = 4
 
@@ -16,8 +17,10 @@ pub type Status = tentative | confirmed | coasting
 // What a track has had from one radar.
 type Contact {
   latest: Plot,
-  sweeps: Size = 1,  // how many have given it a plot
-  credit: Size = 1,  // how many missed sweeps in a row end the contact
+  measurement: Measurement,  // of that plot
+  leg: Leg? = none,          // up to that plot
+  sweeps: Size = 1,          // how many have given it a plot
+  credit: Size = 1,          // how many missed sweeps in a row end the contact
 }
 
 // A sweep counts as missed once it's half a period overdue.
@@ -64,11 +67,13 @@ fn Contact.missed(self, now: Moment) -> Int {
   max((now - @latest.time - half_period) / @latest.period, 0)
 }
 
-fn Contact.renew(edit self, plot: Plot) {
+fn Contact.renew(edit self, plot: Plot, measurement: Measurement) {
   @sweeps += 1
   limit = if @sweeps >= sweeps_to_confirm { max_credit } else { max_early_credit }
   @credit = (@credit - @missed(plot.time) + credit_per_plot).clamp(1, limit)
   @latest = plot
+  @leg = Leg { from: @measurement, to: measurement }
+  @measurement = measurement
 }
 
 pub type Track {
@@ -117,7 +122,7 @@ pub fn Track.new(number: Int, plot: Plot, measurement: Measurement) -> Track {
   claim result.number == number and result.plots == [plot] and not result.is_confirmed_by_hand
 
   var contacts = Map<Size, Contact>()
-  contacts[plot.radar] = Contact { latest: plot }
+  contacts[plot.radar] = Contact { latest: plot, measurement }
   Track { number, estimate: Estimate(measurement), contacts, plots: proof_only([plot]) }
 }
 
@@ -146,13 +151,25 @@ fn Track.has_both_gates(self) -> Bool {
 }
 
 pub fn Track.misfit(self, measurement: Measurement) -> F64? {
-  if not @has_both_gates() { return @estimate.misfit(measurement, @gate()) }
-  Gate.all.filter_map(gate => @estimate.misfit(measurement, gate)).min()
+  @usual_misfit(measurement) else @turning_misfit(measurement)
 }
 
+fn Track.usual_misfit(self, measurement: Measurement) -> F64? {
+  if not @has_both_gates() { return @estimate.misfit(measurement, @gate()) }
+  [Gate.narrow, :wide].filter_map(gate => @estimate.misfit(measurement, gate)).min()
+}
+
+fn Track.turning_misfit(self, measurement: Measurement) -> F64? {
+  is_on_turn =
+    @contacts.any((_, contact) => contact.leg is some(leg) and leg.could_turn_to(measurement))
+  if is_on_turn { @estimate.misfit(measurement, :turning) } else { none }
+}
+
+// The gate for a turn holds the wide one.
 pub fn Track.reach(self, from: Moment, to: Moment, max_variance: F64) -> Disc {
-  reach = @estimate.reach(from, to, @gate(), max_variance)
-  if not @has_both_gates() { return reach }
+  if not @has_velocity() { return @estimate.reach(from, to, :narrow, max_variance) }
+  reach = @estimate.reach(from, to, :turning, max_variance)
+  if @was_seen_on(sweeps_to_confirm) { return reach }
   narrow = @estimate.reach(from, to, :narrow, max_variance)
   if narrow.radius > reach.radius { narrow } else { reach }
 }
@@ -164,10 +181,10 @@ pub fn Track.feed(edit self, plot: Plot, measurement: Measurement) {
 
   @plots = proof_only(@plots + [plot])
   if edit @contacts.get(plot.radar) is some(contact) {
-    contact.renew(plot)
+    contact.renew(plot, measurement)
     prove contact.credit == earned(from_radar(@plots, plot.radar))
   } else {
-    @contacts[plot.radar] = Contact { latest: plot }
+    @contacts[plot.radar] = Contact { latest: plot, measurement }
   }
 
   @estimate = @estimate.updated(measurement)

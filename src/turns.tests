@@ -82,3 +82,16 @@ test "errors of a radar's full size seldom cost a circling aircraft its track" {
 
   expect lost <= 15
 }
+
+// The limits are what a tracker has that makes no allowance for a new track's turn, or for lines.
+test "heavy clutter confirms only so many tracks in a thousand sweeps" {
+  set_time_limit(120s)
+  (period, limit) = each((2.5s, 64), (4s, 157), (6s, 423), (12s, 2506))
+  network = Network { radars: [Radar { name: "hill", east: 0.0, north: 0.0, period }] }
+  until = 1000.0 * period.float_seconds()
+  var rng = random.new(1)
+  plots = plots_of(network, [], until, Conditions { false_echoes: 150.0 }, edit rng)
+  shown = watch(network, plots, until).flat_map(poll => poll)
+  expect Set.of(shown.filter(each => each.status is :confirmed).map(each => each.number)).size
+    <= limit
+}
