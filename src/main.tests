@@ -365,6 +365,43 @@ test "an aircraft that's turning when a slow radar first sees it is confirmed by
   for time in [42s, 54s] { expect film.statuses(time) == ["1 confirmed"] }
 }
 
+// Aircraft fly along bearing 90 from 50 km out, each going `step` meters from one sweep to the
+// next.
+test "aircraft in line get one confirmed track each by their sixth sweep, which flies their way" {
+  (radar, first, period, sweeps, count, spacing, step, heading, speeds) = each(
+    ("slow", 3s, 12s, 10, 4, 4600, 3000, 90.0, (245.0, 255.0)),
+    ("hill", 1s, 4s, 12, 6, 1500, 1000, 90.0, (245.0, 255.0)),
+    ("slow", 3s, 12s, 10, 4, 4600, -1600, 270.0, (129.0, 138.0)),
+  )
+
+  plots = List.filled_by(sweeps * count, i => {
+    (sweep, aircraft) = (i / count, i % count)
+    (radar[..], first + sweep * period, "{50_000 + spacing * aircraft + step * sweep} 90")
+  })
+
+  margin = if period == 4s { 2s } else { 3s }
+  times = [5, sweeps - 1].map(sweep => first + sweep * period + margin)
+  film = play(plots, times[1])
+  for line in film.polls.flat_map(lines => lines) {
+    expect line.contains("tentative") or (motion_in(line).heading - heading).abs() <= 1.0
+  }
+
+  owners = times.map(time => {
+    confirmed = film.at(time).filter(line => line.contains("confirmed"))
+    expect confirmed.size == count
+    flown = F64(step) * (time - first).float_seconds() / period.float_seconds()
+    List.filled_by(count, aircraft => {
+      east = F64(50_000 + spacing * aircraft) + flown
+      line = confirmed.first_where(each => motion_in(each).distance_from(east) <= 200.0)
+        else panic("aircraft {aircraft} has no track")
+      expect speeds.0 <= motion_in(line).speed <= speeds.1
+      number_and_status(line)
+    })
+  })
+
+  expect owners[0] == owners[1] and film.at(times[1]).size == count
+}
+
 test "several radars and consoles can act at once" {
   with_server(() => {
     lines = ["hill {stamp()} 30000 90", "coast {stamp()} 30000 270", "hill {stamp()} 30000 90"]
