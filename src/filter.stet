@@ -11,6 +11,11 @@ import ./radar { Radar }
 // The standard deviation of a new track's unknown velocity on each axis, in m/s.
 const initial_speed_error = 130.0
 
+// But speeds of up to this are about equally likely. If slower ones were much favored, a new track
+// would sooner take a neighbor's plot than its own.
+const common_speed = 300.0
+const slowness_bias = 0.05
+
 // An agility is how fast the variance of a velocity grows between plots, in m²/s³. A low one gives
 // steady headings, and a high one follows turns.
 const calm_agility = 10.0
@@ -288,7 +293,10 @@ pub fn Estimate.misfit(self, measurement: Measurement, gate: Gate) -> F64? {
     return none
   }
 
-  surprise.dot(surprise) + prior.residual_variance(plot).determinant().ln()
+  variance = prior.residual_variance(plot)
+  square = surprise.dot(surprise)
+  common = prior.lag_at(common_speed).largest() / variance.largest()
+  square + (1.0 - slowness_bias) * max(common - square, 0.0) + variance.determinant().ln()
 }
 
 // A plot from between these times, with up to this `max_variance`, can only fit if its own reach
