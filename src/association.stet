@@ -2,6 +2,7 @@
 import ./assignment { Link, Position, max_positions }
 import ./filter { Measurement }
 import ./geometry { Disc }
+import ./lines { Move }
 import ./plot { Plot }
 import ./track { Track }
 
@@ -69,11 +70,15 @@ fn pair_up(edit owners: [Size?], tracks: [Track], sightings: [Sighting], is_esta
     }
 
     if track.is_established() == is_established {
-      rivals.push(Rival { track: index, reach: track.reach(from, to, max_variance) })
+      rivals.push(Rival {
+        track: index,
+        reach: track.reach(sightings[0].plot.radar, from, to, max_variance),
+      })
     }
   }
 
   for index, sighting in sightings {
+    invariant links.size <= index * max_links_per_plot
     invariant every link in links {
       link.plot < sightings.size
         and link.track < tracks.size
@@ -84,7 +89,12 @@ fn pair_up(edit owners: [Size?], tracks: [Track], sightings: [Sighting], is_esta
     if owners[index] is none { links.append(links_for(index, sighting, tracks, rivals)) }
   }
 
-  chosen = assignment.best_links(links)
+  chosen = if is_established {
+    assignment.best_links(links)
+  } else {
+    best_in_lines(links, tracks, sightings)
+  }
+
   for at, link in chosen {
     invariant every later in at..chosen.size {
       every owner in owners { owner != chosen[later].track }
@@ -94,8 +104,44 @@ fn pair_up(edit owners: [Size?], tracks: [Track], sightings: [Sighting], is_esta
   }
 }
 
+// If a line flies another way than a track does, the track gets no plot, and its aircraft's starts
+// another. So a track that's going backward is never confirmed, and soon dropped.
+fn best_in_lines(links: [Link], tracks: [Track], sightings: [Sighting]) -> List<Link> {
+  proved require every link in links { link.plot < sightings.size and link.track < tracks.size }
+  proved require links.size <= lines.max_moves
+  claim every link in result {
+    any each in links { each.plot == link.plot and each.track == link.track }
+  }
+
+  claim assignment.are_apart(result)
+
+  fitting = links.filter(link => link.gain > 0)
+  usual = assignment.best_links(fitting)
+  moves = links.filter_map(link => {
+    track = tracks[link.track]
+    sighting = sightings[link.plot]
+    leg = try track.leg_to(sighting.plot, sighting.measurement)
+    Move(
+      link,
+      leg,
+      if link.gain == 0 { :afresh } else if track.has_velocity() { :onward } else { :first },
+    )
+  })
+
+  found = lines.find(moves, usual)
+  if found.links.is_empty() { return usual }
+
+  // Where a radar's errors blur two motions into one line, this pairs as many of it as it can.
+  in_lines = fitting
+    .filter(link => found.links.has(link))
+    .map(link => Link { ..link, gain: link.gain / 2 + (1 << 31) })
+  assignment.best_links(in_lines + fitting.filter(link => not found.touch(link)))
+}
+
+// A link with no gain is to a plot that fits its track only afresh.
 fn links_for(index: Position, sighting: Sighting, tracks: [Track], rivals: [Rival]) -> List<Link> {
   proved require every rival in rivals { rival.track < tracks.size }
+  claim result.size <= max_links_per_plot
   claim every link in result {
     link.plot == index
       and rivals.any(rival => rival.track == link.track)
@@ -110,8 +156,11 @@ fn links_for(index: Position, sighting: Sighting, tracks: [Track], rivals: [Riva
     if nearby > max_nearby_tracks { break }
     track = tracks[rival.track]
     if not track.can_take(sighting.plot) { continue }
-    misfit = track.misfit(sighting.measurement) else continue
-    links.push(Link { plot: index, track: rival.track, gain: gain(misfit) })
+    if track.misfit(sighting.measurement) is some(misfit) {
+      links.push(Link { plot: index, track: rival.track, gain: gain(misfit) })
+    } else if track.fits_afresh(sighting.plot, sighting.measurement) {
+      links.push(Link { plot: index, track: rival.track, gain: 0 })
+    }
   }
 
   links.sort_by_int(link => -Int(link.gain))

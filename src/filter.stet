@@ -293,10 +293,17 @@ pub fn Estimate.misfit(self, measurement: Measurement, gate: Gate) -> F64? {
     return none
   }
 
+  surprise.dot(surprise) + prior.residual_variance(plot).determinant().ln()
+}
+
+// For a track that has no velocity yet, this raises the misfits of a sweep's plots nearly to that
+// of the fastest common speed. They stay in the same order.
+pub fn Estimate.leveled(self, misfit: F64, plot: Measurement) -> F64 {
+  if (plot.time - @time) * 2 < plot.period { return misfit }
+  prior = @predicted(@time + plot.period, calm_agility)
   variance = prior.residual_variance(plot)
-  square = surprise.dot(surprise)
-  common = prior.lag_at(common_speed).largest() / variance.largest()
-  square + (1.0 - slowness_bias) * max(common - square, 0.0) + variance.determinant().ln()
+  level = prior.lag_at(common_speed).largest() / variance.largest() + variance.determinant().ln()
+  max(misfit, level + slowness_bias * (misfit - level))
 }
 
 // A plot from between these times, with up to this `max_variance`, can only fit if its own reach

@@ -114,6 +114,11 @@ pub fn Disc.touches(self, other: Disc) -> Bool {
   gap.dot(gap) <= reach * reach
 }
 
+// Keeps this center, and grows if it has to.
+pub fn Disc.around(self, other: Disc) -> Disc {
+  Disc { ..self, radius: max(@radius, @center.minus(other.center).length() + other.radius) }
+}
+
 test "a bearing turns clockwise from north" {
   expect Vector.toward(0.0).north == 1.0 and Vector.toward(90.0).east == 1.0
   degrees = each(0.0, 30.0, 135.0, 180.0, 269.5, 359.0)

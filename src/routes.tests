@@ -127,3 +127,51 @@ const routes: List<Route> = [
 ]
 
 test "a line gets its tracks through a radar's errors" { expect each(routes).faults() == (0, 0) }
+
+// These limits are what's measured today, and README.md gives them.
+test "a line seldom flies backward among false echoes, with missed plots, or as it comes into view" {
+  route = each(routes)
+  false_echoes = if route.period > 12s { 5.0 } else { 50.0 }
+  (unsettled, backward) = route.faults(Conditions { false_echoes })
+  expect unsettled <= 1 and backward <= 1
+  expect route.faults(Conditions { misses: 0.1 }).1 <= 10
+
+  (late, reversed) = Route { ..route, one_by_one: true }.faults()
+  expect late <= (if route.period == 4s { 33 } else { 4 }) and reversed <= 2
+}
+
+// It lies across the beam, which takes three seconds to cross it, and the delay is one.
+test "a line that's longer than the plots that have arrived flies its way, with the beam or not" {
+  (east, heading) = each((45_000.0, 90.0), (-45_000.0, 270.0))
+  front = Vector { east, north: -60_000.0 }
+  route = Route {
+    period: 12s,
+    count: 20,
+    spacing: 4600.0,
+    speed: each(133.0, 250.0),
+    front,
+    heading,
+  }
+
+  var rng = random.new(1)
+  expect route.fly(Conditions {}, edit rng) == Outcome { settled: true, backward: false }
+}
+
+// The last aircraft is missed on the first sweep and the leader on the second, so those two sweeps
+// show a whole line that flies west.
+test "tracks that set off backward are never confirmed, and their aircraft get others" {
+  front = Vector { east: 70_000.0 }
+  route = Route { period: 12s, count: 5, spacing: 4600.0, front, heading: 90.0 }
+  network = Network { radars: [route.radar()] }
+  var rng = random.new(1), plots = plots_of(network, route.fleet(), 120.0, Conditions {}, edit rng)
+  for missed in [5, 4] { _ = plots.remove(missed) }
+
+  polls = watch(network, plots, 120.0)
+  eastward = polls.map(poll => poll.filter(report => (report.velocity?.east else 0.0) > 0.0))
+  expect eastward[24].is_empty() and polls[24].count(report => report.velocity is not none) == 4
+  for second, poll in polls {
+    expect poll.all(report => report.status is :tentative or eastward[second].has(report))
+  }
+
+  expect polls[70].count(report => report.status is :confirmed) == 5 and polls[120].size == 5
+}

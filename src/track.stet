@@ -151,7 +151,8 @@ fn Track.has_both_gates(self) -> Bool {
 }
 
 pub fn Track.misfit(self, measurement: Measurement) -> F64? {
-  @usual_misfit(measurement) else @turning_misfit(measurement)
+  misfit = try (@usual_misfit(measurement) else @turning_misfit(measurement))
+  if @has_velocity() { misfit } else { @estimate.leveled(misfit, measurement) }
 }
 
 fn Track.usual_misfit(self, measurement: Measurement) -> F64? {
@@ -165,13 +166,31 @@ fn Track.turning_misfit(self, measurement: Measurement) -> F64? {
   if is_on_turn { @estimate.misfit(measurement, :turning) } else { none }
 }
 
-// The gate for a turn holds the wide one.
-pub fn Track.reach(self, from: Moment, to: Moment, max_variance: F64) -> Disc {
+// A tentative track may have taken a neighbor's plot, and be going the wrong way. This is how it
+// would stand if this radar's last plot were its first, so long as no sweep has been missed since.
+fn Track.afresh(self, radar: Size, now: Moment) -> Estimate? {
+  contact = try @contacts.get(radar)
+  if @is_established() or not @has_velocity() or contact.missed(now) > 0 { return none }
+  Estimate(contact.measurement)
+}
+
+pub fn Track.fits_afresh(self, plot: Plot, measurement: Measurement) -> Bool {
+  @afresh(plot.radar, plot.time) is some(estimate)
+    and estimate.misfit(measurement, :narrow) is not none
+}
+
+// Returns the leg to a plot from its radar's last one.
+pub fn Track.leg_to(self, plot: Plot, measurement: Measurement) -> Leg? {
+  Leg { from: (try @contacts.get(plot.radar)).measurement, to: measurement }
+}
+
+// It holds every plot of this radar that fits, even afresh. The gate for a turn holds the wide one.
+pub fn Track.reach(self, radar: Size, from: Moment, to: Moment, max_variance: F64) -> Disc {
   if not @has_velocity() { return @estimate.reach(from, to, :narrow, max_variance) }
-  reach = @estimate.reach(from, to, :turning, max_variance)
-  if @was_seen_on(sweeps_to_confirm) { return reach }
-  narrow = @estimate.reach(from, to, :narrow, max_variance)
-  if narrow.radius > reach.radius { narrow } else { reach }
+  turning = @estimate.reach(from, to, :turning, max_variance)
+  if @was_seen_on(sweeps_to_confirm) { return turning }
+  reach = turning.around(@estimate.reach(from, to, :narrow, max_variance))
+  reach.around((@afresh(radar, from) else return reach).reach(from, to, :narrow, max_variance))
 }
 
 pub fn Track.feed(edit self, plot: Plot, measurement: Measurement) {

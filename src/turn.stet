@@ -8,7 +8,7 @@ import ./geometry { Matrix }
 const standard_rate = 3.0  // in degrees a second
 const max_degrees = 60.0   // from one leg to the next
 const max_speed = 250.0    // in m/s. Most pairs of false echoes seem faster.
-const margin = 3.0         // for the plots' errors, in standard deviations
+const margin = 3.0
 
 // What an aircraft flew between two sweeps of one radar. It goes by the plots themselves, since the
 // filter smooths a turn away until it's sure of it.
