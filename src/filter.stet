@@ -150,6 +150,18 @@ pub fn Estimate.position_at(self, time: Moment) -> Vector {
   @position.plus(@velocity.times((time - @time).float_seconds()))
 }
 
+fn Estimate.position_variance_at(self, time: Moment, agility: F64) -> Matrix {
+  seconds = (time - @time).float_seconds()
+  noise = Matrix.round(agility * seconds.abs() / 3.0)
+  @position_variance
+    .plus(@covariance.plus(@covariance.transposed()).times(seconds))
+    .plus(@velocity_variance.plus(noise).times(seconds * seconds))
+}
+
+fn Estimate.position_lag_at(self, time: Moment) -> Matrix {
+  @position_lag.plus(@velocity_lag.times((time - @time).float_seconds()))
+}
+
 fn Estimate.predicted(self, time: Moment, agility: F64) -> Estimate {
   seconds = (time - @time).float_seconds()
   noise = Matrix.round(agility * seconds.abs())
@@ -157,12 +169,10 @@ fn Estimate.predicted(self, time: Moment, agility: F64) -> Estimate {
     ..self,
     time,
     position: @position_at(time),
-    position_variance: @position_variance
-      .plus(@covariance.plus(@covariance.transposed()).times(seconds))
-      .plus(@velocity_variance.plus(noise.times(1.0 / 3.0)).times(seconds * seconds)),
+    position_variance: @position_variance_at(time, agility),
     covariance: @covariance.plus(@velocity_variance.plus(noise.times(0.5)).times(seconds)),
     velocity_variance: @velocity_variance.plus(noise),
-    position_lag: @position_lag.plus(@velocity_lag.times(seconds)),
+    position_lag: @position_lag_at(time),
   }
 }
 
@@ -186,8 +196,7 @@ fn Estimate.straightened_with(self, measurement: Measurement) -> (Estimate, Meas
   if @arc is none and measurement.arc is none { return (track, plot) }
   seconds = (plot.time - @time).float_seconds()
   for _ in 0..arc_refinements {
-    prior = track.predicted(plot.time, agility_for(@drift))
-    pull = prior.residual_variance(plot).inverse().apply(prior.residual(plot))
+    pull = track.residual_variance(plot, agility_for(@drift)).inverse().apply(track.residual(plot))
     give = track.position_variance.plus(track.covariance.transposed().times(seconds))
     track = @straightened_at(track.position.plus(give.apply(pull)))
     plot = measurement.straightened_at(plot.position.minus(plot.variance.apply(pull)))
@@ -206,34 +215,28 @@ fn Estimate.agility_in(self, gate: Gate) -> F64 {
   agility_for(@drift).clamp(gate.min_agility, gate.max_agility)
 }
 
-// Where a gate looks for a plot that has this `max_variance`. The last plot's counts if it's
-// larger, so that a quick, near radar can pick up what a slow, far one has been following.
-fn Estimate.expected(self, time: Moment, gate: Gate, max_variance: F64) -> Estimate {
-  var prior = @predicted(time, @agility_in(gate))
-  if gate is not :narrow {
-    prior.position_variance = prior.position_variance.at_most(max(max_variance, @max_variance))
-  }
-
-  prior
+// How unsure a gate is of the position, for a plot that has this `max_variance`. The last plot's
+// counts if it's larger, so that a quick, near radar can pick up what a slow, far one has been
+// following.
+fn Estimate.gate_variance(self, time: Moment, gate: Gate, max_variance: F64) -> Matrix {
+  variance = @position_variance_at(time, @agility_in(gate))
+  if gate is :narrow { variance } else { variance.at_most(max(max_variance, @max_variance)) }
 }
 
-fn Estimate.residual(self, plot: Measurement) -> Vector { plot.position.minus(@position) }
-
-fn Estimate.residual_variance(self, plot: Measurement) -> Matrix {
-  @position_variance.plus(plot.variance)
+fn Estimate.residual(self, plot: Measurement) -> Vector {
+  plot.position.minus(@position_at(plot.time))
 }
 
-// How far a plot is from this position, in standard deviations.
-fn Estimate.surprise(self, plot: Measurement) -> Vector {
-  @residual_variance(plot).standardize(@residual(plot))
+fn Estimate.residual_variance(self, plot: Measurement, agility: F64) -> Matrix {
+  @position_variance_at(plot.time, agility).plus(plot.variance)
 }
 
 pub fn Estimate.updated(self, measurement: Measurement) -> Estimate {
   (track, plot) = @straightened_with(measurement)
-  surprise = track.predicted(plot.time, calm_agility).surprise(plot)
+  residual = track.residual(plot)
+  surprise = track.residual_variance(plot, calm_agility).standardize(residual)
   drift = @drift.times(drift_memory).plus(surprise)
   prior = track.predicted(plot.time, agility_for(drift))
-  residual = prior.residual(plot)
   residual_variance = prior.position_variance.plus(plot.padded_variance)
   alpha = prior.position_variance.after(residual_variance.inverse())
   kept = Matrix.round(1.0).minus(alpha)
@@ -261,23 +264,26 @@ pub fn Estimate.updated(self, measurement: Measurement) -> Estimate {
   }
 }
 
-// How far behind an aircraft of this speed the position could be, as the variance of an ellipse.
-fn Estimate.lag_at(self, speed: F64) -> Matrix { @position_lag.carry(Matrix.round(speed.powi(2))) }
+// How far behind an aircraft of 1 m/s the prediction could be, as the variance of an ellipse.
+fn Estimate.lag_variance(self, time: Moment) -> Matrix {
+  lag = @position_lag_at(time)
+  lag.after(lag.transposed())
+}
 
-// The prediction for a straight flight, with only the uncertainty that isn't from the first guess.
-fn Estimate.without_guess(self, time: Moment) -> Estimate {
-  var prior = @predicted(time, 0.0)
-  prior.position_variance = prior.position_variance.minus(prior.lag_at(initial_speed_error))
-  prior
+// For a straight flight, this splits the uncertainty into how far behind the fastest aircraft the
+// prediction could be, and what isn't from the first guess.
+fn Estimate.lag_and_errors(self, time: Moment) -> (Matrix, Matrix) {
+  lag = @lag_variance(time)
+  errors = @position_variance_at(time, 0.0).minus(lag.times(initial_speed_error.powi(2)))
+  (lag.times(max_speed.powi(2)), errors)
 }
 
 // Errors may explain part of the distance, and the lag the rest. If they can't, they fall short in
-// some direction, and these are the likeliest.
+// some direction, and these two are the likeliest.
 fn Estimate.could_fly_to(self, plot: Measurement) -> Bool {
-  prior = @without_guess(plot.time)
-  residual = prior.residual(plot)
-  errors = prior.residual_variance(plot).times(lag_margin.powi(2))
-  lag = prior.lag_at(max_speed)
+  residual = @residual(plot)
+  (lag, own_errors) = @lag_and_errors(plot.time)
+  errors = own_errors.plus(plot.variance).times(lag_margin.powi(2))
   [residual, errors.plus(lag).inverse().apply(residual)].all(direction => {
     direction.dot(residual) <= errors.along(direction).sqrt() + lag.along(direction).sqrt()
   })
@@ -287,22 +293,23 @@ fn Estimate.could_fly_to(self, plot: Measurement) -> Bool {
 // gate. So of two tracks that are equally near, it favors the one that's surer of its position.
 pub fn Estimate.misfit(self, measurement: Measurement, gate: Gate) -> F64? {
   (track, plot) = @straightened_with(measurement)
-  prior = track.expected(plot.time, gate, plot.max_variance())
-  surprise = prior.surprise(plot)
-  if surprise.length() > gate_size and not (gate is :narrow and track.could_fly_to(plot)) {
+  variance = track.gate_variance(plot.time, gate, plot.max_variance()).plus(plot.variance)
+  square = variance.inverse().along(track.residual(plot))
+  if square > gate_size.powi(2) and not (gate is :narrow and track.could_fly_to(plot)) {
     return none
   }
 
-  surprise.dot(surprise) + prior.residual_variance(plot).determinant().ln()
+  square + variance.determinant().ln()
 }
 
 // For a track that has no velocity yet, this raises the misfits of a sweep's plots nearly to that
 // of the fastest common speed. They stay in the same order.
 pub fn Estimate.leveled(self, misfit: F64, plot: Measurement) -> F64 {
   if (plot.time - @time) * 2 < plot.period { return misfit }
-  prior = @predicted(@time + plot.period, calm_agility)
-  variance = prior.residual_variance(plot)
-  level = prior.lag_at(common_speed).largest() / variance.largest() + variance.determinant().ln()
+  next_sweep = @time + plot.period
+  variance = @position_variance_at(next_sweep, calm_agility).plus(plot.variance)
+  square = common_speed.powi(2) * @lag_variance(next_sweep).largest() / variance.largest()
+  level = square + variance.determinant().ln()
   max(misfit, level + slowness_bias * (misfit - level))
 }
 
@@ -316,11 +323,10 @@ pub fn Estimate.reach(self, from: Moment, to: Moment, gate: Gate, max_variance: 
 }
 
 fn Estimate.gate_radius(self, time: Moment, gate: Gate, max_variance: F64) -> F64 {
-  radius = gate_size * @expected(time, gate, max_variance).position_variance.largest().sqrt()
+  radius = gate_size * @gate_variance(time, gate, max_variance).largest().sqrt()
   if gate is not :narrow { return radius }
-  straight = @without_guess(time)
-  lag = straight.lag_at(max_speed).largest().sqrt()
-  max(radius, lag + lag_margin * straight.position_variance.largest().sqrt())
+  (lag, errors) = @lag_and_errors(time)
+  max(radius, lag.largest().sqrt() + lag_margin * errors.largest().sqrt())
 }
 
 pub fn Measurement.reach(self) -> Disc {

@@ -17,11 +17,13 @@ pub type Status = tentative | confirmed | coasting
 // What a track has had from one radar.
 type Contact {
   latest: Plot,
-  measurement: Measurement,  // of that plot
-  leg: Leg? = none,          // up to that plot
-  sweeps: Size = 1,          // how many have given it a plot
-  credit: Size = 1,          // how many missed sweeps in a row end the contact
+  sweeps: Size = 1,  // how many have given it a plot
+  credit: Size = 1,  // how many missed sweeps in a row end the contact
 }
+
+// Where one radar last saw a track, and the leg up to there. It's kept apart from the contact,
+// since it's large, and contacts are searched for every track in every slice.
+type Trail { end: Measurement, leg: Leg? = none }
 
 // A sweep counts as missed once it's half a period overdue.
 spec fn missed_since(plot: Plot, now: Moment) -> Int {
@@ -67,19 +69,18 @@ fn Contact.missed(self, now: Moment) -> Int {
   max((now - @latest.time - half_period) / @latest.period, 0)
 }
 
-fn Contact.renew(edit self, plot: Plot, measurement: Measurement) {
+fn Contact.renew(edit self, plot: Plot) {
   @sweeps += 1
   limit = if @sweeps >= sweeps_to_confirm { max_credit } else { max_early_credit }
   @credit = (@credit - @missed(plot.time) + credit_per_plot).clamp(1, limit)
   @latest = plot
-  @leg = Leg { from: @measurement, to: measurement }
-  @measurement = measurement
 }
 
 pub type Track {
   pub readonly number: Int,
   pub readonly estimate: Estimate,
   contacts: Map<Size, Contact>,               // by radar
+  trails: Map<Size, Trail>,                   // by radar
   pub readonly plots: ProofOnly<List<Plot>>,  // all that have fed it, in that order
   pub readonly is_confirmed_by_hand: Bool = false,
 }
@@ -122,8 +123,9 @@ pub fn Track.new(number: Int, plot: Plot, measurement: Measurement) -> Track {
   claim result.number == number and result.plots == [plot] and not result.is_confirmed_by_hand
 
   var contacts = Map<Size, Contact>()
-  contacts[plot.radar] = Contact { latest: plot, measurement }
-  Track { number, estimate: Estimate(measurement), contacts, plots: proof_only([plot]) }
+  contacts[plot.radar] = Contact { latest: plot }
+  trails = Map.of_pairs([(plot.radar, Trail { end: measurement })])
+  Track { number, estimate: Estimate(measurement), contacts, trails, plots: proof_only([plot]) }
 }
 
 // Turns alone don't tell sweeps apart. An echo that's split across north falls in two turns, and an
@@ -161,17 +163,16 @@ fn Track.usual_misfit(self, measurement: Measurement) -> F64? {
 }
 
 fn Track.turning_misfit(self, measurement: Measurement) -> F64? {
-  is_on_turn =
-    @contacts.any((_, contact) => contact.leg is some(leg) and leg.could_turn_to(measurement))
+  is_on_turn = @trails.any((_, trail) => trail.leg is some(leg) and leg.could_turn_to(measurement))
   if is_on_turn { @estimate.misfit(measurement, :turning) } else { none }
 }
 
 // A tentative track may have taken a neighbor's plot, and be going the wrong way. This is how it
 // would stand if this radar's last plot were its first, so long as no sweep has been missed since.
 fn Track.afresh(self, radar: Size, now: Moment) -> Estimate? {
-  contact = try @contacts.get(radar)
-  if @is_established() or not @has_velocity() or contact.missed(now) > 0 { return none }
-  Estimate(contact.measurement)
+  if (try @contacts.get(radar)).missed(now) > 0 { return none }
+  if @is_established() or not @has_velocity() { return none }
+  Estimate((try @trails.get(radar)).end)
 }
 
 pub fn Track.fits_afresh(self, plot: Plot, measurement: Measurement) -> Bool {
@@ -181,7 +182,7 @@ pub fn Track.fits_afresh(self, plot: Plot, measurement: Measurement) -> Bool {
 
 // Returns the leg to a plot from its radar's last one.
 pub fn Track.leg_to(self, plot: Plot, measurement: Measurement) -> Leg? {
-  Leg { from: (try @contacts.get(plot.radar)).measurement, to: measurement }
+  Leg { from: (try @trails.get(plot.radar)).end, to: measurement }
 }
 
 // It holds every plot of this radar that fits, even afresh. The gate for a turn holds the wide one.
@@ -200,12 +201,13 @@ pub fn Track.feed(edit self, plot: Plot, measurement: Measurement) {
 
   @plots = proof_only(@plots + [plot])
   if edit @contacts.get(plot.radar) is some(contact) {
-    contact.renew(plot, measurement)
+    contact.renew(plot)
     prove contact.credit == earned(from_radar(@plots, plot.radar))
   } else {
-    @contacts[plot.radar] = Contact { latest: plot, measurement }
+    @contacts[plot.radar] = Contact { latest: plot }
   }
 
+  @trails[plot.radar] = Trail { end: measurement, leg: @leg_to(plot, measurement) }
   @estimate = @estimate.updated(measurement)
 }
 
