@@ -1,13 +1,11 @@
 # Notes
 
 ## Open questions
-The ticket for `confirm` has it confirm any tentative track. In two cases that would break a rule
-below which the ticket doesn't name, so the rule wins and `confirm` is refused.
-- **May a controller confirm a track that no radar has seen twice?** For now, no. It may be a lone
-  echo (rule 3), even if several radars each saw it once. With a 12 s radar, the controller waits 12
-  seconds from the first plot.
-- **May a controller confirm a tentative track during a freeze?** For now, no. It would change the
-  reply to `tracks` (rule 10). They can once the exercise resumes.
+- **Is it right that a long, slow line with missed plots fares worse, so that a fast one is tracked?**
+  For now, yes. Aircraft 4.6 km apart that go 1.6 km a sweep give the same plots as ones that go 3 km
+  the other way, except at the ends of the line. Rule 17 needs the ends to decide, but a missed plot or
+  a false echo can look like an end. Always taking the nearest plot would suit slow lines, and turn
+  every fast one round. README.md has the figures.
 
 ## Rules that must always hold
 1. Within an exercise, a plot feeds at most one track, even if the network delivers it twice.
@@ -18,12 +16,15 @@ below which the ticket doesn't name, so the rule wins and `confirm` is refused.
 6. An aircraft keeps its one track through false echoes, missed sweeps and crossing paths, as far
    as its plots can tell it from others.
 7. Nothing that a radar or a console sends stops the server.
-8. A lone aircraft that's seen on every pass has one track, which doesn't coast, whichever side of
-   the radar it flies on. There are three exceptions, whose limits README.md gives:
+8. A lone aircraft that's seen on every pass has one track, which flies its way and doesn't coast,
+   whichever side of the radar it's on, and even if it's in a standard turn from its first plot. There
+   are four exceptions, whose limits README.md gives:
    - It darts across north against the beam, so near the radar that two passes count as one sweep.
      Rule 2 wins.
    - It flies right over the radar, so that a pass counts as the same sweep or follows a missed one.
-   - A radar's errors put a plot outside its track's gate.
+   - A radar's errors put a plot outside its track's gate. That's about as rare beside a better radar
+     as it is alone.
+   - It turns too hard for its speed and the radar's period.
 9. Within an exercise, the clock never goes back. Setting the machine's clock doesn't move it.
 10. Throughout a freeze, every reply to `tracks` is the same, and no accepted plot is lost.
 11. If the same plots are all accepted beforehand, and the same tracks are confirmed by hand at the
@@ -37,6 +38,11 @@ below which the ticket doesn't name, so the rule wins and `confirm` is refused.
     it's refused, it changes nothing.
 16. Holding the server up loses no plot that its socket kept and that would otherwise have been
     accepted. README.md gives the one exception, for a radar that was over its quota anyway.
+17. If a line of aircraft is seen on every pass from the same sweep on, each has one confirmed track by
+    its sixth sweep, and keeps it, and no confirmed track flies backward. README.md gives the limits.
+18. On exact plots, a flight straight toward or away from a radar shows its speed within 10% once its
+    plots confirm it. That's for the default range error, periods of 4 s or more and bearing errors of
+    up to 3°.
 
 ## Other rules
 - Tracks coast by the exercise clock, even when every radar is silent.
@@ -57,9 +63,10 @@ below which the ticket doesn't name, so the rule wins and `confirm` is refused.
   earned from every radar. Being confirmed by hand earns it nothing.
 - A new track can follow speeds of up to about 500 m/s, even if its first two plots are each off by
   nearly two standard deviations. Confirming it by hand doesn't take that away.
+- A tentative track that's going against its line gets no plot, and its aircraft starts another.
 - Numbers count up from 1. Tentative tracks use them too, so false echoes leave gaps.
 - There are at most 5,000 tracks. While there's no room, a plot can feed a track but not start one.
-- In a crowd of over 64 tracks around one plot, or 128 plots and tracks that compete, the pairing is
+- In a crowd of over 64 tracks around one plot, 8 that fit it, or 128 plots and tracks that compete, the pairing is
   only approximate.
 - A rate's point needs a digit on each side, so `.5` and `2.` are bad rates. Leading zeros are fine,
   there and in a track's number.

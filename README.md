@@ -76,7 +76,8 @@ then choose among all the plots around it. But turns show later, and no more tha
 plots can wait at once.
 
 ## Polling
-Send one command on each line. Each reply ends with the line `end`.
+Send one command on each line. Each reply ends with the line `end`, except the error for an unknown
+command, a blank line or one that's too long, which closes the connection.
 
 `tracks` gives `exercise START time NOW`, and then a line for each track:
 `track NUMBER STATUS EAST NORTH HEADING SPEED`. Positions are in meters, predicted for `NOW`, which
@@ -107,6 +108,9 @@ clock's time when it took effect, and the track's line:
 From then on it's like any other confirmed track. It gets its plots before tentative tracks do, and
 it coasts whenever it has no fresh plot, which may be at once. It still earns the sweeps that it may
 miss from its plots alone. A track that's already confirmed or coasting is just shown as it is.
+
+It can't be undone, and doesn't name its exercise. After another console's `new`, it confirms whatever
+has that number now, and only the reply's `START` says so.
 
 A refusal is one of these lines, and then `end`. It changes nothing, and leaves the connection open.
 
@@ -147,6 +151,47 @@ exercise, changes its rate or sets the machine's clock. `new` puts it back in st
 real second, and a simulator has no longer than that to notice the change of rate. A longer
 `--max-delay` gives it more.
 
+**At a low rate, a busy server's clock loses time.** At 0.25, that's under 1% with 2,000 datagrams a
+second, but far more in a flood of datagrams or commands. A simulator that follows `clock` stays in step.
+
+**A plot that's on its way during `new`** is judged by the new clock, so it may start a track there.
+
+## Aircraft in line
+A new track's nearest plot may be that of the aircraft behind it, and then the whole line would seem to
+fly backward. So tentative tracks that are in line take the one motion that gives the most of them a
+plot. **Where that leaves doubt, they keep the way they're going, or else take the speed that's nearest
+to 250 m/s.** Confirmed tracks are never turned round.
+
+These figures are for six aircraft, 100 km out on random headings, with the default errors. Each is how
+many runs in 100 had a confirmed track that flew backward. The false echoes are 50 a sweep, or 5 for the
+30 s radar.
+
+| Period | Spacing | Speed | All seen | False echoes | One plot in ten missed | Coming into view one by one |
+|-|-|-|-|-|-|-|
+| 4 s | 1.5 km | 250 m/s | 0 | 0 | 2 | 2 |
+| 6 s | 2 km | 250 m/s | 0 | 0 | 4 | 0 |
+| 12 s | 4.6 km | 250 m/s | 0 | 1 | 1 | 0 |
+| 12 s | 4.6 km | 133 m/s | 0 | 0 | 8 | 0 |
+| 12 s | 5.6 km | 250 m/s | 0 | 0 | 4 | 0 |
+| 12 s | 7.4 km | 250 m/s | 0 | 0 | 2 | 0 |
+| 30 s | 9.3 km | 250 m/s | 0 | 0 | 7 | 1 |
+
+- **A straight line that's all seen** from one sweep on gets its tracks by the sixth, in all but about 1
+  in 1,000 runs on exact plots. That's for up to 12 aircraft within 150 km, with periods of up to 30 s
+  and at least the default delay. They fly at up to 500 m/s, or 300 if the period is over 12 s. They're
+  at least 1.5 km apart, and 150 m for each second of the period, and the line stays half its length
+  from the radar.
+- **Coming into view one by one,** a third of the runs in the first row had an aircraft that changed its
+  number or was confirmed late, and up to 4 in 100 of the others. Beyond the table the rule can fail:
+  about 60 in 100 fly backward at 480 m/s and 7 km with a 12 s radar, and 40 at 20 km with a 60 s one.
+- **A long line across the beam** is judged a piece at a time, so a gap can pass for its end. Of 100
+  lines of 20 aircraft, 4.6 km apart and 60 km from a 12 s radar, none flies backward if all are seen.
+  About 20 have a backward track with false echoes, and 40 to 50 with missed plots, at 133 or 250 m/s.
+- **A bend, or a second line within one spacing,** seldom matters to the 12 s lines in the table. But it
+  often gives backward tracks to lines that are longer, faster or closer, or have a slower radar.
+- **Aircraft that are only a few bearing errors apart can swap.** With a 4 s radar and 1.5 km, that's 1
+  run in 6 at 200 km.
+
 ## Limits
 - **Very near a radar, a lone aircraft can get a second track,** and its first may coast.
   - If it crosses north against the beam, and goes over 36° round the radar between two passes, they
@@ -156,11 +201,22 @@ real second, and a simulator has no longer than that to notice the change of rat
     or one and a half. A little sooner is the same sweep, and a little later is a missed one.
 - **A radar's errors can give it one too,** since a plot that's far enough off starts another track.
   With the default errors that's up to 3 in 1,000 flights of twelve sweeps at 250 m/s, and 10 at
-  500 m/s.
+  500 m/s. Beside a good radar, a coarse one gives about as few as it does alone. Two that are very
+  coarse and face each other give more: 1 in 5 flights of two minutes at 10°, but about 1 in 100 at 3°.
+- **A hard turn can give it one.** On exact plots it keeps one track, from its first plot, through
+  turns of up to 3° a second at up to 240 m/s, with periods of up to 20 s. With a slower radar, the
+  limit is 60° between sweeps. Above 250 m/s, a new track near a 12 s radar follows about 1° a second.
+  The default errors cost up to 3 circling flights in 100 a second track, and 3° bearings up to 10.
+- **A second track for one aircraft is never merged with the first.** Both last while they get plots.
+- **An aircraft that's seen only on every other sweep never gets a steady track.**
+- **A coasting track takes any plot that fits.** One false echo can move it and make it `confirmed`
+  again, and an aircraft that has landed can hand its number to one that takes off nearby.
+- **One radar's false echoes can use up the 5,000 tracks for all.** Plots that find no room still count
+  as `accepted`.
 - **A slow radar by itself loses tracks,** since a gate that allows for a turn also catches false
   echoes and other aircraft. Of 100 straight flights, 20 at a time, 91 keep their tracks with a 12 s
-  radar and 50 false echoes a sweep. With a 60 s one, 46 do if it sees one false echo a sweep, and 1
-  if it sees 50. `--max-delay 16s` makes those 80 and 35.
+  radar and 50 false echoes a sweep. With a 60 s one, 49 do if it sees one false echo a sweep, and 4
+  if it sees 50. `--max-delay 16s` makes those 83 and 44.
 - **A radar's quota of 2,000 waiting plots doesn't grow with `--max-delay`.** At the longest, 60 s, a
   4 s radar overflows above 133 plots a sweep, and a 60 s radar still can't send whole turns.
 - **If the server is held up, its socket keeps 2 MiB at most,** or less if the system allows less. Those
@@ -173,7 +229,9 @@ Plots wait in an [inbox](src/inbox.stet), and the [tracker](src/tracker.stet) ta
 quarter of a second at a time. It [pairs](src/association.stet) each radar's plots with predicted
 tracks, choosing the pairs that are best as a whole, and a plot that's left over starts a
 [track](src/track.stet). The [alpha-beta filter](src/filter.stet) works out its gains for each plot,
-so it trusts a near radar more than a far one, and tightens in a turn. One task, the
+so it trusts a near radar more than a far one, and a range more than a poor bearing, and tightens in a
+turn. A plot that's outside a track's gate still fits if a [standard turn](src/turn.stet) explains it,
+and new tracks that are [in line](src/lines.stet) choose their plots together. One task, the
 [collector](src/collector.stet), owns all that and the [clock](src/exercise_clock.stet), and carries
 out the consoles' commands in turn.
 
@@ -245,6 +303,14 @@ it's given. No proof says that an aircraft has only one track, or keeps it.
   within 200 km of one radar, up to 3 flights in 1,000 get a second track in twelve sweeps at 250 m/s.
   At 500 m/s up to 10 do, or 20 with a coarse radar. Longer flights and more radars add to that.
   Within two periods' flight of the radar there are more exceptions, which [NOTES.md](NOTES.md) lists.
+- **That aircraft in line get tracks that fly their way,** on drawn lines and on those in
+  [the table](#aircraft-in-line). The figures beyond the table were measured once, and have no test.
+- **That a turning aircraft has one track from its first plot,** on drawn turns with periods of up to
+  12 s. The limits beyond that were measured once.
+- **That a coarse radar seldom doubles an aircraft,** alone or beside a good one: up to 1 flight in 100
+  of two minutes, with bearing errors of up to 10°.
+- **That a flight straight toward or away from a radar is confirmed within 10% of its speed,** on exact
+  plots, with periods of 4 s or more and bearing errors of up to 3°.
 - **That a track which is confirmed by hand gets its plots first,** and follows a lone aircraft as
   well as one that's left alone.
 - **That no input stops the server in a library, or by its size,** on generated input and on the
@@ -260,5 +326,6 @@ it's given. No proof says that an aircraft has only one track, or keeps it.
 
 Like a real tracker, it can be fooled. Plots have no height, so aircraft that cross at a shallow angle
 can swap tracks. False echoes that happen to line up can confirm one: about four times an hour for the
-4 s radar in the tests, but three times a minute with four times the echoes, and more often with a
-slower radar.
+4 s radar in the tests, but three or four times a minute with four times the echoes. The same 50 echoes
+a sweep confirm about 9 an hour with a 6 s radar, 20 with an 8 s one and 60 with a 12 s one. Allowing
+for standard turns accounts for only about 2% of those.

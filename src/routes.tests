@@ -134,7 +134,7 @@ test "a line seldom flies backward among false echoes, with missed plots, or as 
   false_echoes = if route.period > 12s { 5.0 } else { 50.0 }
   (unsettled, backward) = route.faults(Conditions { false_echoes })
   expect unsettled <= 1 and backward <= 1
-  expect route.faults(Conditions { misses: 0.1 }).1 <= 10
+  expect route.faults(Conditions { misses: 0.1 }).1 <= 8
 
   (late, reversed) = Route { ..route, one_by_one: true }.faults()
   expect late <= (if route.period == 4s { 33 } else { 4 }) and reversed <= 2
