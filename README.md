@@ -316,7 +316,8 @@ it's given. No proof says that an aircraft has only one track, or keeps it.
 - **That no input stops the server in a library, or by its size,** on generated input and on the
   largest flood that it takes in.
 - **That plots which arrive on time are accepted,** even if the server is held up. On drawn traffic, a
-  collector that's held up accepts all that a prompt one does, and makes the same tracks.
+  collector that's held up accepts all that a prompt one does. It makes the same tracks too, unless
+  plots compete for one, since more of them may have arrived when it chooses.
 - **That freezes and rates make no difference to the tracks,** if the same plots were accepted
   beforehand and the same tracks confirmed at the same times, and that setting the machine's clock
   makes none.

@@ -116,7 +116,8 @@ fn Collector.takes_at_once(edit self, socket: net.Socket, radars: net.Socket, bu
   @tallies.sum(tally => tally.count(:accepted)) == accepted + burst_size
 }
 
-// One collector reads each burst as it comes. The other is sent those that the first accepted.
+// One collector reads each burst as it comes. The other is sent those that the first accepted. It
+// can see further ahead, so the bursts are too far apart to compete for a track.
 test "a collector that's held up accepts all that a prompt one does, and makes the same tracks" (
   bursts: Bursts,
 ) with fake_net {
@@ -128,7 +129,8 @@ test "a collector that's held up accepts all that a prompt one does, and makes t
     _ = tasks.sleep(burst.wait * 100ms)
     radar = if burst.from_coast { "coast" } else { "hill" }
     time = picture.unix_time(Clock.now() + burst.lead * 100ms)
-    lines = List.filled_by(burst_size, n => "{radar} {time} {1000 + 1999 * n} {20 * i}").join("\n")
+    lines =
+      List.filled_by(burst_size, n => "{radar} {time} {100_000 + 1799 * n} {20 * i}").join("\n")
     if prompt.takes_at_once(socket, radars, lines) {
       expect Udp.write(held_radars, lines) is :sent
       sent += burst_size
