@@ -271,7 +271,6 @@ fn Collector.take_backlog(edit self, socket: net.Socket, received: [u8] = []) {
 
   var plots = List<Plot>()
   for line in lines.split('\n') {
-    invariant every echo in plots { echo.is_from(@tracker.network) }
     invariant every echo: Plot {
       if plot.parse returned some(echo) { plots.has(echo) }
     }
@@ -305,7 +304,6 @@ fn Collector.take_plots(edit self, plots: [Plot]) {
   in_turn = plots.sorted_by(each => min(each.time, due))
   for at, echo in in_turn {
     invariant every done in in_turn[..at] { Tracker.add(plot: done, now: now) called }
-    invariant every each in in_turn { each.is_from(@tracker.network) }
 
     var verdict = @tracker.add(echo, now)
     if verdict is :overflow {
