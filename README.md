@@ -77,7 +77,7 @@ plots can wait at once.
 
 ## Polling
 Send one command on each line. Each reply ends with the line `end`, except the error for an unknown
-command, a blank line or one that's too long, which closes the connection.
+command, a blank line or one of over 256 bytes, which closes the connection.
 
 `tracks` gives `exercise START time NOW`, and then a line for each track:
 `track NUMBER STATUS EAST NORTH HEADING SPEED`. Positions are in meters, predicted for `NOW`, which
