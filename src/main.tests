@@ -1,13 +1,14 @@
 // These tests run the real main on a simulated network and clock.
+import arrays
 import tasks
 import server/scenarios {
   checkpoint, close, kill, move_clock, run_command, send_sigterm, start, udp_connect_to, wait,
   write_bytes,
 }
 import ./exercise_clock { Adjustment }
-import ./geometry { Vector }
 import ./helpers { hill, polar_plot, two_radars }
 import ./picture { Picture }
+import ./scenes/replies { Counts, Poll, counts_in, header, split_replies, with_header_of }
 
 with scenarios
 
@@ -59,15 +60,15 @@ test "a console can see what became of each radar's plots" {
   })
 }
 
-// The lines of a poll, between its header and its end.
-fn poll(connection: Str = "console") -> List<Text> {
-  lines = ask("tracks", connection).lines().map(line => copy line)
-  expect lines[0].starts_with("exercise ") and lines.last() == "end"
-  copy lines[1..lines.size - 1]
-}
+fn poll(connection: Str = "console") -> Poll { Poll(ask("tracks", connection)) }
+fn counts(radar: Str) -> Counts { counts_in(ask("radars"), radar) }
 
-// As in "1 confirmed".
-fn number_and_status(line: Str) -> Text { line.words().list()[1..3].join(" ") }
+// Sends the commands in one write, and returns a reply for each.
+fn ask_together<n>(commands: [Str; n], connection: Str = "console") -> [Text; n] {
+  var answers = split_replies(ask(commands.join("\n"), connection))
+  expect answers.size == n
+  arrays.map(commands, _ => answers.remove(0))
+}
 
 // The hill's radar sees an aircraft fly east from 20 km out, at 200 m/s. Each plot is sent twice.
 fn fly_east(sweeps: Int) {
@@ -88,19 +89,19 @@ test "a console follows an aircraft, which coasts and is dropped when the radars
     expect poll().is_empty()
     departure = Clock.now()
     fly_east(5)
-    [header, line, "end"] = ask("tracks").lines() else panic("there isn't just one track")
-    ["exercise", _, "time", time] = header.words().list() else panic("the header is wrong")
-    ["track", "1", "confirmed", east, "0", "90.0", "200"] = line.words().list() else panic("{line}")
-    elapsed = (time.to_float() else panic("{time}")) - F64(departure.ms()) / 1000.0
-    expect ((east.to_float() else panic("{east}")) - (20_000.0 + 200.0 * elapsed)).abs() < 2.0
+    reply = ask("tracks")
+    east = Poll(reply).track(1).east
+    expect Poll(reply).lines() == ["track 1 confirmed {east} 0 90.0 200"]
+    elapsed = header(reply).time - departure.round_down(1ms)
+    expect (F64(east) - (20_000.0 + 200.0 * elapsed.float_seconds())).abs() < 2.0
 
     wait(7s)
-    expect poll().map(each => each.starts_with("track 1 coasting ")) == [true]
+    expect poll().statuses() == ["1 coasting"]
     wait(20s)
     expect poll().is_empty()
 
     fly_east(1)
-    expect poll() == ["track 2 tentative 20000 0 - -"]
+    expect poll().lines() == ["track 2 tentative 20000 0 - -"]
   })
 }
 
@@ -114,13 +115,13 @@ test "a plot has --max-delay to arrive, and tracks take it up only after that" {
     sent = Clock.now()
     send_datagram("hill {stamp()} 90000 90")
     wait(250ms)
-    expect poll() == ["track 1 tentative 0 9000 - -"]
-    expect ask("radars").starts_with("radar hill accepted 2 duplicate 0 late 1 ")
+    expect poll().lines() == ["track 1 tentative 0 9000 - -"]
+    expect counts("hill") == Counts { accepted: 2, late: 1 }
 
     wait(sent + delay - 10ms - Clock.now())
-    expect not poll().any(line => line.starts_with("track 2 "))
+    expect not poll().numbers().has(2)
     wait(sent + delay + 500ms - Clock.now())
-    expect poll().last() == "track 2 tentative 90000 0 - -"
+    expect poll().lines().last() == "track 2 tentative 90000 0 - -"
   })
 }
 
@@ -137,7 +138,7 @@ test "with a longer --max-delay, a radar can send a whole turn at once and no tr
       send_datagram(lines.join("\n"))
       if turn < 5 { continue }
       while Clock.now() < north + (turn + 2) * 4s - 200ms {
-        expect poll().map(line => number_and_status(line)) == ["1 confirmed", "2 confirmed"]
+        expect poll().statuses() == ["1 confirmed", "2 confirmed"]
       }
     }
   })
@@ -154,13 +155,12 @@ const hill_alone = `{"radars": [{"name": "hill", "east": 0, "north": 0, "period"
 const poll_interval = 250ms
 
 // What a console saw at each poll, beginning when the beam pointed north.
-data Film { polls: List<List<Text>> }
+data Film { polls: List<Poll> }
 
-fn Film.at(self, time: Duration) -> List<Text> { @polls[time / poll_interval] }
+fn Film.at(self, time: Duration) -> Poll { @polls[time / poll_interval] }
 
-fn Film.statuses(self, time: Duration) -> List<Text> {
-  @at(time).map(line => number_and_status(line))
-}
+// The numbers of all the tracks that any poll showed, in the order that they appeared.
+fn Film.numbers(self) -> List<Int> { Set.of(@polls.flat_map(each => each.numbers())).keys() }
 
 fn poll_times(from: Duration, to: Duration) -> List<Duration> {
   List.filled_by((to - from) / poll_interval + 1, i => from + i * poll_interval)
@@ -169,7 +169,7 @@ fn poll_times(from: Duration, to: Duration) -> List<Duration> {
 // Runs a fresh server with the hill's radar alone. Each plot is a time since the beam pointed
 // north, and then a range and a bearing. It's sent once its time has come.
 fn watch(plots: [(Duration, Text)], until: Duration) -> Film {
-  var polls = List<List<Text>>()
+  var polls = List<Poll>()
   with_server(hill_alone, () => {
     north = Clock.now().round_down(4s) + 4s
     for now in poll_times(0s, until) {
@@ -202,9 +202,8 @@ const westward: List<(Duration, Text)> = [
 test "an aircraft that crosses north against the beam keeps its one track" {
   film = watch(westward, 40s)
   for time in poll_times(14s, 40s) {
-    expect film.statuses(time) == ["1 confirmed"]
-    heading = film.at(time)[0].words().get(5)?.to_float() else panic("it has no heading")
-    expect (heading - 270.0).abs() <= 1.0
+    expect film.at(time).statuses() == ["1 confirmed"]
+    expect film.at(time).track(1).is_heading(270.0)
   }
 }
 
@@ -221,31 +220,35 @@ test "an aircraft that flies due north keeps its one track" {
     26s,
   )
 
-  for time in poll_times(2s, 12s) { expect film.statuses(time) == ["1 tentative"] }
-  for time in poll_times(14s, 26s) { expect film.statuses(time) == ["1 confirmed"] }
+  for time in poll_times(2s, 12s) { expect film.at(time).statuses() == ["1 tentative"] }
+  for time in poll_times(14s, 26s) { expect film.at(time).statuses() == ["1 confirmed"] }
 }
 
 test "a false echo beside an aircraft that crosses north gets a track of its own, which fades" {
   film = watch(westward + [(20.01s, "30300 0.9")], 40s)
-  for time in poll_times(14s, 40s) { expect film.statuses(time).first() == "1 confirmed" }
-  for time in [22s, 26s] { expect film.statuses(time) == ["1 confirmed", "2 tentative"] }
-  for time in poll_times(28s, 40s) { expect film.statuses(time) == ["1 confirmed"] }
-  expect film.polls.all(lines => not lines.any(line => line.starts_with("track 3 ")))
+  for time in poll_times(14s, 40s) { expect film.at(time).statuses().first() == "1 confirmed" }
+  for time in [22s, 26s] {
+    expect film.at(time).statuses() == ["1 confirmed", "2 tentative"]
+  }
+
+  for time in poll_times(28s, 40s) { expect film.at(time).statuses() == ["1 confirmed"] }
+  expect film.numbers() == [1, 2]
 }
 
 test "two plots in one turn are from two sweeps if they're nine tenths of a period apart" {
   film = watch([(0.1s, "9000 45"), (3.7s, "9000 45")], 6s)
-  expect film.statuses(6s) == ["1 tentative"] and film.at(6s)[0].ends_with(" 0")
+  expect film.at(6s).statuses() == ["1 tentative"] and film.at(6s).track(1).speed == 0
 }
 
 test "two plots in one turn are from one sweep if they're any closer" {
   film = watch([(0.1s, "9000 45"), (3.699s, "9000 45")], 6s)
-  expect film.at(6s) == ["track 1 tentative 6364 6364 - -", "track 2 tentative 6364 6364 - -"]
+  expect film.at(6s).lines()
+    == ["track 1 tentative 6364 6364 - -", "track 2 tentative 6364 6364 - -"]
 }
 
 test "an echo that's split across north gives two tentative tracks, which fade" {
   film = watch([(3.99s, "9000 359.1"), (4.01s, "9000 0.9")], 12s)
-  expect film.statuses(6s) == ["1 tentative", "2 tentative"]
+  expect film.at(6s).statuses() == ["1 tentative", "2 tentative"]
   expect film.at(12s).is_empty()
 }
 
@@ -266,7 +269,7 @@ test "an aircraft keeps its track when it flies from a far radar's cover into a 
       if second > 50 { send_datagram("field {stamp()} {east} 90") }
     }
 
-    expect poll().map(line => number_and_status(line)) == ["1 confirmed"]
+    expect poll().statuses() == ["1 confirmed"]
   })
 }
 
@@ -282,7 +285,7 @@ test "a slow radar's false echo doesn't take a track just because the beam meets
     }
 
     wait(2s)
-    [own, echo] = poll() else panic("there aren't two tracks")
+    [own, echo] = poll().lines() else panic("there aren't two tracks")
     expect own.starts_with("track 1 confirmed ") and own.ends_with(" 0 90.0 100")
     expect echo == "track 2 tentative 49384 7822 - -"
   })
@@ -299,9 +302,9 @@ const three_radars = """
 // Each plot is a radar, a time since the exercise was frozen, and a range and a bearing. It's sent
 // half a minute ahead. The film begins when the exercise resumes.
 fn play(plots: [(Str, Duration, Text)], until: Duration) -> Film {
-  var polls = List<List<Text>>()
+  var polls = List<Poll>()
   with_server(three_radars, () => {
-    t = time_in(ask("freeze"))
+    t = header(ask("freeze")).time
     resumed = Clock.now()
     _ = ask("resume")
     for now in poll_times(0s, until) {
@@ -317,35 +320,25 @@ fn play(plots: [(Str, Duration, Text)], until: Duration) -> Film {
   Film { polls }
 }
 
-data Motion { position: Vector, heading: F64, speed: F64 }
-
-fn motion_in(line: Str) -> Motion {
-  [_, east, north, heading, speed] =
-    line.words().filter_map(word => word.to_float()) else panic("{line}")
-  Motion { position: Vector { east, north }, heading, speed }
-}
-
-fn Motion.distance_from(self, east: F64) -> F64 { @position.minus(Vector { east }).length() }
-
 // The far radar's bearings are 4° off, which is 1.3 standard deviations.
 test "a coarse radar doesn't double an aircraft that a good one follows" {
   good = List.filled_by(15, i => ("hill"[..], 1s + i * 4s, "{20_000 + 800 * i} 90"))
   coarse = List.filled_by(11, i => ("far"[..], 19s + i * 4s, "{196_400 - 800 * i} 274"))
   film = play(good + coarse, 60s)
-  expect film.polls.all(lines => lines.all(line => line.starts_with("track 1 ")))
+  expect film.numbers() == [1]
   for time in poll_times(15s, 60s) {
-    expect film.statuses(time) == ["1 confirmed"]
+    expect film.at(time).statuses() == ["1 confirmed"]
     east = 20_000.0 + 200.0 * (time - 1s).float_seconds()
-    expect motion_in(film.at(time)[0]).distance_from(east) <= 500.0
+    expect film.at(time).track(1).distance_from(east) <= 500.0
   }
 }
 
 test "an aircraft that flies straight at a distant, coarse radar is confirmed at its speed" {
   film = play(List.filled_by(10, i => ("far"[..], 1s + i * 4s, "{200_000 - 800 * i} 270")), 39s)
   for time in [15s, 39s] {
-    expect film.statuses(time) == ["1 confirmed"]
-    motion = motion_in(film.at(time)[0])
-    expect (motion.heading - 90.0).abs() <= 1.0 and 180.0 <= motion.speed <= 220.0
+    expect film.at(time).statuses() == ["1 confirmed"]
+    track = film.at(time).track(1)
+    expect track.is_heading(90.0) and track.speed is some(speed) and 180 <= speed <= 220
   }
 }
 
@@ -361,17 +354,17 @@ test "an aircraft that's turning when a slow radar first sees it is confirmed by
     54s,
   )
 
-  expect film.polls.all(lines => lines.all(line => line.starts_with("track 1 ")))
-  for time in [42s, 54s] { expect film.statuses(time) == ["1 confirmed"] }
+  expect film.numbers() == [1]
+  for time in [42s, 54s] { expect film.at(time).statuses() == ["1 confirmed"] }
 }
 
 // Aircraft fly along bearing 90 from 50 km out, each going `step` meters from one sweep to the
 // next.
 test "aircraft in line get one confirmed track each by their sixth sweep, which flies their way" {
   (radar, first, period, sweeps, count, spacing, step, heading, speeds) = each(
-    ("slow", 3s, 12s, 10, 4, 4600, 3000, 90.0, (245.0, 255.0)),
-    ("hill", 1s, 4s, 12, 6, 1500, 1000, 90.0, (245.0, 255.0)),
-    ("slow", 3s, 12s, 10, 4, 4600, -1600, 270.0, (129.0, 138.0)),
+    ("slow", 3s, 12s, 10, 4, 4600, 3000, 90.0, (245, 255)),
+    ("hill", 1s, 4s, 12, 6, 1500, 1000, 90.0, (245, 255)),
+    ("slow", 3s, 12s, 10, 4, 4600, -1600, 270.0, (129, 138)),
   )
 
   plots = List.filled_by(sweeps * count, i => {
@@ -382,24 +375,24 @@ test "aircraft in line get one confirmed track each by their sixth sweep, which 
   margin = if period == 4s { 2s } else { 3s }
   times = [5, sweeps - 1].map(sweep => first + sweep * period + margin)
   film = play(plots, times[1])
-  for line in film.polls.flat_map(lines => lines) {
-    expect line.contains("tentative") or (motion_in(line).heading - heading).abs() <= 1.0
+  for track in film.polls.flat_map(each => each.tracks) {
+    expect track.status == "tentative" or track.is_heading(heading)
   }
 
   owners = times.map(time => {
-    confirmed = film.at(time).filter(line => line.contains("confirmed"))
+    confirmed = film.at(time).tracks.filter(track => track.status == "confirmed")
     expect confirmed.size == count
     flown = F64(step) * (time - first).float_seconds() / period.float_seconds()
     List.filled_by(count, aircraft => {
       east = F64(50_000 + spacing * aircraft) + flown
-      line = confirmed.first_where(each => motion_in(each).distance_from(east) <= 200.0)
+      track = confirmed.first_where(each => each.distance_from(east) <= 200.0)
         else panic("aircraft {aircraft} has no track")
-      expect speeds.0 <= motion_in(line).speed <= speeds.1
-      number_and_status(line)
+      expect track.speed is some(speed) and speeds.0 <= speed <= speeds.1
+      track.number
     })
   })
 
-  expect owners[0] == owners[1] and film.at(times[1]).size == count
+  expect owners[0] == owners[1] and film.at(times[1]).tracks.size == count
 }
 
 test "several radars and consoles can act at once" {
@@ -415,16 +408,10 @@ test "several radars and consoles can act at once" {
 
     wait(2s)
     tasks.each_index(3, i => {
-      expect poll("console-{i}") == ["track 1 tentative 30000 0 - -"]
+      expect poll("console-{i}").lines() == ["track 1 tentative 30000 0 - -"]
     })
   })
 }
-
-fn parse_time(word: Str?) -> Moment {
-  Moment.from_ms(word?.replace(".", "").to_int() else panic("that isn't a time"))
-}
-
-fn time_in(reply: Str) -> Moment { parse_time(reply.words().get(3)) }
 
 // The hill's antenna turns steadily, and first meets an aircraft `phase` into a turn. From its
 // sixth pass on, the machine's clock is moved after each pass, whose plot is then sent again.
@@ -448,13 +435,13 @@ test "setting the machine's clock moves neither the exercise's time nor its trac
         if time == 22s + i * 4s { send_datagram(echo) }
       }
 
-      expect (time_in(ask("tracks")) - (departure + time)).abs() <= 251ms
-      views.push(poll().map(line => number_and_status(line)).join(", "))
+      expect (header(ask("tracks")).time - (departure + time)).abs() <= 251ms
+      views.push(poll().statuses().join(", "))
     }
 
     views.dedup()
     expect views == ["", "1 tentative", "1 confirmed"]
-    expect ask("radars").starts_with("radar hill accepted 10 duplicate 0 late 3 ")
+    expect counts("hill") == Counts { accepted: 10, late: 3 }
   })
 }
 
@@ -466,12 +453,9 @@ test "small setbacks in quick succession can't keep a track confirmed" {
       wait(500ms)
     }
 
-    expect poll().map(line => number_and_status(line)) == ["1 coasting"]
+    expect poll().statuses() == ["1 coasting"]
   })
 }
-
-// The first line of a reply.
-fn header(reply: Str) -> Text { reply.lines()[0] }
 
 fn send_from_hill(time: Moment, range: Int) {
   send_datagram("hill {picture.unix_time(time)} {range} 90")
@@ -483,9 +467,9 @@ test "the clock gives the Unix time at first, and not the last picture's" {
     last_picture = ask("tracks")
     sent = Clock.now()
     reply = ask("clock")
-    expect reply == "{header(reply)}\nclock running rate 1.00\nend\n"
-    expect time_in(reply) == sent.round_down(1ms) + 1ms  // The simulated network takes 1 ms.
-    expect reply.words().get(1) == last_picture.words().get(1)
+    expect reply == with_header_of(reply, ["clock running rate 1.00"])
+    expect header(reply).time == sent.round_down(1ms) + 1ms  // The simulated network takes 1 ms.
+    expect header(reply).start == header(last_picture).start
   })
 }
 
@@ -493,9 +477,9 @@ test "a freeze outlasts its connection, and the exercise resumes from where it s
   with_server(() => {
     fly_east(5)
     frozen = ask("freeze")
-    expect frozen == "{header(frozen)}\nclock frozen rate 1.00\nend\n"
+    expect frozen == with_header_of(frozen, ["clock frozen rate 1.00"])
     still = ask("tracks")
-    expect header(still) == header(frozen) and still.contains("track 1 confirmed ")
+    expect header(still) == header(frozen) and Poll(still).statuses() == ["1 confirmed"]
     close("console")
 
     wait(10m)
@@ -504,8 +488,8 @@ test "a freeze outlasts its connection, and the exercise resumes from where it s
     resumed = Clock.now()
     wait(1s)
     running = ask("resume")
-    expect (time_in(running) - time_in(frozen) - (Clock.now() - resumed)).abs() < 1ms
-    expect poll().map(line => number_and_status(line)) == ["1 confirmed"]
+    expect (header(running).time - header(frozen).time - (Clock.now() - resumed)).abs() < 1ms
+    expect poll().statuses() == ["1 confirmed"]
   })
 }
 
@@ -513,54 +497,53 @@ test "a freeze outlasts its connection, and the exercise resumes from where it s
 test "no plot changes a frozen picture, and those that are accepted are used afterward" {
   with_server(flags: each("", "--max-delay 1ms", "--max-delay 1100ms"), () => {
     wait(each(2s, 2.1s, 2.24s))
-    time = time_in(ask("freeze"))
+    time = header(ask("freeze")).time
     still = ask("tracks")
     for i in 0..40 { send_from_hill(time - 1.5s + i * 50ms, 10_000 * (i + 1)) }
     wait(5s)
     expect ask("tracks") == still
 
-    accepted = ask("radars").words().get(3)?.to_int() else panic("there's no count")
+    accepted = counts("hill").accepted
     _ = ask("resume")
     wait(3s)
-    expect 10 <= accepted < 40 and poll().size == accepted
+    expect 10 <= accepted < 40 and poll().tracks.size == accepted
   })
 }
 
 test "a poll that comes right behind a freeze gets the frozen time" {
   with_server(() => {
     wait(1.1s)
-    lines = ask("freeze\ntracks").lines()
-    expect lines.size == 5 and lines[3] == lines[0]
+    [frozen, still] = ask_together(["freeze", "tracks"])
+    expect frozen == with_header_of(frozen, ["clock frozen rate 1.00"])
+    expect still == with_header_of(frozen, [])
   })
 }
 
-fn clock_reply(earlier: Str, state: Str) -> Text { "{header(earlier)}\nclock {state}\nend\n" }
-
 // Waits for this time on a clock that's running at rate 1.
 fn statuses_at(time: Moment) -> List<Text> {
-  wait(time - time_in(ask("clock")))
-  poll().map(line => number_and_status(line))
+  wait(time - header(ask("clock")).time)
+  poll().statuses()
 }
 
 test "an instructor freezes an exercise, hurries through it, and talks it over" {
   with_server(hill_alone, () => {
     frozen = ask("freeze")
-    t = time_in(frozen)
+    t = header(frozen).time
     for sweep in 0..4 { send_from_hill(t + 1s + sweep * 4s, 20_000 + 800 * sweep) }
     wait(5s)
-    expect ask("radars").starts_with("radar hill accepted 4 ")
-    expect ask("tracks") == "{header(frozen)}\nend\n"
+    expect counts("hill") == Counts { accepted: 4 }
+    expect ask("tracks") == with_header_of(frozen, [])
     expect ask("clock") == frozen and ask("freeze") == frozen
 
-    expect ask("rate 4") == clock_reply(frozen, "frozen rate 4.00")
+    expect ask("rate 4") == with_header_of(frozen, ["clock frozen rate 4.00"])
     resumed = Clock.now()
-    expect ask("resume") == clock_reply(frozen, "running rate 4.00")
+    expect ask("resume") == with_header_of(frozen, ["clock running rate 4.00"])
     wait(resumed + 4s - Clock.now())
     refrozen = ask("freeze")
-    expect (time_in(refrozen) - (t + 16s)).abs() <= 10ms
+    expect (header(refrozen).time - (t + 16s)).abs() <= 10ms
     still = ask("tracks", "trainee")
-    east = still.words().get(7)?.to_int() else panic("there's no track")
-    expect still == "{header(refrozen)}\ntrack 1 confirmed {east} 0 90.0 200\nend\n"
+    east = Poll(still).track(1).east
+    expect still == with_header_of(refrozen, ["track 1 confirmed {east} 0 90.0 200"])
     expect (east - 23_000).abs() <= 5
 
     for connection in ["console", "trainee"] { close(connection) }
@@ -569,7 +552,7 @@ test "an instructor freezes an exercise, hurries through it, and talks it over" 
     send_from_hill(t + 13s, 22_400)
     send_from_hill(t + 90s, 30_000)
     wait(1s)
-    expect header(ask("radars")) == "radar hill accepted 5 duplicate 1 late 1 early 1 overflow 0"
+    expect counts("hill") == Counts { accepted: 5, duplicate: 1, late: 1, early: 1 }
     expect ask("tracks") == still
 
     _ = ask("rate 1\nresume")
@@ -601,13 +584,15 @@ test "at any rate, a plot has --max-delay on the exercise clock to arrive" {
     _ = ask("rate {text}")
     for i in 0..25 {
       wait(i * 10ms)
-      now = time_in(ask("clock")) + 100ms * percent / 100  // `ask` returns 100 ms after the reply.
+
+      // `ask` returns 100 ms after the reply.
+      now = header(ask("clock")).time + 100ms * percent / 100
       on_time = picture.unix_time(now - 950ms)
       send_datagram("hill {on_time} 9000 0\nhill {picture.unix_time(now - 1.52s)} 9000 180")
     }
 
     wait(1s)
-    expect ask("radars").starts_with("radar hill accepted 25 duplicate 0 late 25 ")
+    expect counts("hill") == Counts { accepted: 25, late: 25 }
   })
 }
 
@@ -618,7 +603,7 @@ test "there are four pictures in a real second, at any rate, however often the c
     end = Clock.now() + 10s
     var times = Set<Moment>()
     while Clock.now() < end {
-      times.add(time_in(ask("tracks\nclock\nresume\nrate {rate}")))
+      times.add(header(ask("tracks\nclock\nresume\nrate {rate}")).time)
     }
 
     expect 40 <= times.size <= 41
@@ -635,62 +620,66 @@ test "a console's minute of silence is in real time" {
   })
 }
 
-fn start_in(reply: Str) -> Moment { parse_time(reply.words().get(1)) }
-
 test "a new exercise keeps nothing but the consoles, and begins at the Unix time" {
   with_server(() => {
     no_counts = ask("radars", "trainee")
     fly_east(5)
     _ = ask("rate 0.25")
     frozen = ask("freeze")
-    send_from_hill(time_in(frozen) + 5s, 90_000)
+    send_from_hill(header(frozen).time + 5s, 90_000)
     send_datagram("nonsense")
     wait(1s)
-    expect ask("radars").starts_with("radar hill accepted 6 duplicate 5 ")
+    expect counts("hill") == Counts { accepted: 6, duplicate: 5 }
     move_clock(each(0s, -1h, 1h))
 
     sent = Clock.now()
-    reply = ask("new\ntracks\nradars")
-    expect reply == clock_reply(reply, "running rate 1.00") + "{header(reply)}\nend\n{no_counts}"
-    expect start_in(reply) != start_in(frozen) and time_in(reply) == start_in(reply)
-    expect sent.round_down(1ms) <= start_in(reply) <= Clock.now() - 100ms
-    expect start_in(ask("tracks", "trainee")) == start_in(reply)
+    [reply, tracks, radars] = ask_together(["new", "tracks", "radars"])
+    expect reply == with_header_of(reply, ["clock running rate 1.00"])
+    expect tracks == with_header_of(reply, []) and radars == no_counts
+    expect header(reply).start != header(frozen).start and header(reply).time == header(reply).start
+    expect sent.round_down(1ms) <= header(reply).start <= Clock.now() - 100ms
+    expect header(ask("tracks", "trainee")).start == header(reply).start
     while Clock.now() < sent + 10s { expect poll("trainee").is_empty() }
     expect ask("radars", "trainee") == no_counts
 
     fly_east(1)
-    expect poll("trainee") == ["track 1 tentative 20000 0 - -"]
+    expect poll("trainee").lines() == ["track 1 tentative 20000 0 - -"]
   })
 }
 
 test "exercises that are ordered in one write have different starts" {
   with_server(() => {
-    headers = ask("new\nnew\nnew").lines().filter(line => line.starts_with("exercise "))
-    expect Set.of(headers.map(line => start_in(line))).size == 3
+    answers = ask_together(["new", "new", "new"])
+    expect Set.of(answers.map(reply => header(reply).start)).size == 3
   })
 }
 
 test "commands that several consoles send at once take effect one at a time" {
   with_server(() => simulate(only: [], () => {
-    starts = tasks.map_index(3, i => start_in(ask("new", "console-{i}")))
-    expect Set.of(starts).size == 3 and starts.max() == start_in(ask("tracks"))
+    starts = tasks.map_index(3, i => header(ask("new", "console-{i}")).start)
+    expect Set.of(starts).size == 3 and starts.max() == header(ask("tracks")).start
 
-    replies = tasks.map_index(3, i => ask("rate {i + 2}\nfreeze\ntracks", "console-{i}"))
+    answers = tasks.map_index(3, i => {
+      ask_together(["rate {i + 2}", "freeze", "tracks"], "console-{i}")
+    })
+
     frozen = header(ask("clock"))
-    for i, reply in replies {
-      lines = reply.lines()
-      expect lines[1].ends_with(" rate {i + 2}.00") and lines[3] == frozen and lines[6] == frozen
+    for i, answer in answers {
+      [rate, freeze, tracks] = answer
+      expect rate.ends_with(" rate {i + 2}.00\nend\n")
+      expect header(freeze) == frozen and header(tracks) == frozen
     }
   }))
 }
 
+const exercise_is_frozen = "error the exercise is frozen\nend\n"
 const no_such_track = "error no such track\nend\n"
 
 // Begins an exercise, and queues plots for it during a freeze. Each is a time since the freeze, and
 // then a range and a bearing from the hill. Returns the frozen time.
 fn stage(plots: [(Duration, Text)]) -> Moment {
   _ = ask("new")
-  t = time_in(ask("freeze"))
+  t = header(ask("freeze")).time
   for (time, place) in plots { send_datagram("hill {picture.unix_time(t + time)} {place}") }
   _ = ask("resume")
   t
@@ -698,10 +687,8 @@ fn stage(plots: [(Duration, Text)]) -> Moment {
 
 // The number and status in the reply to a `confirm` that isn't refused.
 fn confirm(number: Str, connection: Str = "console") -> Text {
-  reply = ask("confirm {number}", connection)
-  [first, line, "end"] = reply.lines() else panic("{reply}")
-  expect first.starts_with("exercise ") and line.starts_with("track ")
-  number_and_status(line)
+  [status] = Poll(ask("confirm {number}", connection)).statuses() else panic("it isn't one track")
+  status
 }
 
 const departures: List<(Duration, Text)> = [
@@ -714,10 +701,9 @@ const departures: List<(Duration, Text)> = [
   (15s, "32400 270"),
 ]
 
-// Where a reply's first track was at this time, if it's flying east at 196 m/s.
+// Where a reply's track 1 was at this time, if it's flying east at 196 m/s.
 fn east_at(time: Moment, reply: Str) -> Int {
-  east = reply.words().get(7)?.to_int() else panic("there's no track")
-  east + 196 * (time - time_in(reply)).ms() / 1000
+  Poll(reply).track(1).east + 196 * (time - header(reply).time).ms() / 1000
 }
 
 test "a controller confirms a departure, which then coasts and is dropped as its plots have earned" {
@@ -726,11 +712,11 @@ test "a controller confirms a departure, which then coasts and is dropped as its
     expect statuses_at(t + 9s) == ["1 tentative", "2 tentative"]
     before = ask("tracks")
     reply = ask("confirm 1")
-    east = east_at(time_in(reply), reply)
-    expect reply == "{header(reply)}\ntrack 1 confirmed {east} 0 90.0 196\nend\n"
+    east = east_at(header(reply).time, reply)
+    expect reply == with_header_of(reply, ["track 1 confirmed {east} 0 90.0 196"])
     expect (east_at(t + 9s, reply) - 21_550).abs() <= 50
     expect (east_at(t + 9s, reply) - east_at(t + 9s, before)).abs() <= 2
-    expect poll("trainee").map(line => number_and_status(line)) == ["1 confirmed", "2 tentative"]
+    expect poll("trainee").statuses() == ["1 confirmed", "2 tentative"]
 
     expect confirm("1") == "1 confirmed"
     expect statuses_at(t + 14s) == ["1 confirmed", "2 tentative"]
@@ -744,7 +730,7 @@ test "a controller confirms a departure, which then coasts and is dropped as its
       expect ask("confirm {rest}".trim()) == no_such_track
     }
 
-    expect poll().map(line => number_and_status(line)) == ["2 coasting"]
+    expect poll().statuses() == ["2 coasting"]
     _ = ask("new")
     expect ask("confirm 2") == no_such_track
   })
@@ -768,10 +754,10 @@ test "a confirmation outlasts its connection and a missed sweep, but not its exe
 test "`confirm` takes effect at the clock's time, and a poll right behind it agrees" {
   with_server(hill_alone, () => {
     _ = statuses_at(stage(departures) + 9s + each(0ms, 80ms, 160ms))
-    lines = ask("clock\nconfirm 2\ntracks").lines()
-    expect lines.size == 10 and lines[3] == lines[0] and lines[6] == lines[0]
-    expect lines[7].starts_with("track 1 tentative ")
-    expect lines[4].starts_with("track 2 confirmed ") and lines[8] == lines[4]
+    [clock, reply, tracks] = ask_together(["clock", "confirm 2", "tracks"])
+    expect clock == with_header_of(tracks, ["clock running rate 1.00"])
+    expect reply == with_header_of(tracks, [Poll(tracks).track(2).line])
+    expect Poll(tracks).statuses() == ["1 tentative", "2 confirmed"]
   })
 }
 
@@ -793,12 +779,12 @@ test "a lone echo can't be confirmed by hand, even if both radars see it" {
 
     wait(2s)
     expect ask("confirm 1") == "error no radar has seen the track twice\nend\n"
-    expect poll() == ["track 1 tentative 30000 0 - -"]
+    expect poll().lines() == ["track 1 tentative 30000 0 - -"]
 
     wait(2s)
     send_from_hill(Clock.now(), 30_000)
     wait(2s)
-    expect poll().map(line => number_and_status(line)) == ["1 tentative"]
+    expect poll().statuses() == ["1 tentative"]
     expect confirm("1") == "1 confirmed"
   })
 }
@@ -809,13 +795,13 @@ test "`confirm` changes nothing during a freeze" {
     expect confirm("1") == "1 confirmed"
     _ = ask("freeze")
     still = ask("tracks")
-    expect ask("confirm 1") == "{header(still)}\n{still.lines()[1]}\nend\n"
-    expect ask("confirm 2") == "error the exercise is frozen\nend\n"
+    expect ask("confirm 1") == with_header_of(still, [Poll(still).track(1).line])
+    expect ask("confirm 2") == exercise_is_frozen
     expect ask("confirm 3") == no_such_track
     expect ask("tracks") == still
 
     _ = ask("resume")
-    expect poll().map(line => number_and_status(line)) == ["1 confirmed", "2 tentative"]
+    expect poll().statuses() == ["1 confirmed", "2 tentative"]
     expect confirm("2") == "2 confirmed"
   })
 }
@@ -824,44 +810,44 @@ test "`confirm` changes nothing during a freeze" {
 test "no poll shows a track as tentative after `confirm` has found it confirmed by its plots" {
   with_server(hill_alone, () => {
     t = stage(departures)
-    wait(t + 15.9s + each(0..12) * 40ms - time_in(ask("clock")))
-    lines = ask("confirm 2\ntracks").lines()
-    expect lines[1].starts_with("track 2 confirmed ") and lines[5] == lines[1]
+    wait(t + 15.9s + each(0..12) * 40ms - header(ask("clock")).time)
+    [reply, tracks] = ask_together(["confirm 2", "tracks"])
+    expect Poll(reply).statuses() == ["2 confirmed"]
+      and Poll(tracks).track(2) == Poll(reply).track(2)
   })
 }
 
 test "a `confirm` that races with others, a freeze or a new exercise is done whole or not at all" {
-  rival = each("confirm 2", "freeze", "new")
+  other = each("confirm 2", "freeze", "new")
   with_server(hill_alone, () => {
     _ = statuses_at(stage(departures) + 9s)
     simulate(only: [], () => {
-      replies = tasks.map_index(3, i => {
-        ask("{if i == 0 { rival } else { "confirm 1" }}\ntracks", "console-{i}")
+      answers = tasks.map_index(3, i => {
+        [reply, tracks] =
+          ask_together([if i == 0 { other } else { "confirm 1" }, "tracks"], "console-{i}")
+        (reply, tracks)
       })
 
       last = ask("tracks")
-      for reply in replies[1..] {
+      statuses = Poll(last).statuses()
+      for (reply, tracks) in answers[1..] {
         if reply.starts_with("error ") {
-          refusal = if rival == "new" {
-            no_such_track
-          } else {
-            "error the exercise is frozen\nend\n"
-          }
-
-          expect rival != "confirm 2" and reply.starts_with(refusal)
+          expect other != "confirm 2"
+          expect reply == if other == "new" { no_such_track } else { exercise_is_frozen }
         } else {
-          expect reply.lines()[1].starts_with("track 1 confirmed ")
-          expect not (reply + last).contains("track 1 tentative ")
+          expect Poll(reply).statuses() == ["1 confirmed"]
+          expect not (Poll(tracks).statuses() + statuses).has("1 tentative")
         }
       }
 
-      if replies[1..].all(reply => reply.starts_with("error ")) {
-        expect not last.contains("track 1 confirmed ")
+      if answers[1..].all(((reply, _)) => reply.starts_with("error ")) {
+        expect not statuses.has("1 confirmed")
       }
 
-      if rival == "freeze" { expect replies[0].ends_with(last) }
-      if rival == "new" { expect last == "{header(last)}\nend\n" }
-      expect last.contains("track 2 confirmed ") == (rival == "confirm 2")
+      (_, after_other) = answers[0]
+      if other == "freeze" { expect after_other == last }
+      if other == "new" { expect last == with_header_of(last, []) }
+      expect statuses.has("2 confirmed") == (other == "confirm 2")
     })
   })
 }
@@ -877,25 +863,25 @@ type Echoes = List<(Tenths, Near)> where it.size <= 20
 // which goes straight to each confirmation that was given, and then to the picture's time.
 test "freezes and rates make no difference to the tracks" (lesson: Lesson, echoes: Echoes) {
   with_server(() => {
-    t = time_in(ask("freeze"))
+    t = header(ask("freeze")).time
     plots = (List.filled_by<(Tenths, Near)>(8, i => (40 * i, 0)) + echoes).map(((tenths, near)) => {
       (time, range) = (t + tenths * 100ms, 20_000 + 20 * tenths + 200 * near)
       send_from_hill(time, range)
       polar_plot(hill, time - Moment.epoch(), F64(range), 90.0)
     })
 
-    var latest = time_in(ask("resume")), confirmations = List<(Moment, Int)>()
+    var latest = header(ask("resume")).time, confirmations = List<(Moment, Int)>()
     for (adjustment, pause, number) in lesson {
-      changed = time_in(ask(match adjustment {
+      changed = header(ask(match adjustment {
         :freeze => "freeze"
         :resume => "resume"
         :rate(rate) => "rate {rate}"
-      }))
+      })).time
 
       expect changed >= latest
       wait(pause * 1ms)
       reply = ask("tracks")
-      time = time_in(reply)
+      time = header(reply).time
       latest = max(changed, time)
 
       var tracker = Tracker(two_radars, t)
@@ -908,12 +894,12 @@ test "freezes and rates make no difference to the tracks" (lesson: Lesson, echoe
 
       tracker.advance(time - 1s)
       tracks = tracker.reports(time)
-      plain = Picture { exercise: start_in(reply), time, tracks, tallies: [], unreadable: 0 }
+      plain = Picture { exercise: header(reply).start, time, tracks, tallies: [], unreadable: 0 }
       expect reply == plain.tracks_reply()
 
       chosen = number else continue
       answer = ask("confirm {chosen}")
-      if answer.starts_with("exercise ") { confirmations.push((time_in(answer), chosen)) }
+      if answer.starts_with("exercise ") { confirmations.push((header(answer).time, chosen)) }
     }
   })
 }
@@ -924,7 +910,7 @@ test "a restart begins another exercise" {
     before = ask("tracks")
     kill()
     start([])
-    expect ask("tracks", "b").words().get(1) != before.words().get(1)
+    expect header(ask("tracks", "b")).start != header(before).start
     expect poll("b").is_empty()
   })
 }
@@ -945,14 +931,14 @@ test "no bytes from a radar or a console disturb a track, except `new`" (
     fly_east(4)
     send_datagram(datagram)
     send_datagram(concat(["hill {stamp()} ", datagram]))
-    replies = write_bytes("stranger", concat([line, "\n"]), 100ms).bytes().utf8_lossy()
-    answered = line.split('\n').list().first_items(replies.count("end\n"))
+    received = write_bytes("stranger", concat([line, "\n"]), 100ms).bytes().utf8_lossy()
+    answered = line.split('\n').list().first_items(received.count("end\n"))
     _ = ask("rate 1")  // If the line set a high rate, the silent aircraft would rightly coast.
     wait(2s)
     if answered.any(command => command.trim() == "new") {
       expect poll().is_empty()
     } else {
-      expect poll()[0].starts_with("track 1 confirmed ")
+      expect poll().statuses().first() == "1 confirmed"
     }
   })
 }
@@ -971,7 +957,7 @@ test "a console is disconnected after a minute of silence, and no sooner" {
     goodbye = write_bytes("silent", "", 100ms)
     expect goodbye.is_closed() and goodbye.bytes().is_empty()
     fly_east(1)
-    expect poll("busy") == ["track 1 tentative 20000 0 - -"]
+    expect poll("busy").lines() == ["track 1 tentative 20000 0 - -"]
   })
 }
 
