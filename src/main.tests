@@ -1,48 +1,19 @@
 // These tests run the real main on a simulated network and clock.
-import arrays
 import tasks
 import server/scenarios {
-  checkpoint, close, kill, move_clock, run_command, send_sigterm, start, udp_connect_to, wait,
-  write_bytes,
+  checkpoint, close, kill, move_clock, run_command, send_sigterm, start, wait, write_bytes,
 }
 import ./exercise_clock { Adjustment }
 import ./helpers { hill, polar_plot, two_radars }
 import ./picture { Picture }
-import ./scenes/replies { Counts, Poll, counts_in, header, split_replies, with_header_of }
+import ./scenes/replies { Counts, Poll, header, with_header_of }
+import ./scenes/server {
+  ask, ask_together, counts, fly_east, hill_alone, poll, radar_file, send_datagram, send_from_hill,
+  stamp, statuses_at, usual_flags, with_server,
+}
+import ./scenes/staging { Cue, cues_from, poll_times, stage }
 
 with scenarios
-
-const radar_file = """
-  \{"radars": [
-    \{"name": "hill", "east": 0, "north": 0, "period": 4},
-    \{"name": "coast", "east": 60000, "north": 0, "period": 6}
-  ]}
-  """
-
-const usual_flags = "--radars radars.json --plots 127.0.0.1:7000 --listen 127.0.0.1:8090"
-
-fn with_server(radars: Str = radar_file, flags: Str = "", scenario: fn()) {
-  arguments = "{usual_flags} {flags}"
-  scenarios.run(
-    main,
-    settings: arguments.words().list(),
-    files: [("radars.json", radars)],
-    scenario,
-  )
-}
-
-// Sends a command on the named connection, which stays open, and returns the reply.
-fn ask(command: Str, connection: Str = "console") -> Text {
-  write_bytes(connection, "{command}\n", 1s).bytes().utf8_lossy()
-}
-
-fn send_datagram(bytes: [u8], sender: Str = "radar") {
-  udp_connect_to(sender, 7000)
-  expect write_bytes(sender, bytes, 10ms).bytes().is_empty()
-}
-
-// The time on the server's clock, after `later` more has passed, as a plot gives it.
-fn stamp(later: Duration = 0s) -> Text { picture.unix_time(Clock.now() + later) }
 
 test "a console can see what became of each radar's plots" {
   with_server(() => {
@@ -58,30 +29,6 @@ test "a console can see what became of each radar's plots" {
       "end",
     ]
   })
-}
-
-fn poll(connection: Str = "console") -> Poll { Poll(ask("tracks", connection)) }
-fn counts(radar: Str) -> Counts { counts_in(ask("radars"), radar) }
-
-// Sends the commands in one write, and returns a reply for each.
-fn ask_together<n>(commands: [Str; n], connection: Str = "console") -> [Text; n] {
-  var answers = split_replies(ask(commands.join("\n"), connection))
-  expect answers.size == n
-  arrays.map(commands, _ => answers.remove(0))
-}
-
-// The hill's radar sees an aircraft fly east from 20 km out, at 200 m/s. Each plot is sent twice.
-fn fly_east(sweeps: Int) {
-  departure = Clock.now()
-  for sweep in 0..sweeps {
-    time = departure + sweep * 4s
-    wait(time - Clock.now())
-    for _ in 0..2 {
-      send_datagram("hill {picture.unix_time(time)} {20_000 + 800 * sweep} 90")
-    }
-  }
-
-  wait(1.5s)
 }
 
 test "a console follows an aircraft, which coasts and is dropped when the radars fall silent" {
@@ -151,42 +98,8 @@ test "a --max-delay that's out of range is refused" {
   })
 }
 
-const hill_alone = `{"radars": [{"name": "hill", "east": 0, "north": 0, "period": 4}]}`
-const poll_interval = 250ms
-
-// What a console saw at each poll, beginning when the beam pointed north.
-data Film { polls: List<Poll> }
-
-fn Film.at(self, time: Duration) -> Poll { @polls[time / poll_interval] }
-
-// The numbers of all the tracks that any poll showed, in the order that they appeared.
-fn Film.numbers(self) -> List<Int> { Set.of(@polls.flat_map(each => each.numbers())).keys() }
-
-fn poll_times(from: Duration, to: Duration) -> List<Duration> {
-  List.filled_by((to - from) / poll_interval + 1, i => from + i * poll_interval)
-}
-
-// Runs a fresh server with the hill's radar alone. Each plot is a time since the beam pointed
-// north, and then a range and a bearing. It's sent once its time has come.
-fn watch(plots: [(Duration, Text)], until: Duration) -> Film {
-  var polls = List<Poll>()
-  with_server(hill_alone, () => {
-    north = Clock.now().round_down(4s) + 4s
-    for now in poll_times(0s, until) {
-      wait(north + now - Clock.now())
-      polls.push(poll())
-      for (time, place) in plots {
-        if time.round_up(poll_interval) != now { continue }
-        send_datagram("hill {picture.unix_time(north + time)} {place}")
-      }
-    }
-  })
-
-  Film { polls }
-}
-
 // It's 30 km north of the radar, so the beam meets it twice in the turn from 20 s to 24 s.
-const westward: List<(Duration, Text)> = [
+const westward: List<Cue> = cues_from("hill", [
   (0.093s, "30321 8.344"),
   (4.076s, "30215 6.843"),
   (8.059s, "30130 5.332"),
@@ -197,59 +110,72 @@ const westward: List<(Duration, Text)> = [
   (27.975s, "30024 357.709"),
   (31.958s, "30067 356.186"),
   (35.941s, "30130 354.668"),
-]
+])
 
 test "an aircraft that crosses north against the beam keeps its one track" {
-  film = watch(westward, 40s)
-  for time in poll_times(14s, 40s) {
-    expect film.at(time).statuses() == ["1 confirmed"]
-    expect film.at(time).track(1).is_heading(270.0)
-  }
+  with_server(hill_alone, () => {
+    film = stage(westward, :live).film(40s)
+    for time in poll_times(14s, 40s) {
+      expect film.at(time).statuses() == ["1 confirmed"]
+      expect film.at(time).track(1).is_heading(270.0)
+    }
+  })
 }
 
 test "an aircraft that flies due north keeps its one track" {
-  film = watch(
-    [
-      (0.001s, "20000 0.1"),
-      (3.999s, "20300 359.9"),
-      (8.001s, "20600 0.1"),
-      (11.999s, "20900 359.9"),
-      (16.001s, "21200 0.1"),
-      (19.999s, "21500 359.9"),
-    ],
-    26s,
-  )
+  plots = cues_from("hill", [
+    (0.001s, "20000 0.1"),
+    (3.999s, "20300 359.9"),
+    (8.001s, "20600 0.1"),
+    (11.999s, "20900 359.9"),
+    (16.001s, "21200 0.1"),
+    (19.999s, "21500 359.9"),
+  ])
 
-  for time in poll_times(2s, 12s) { expect film.at(time).statuses() == ["1 tentative"] }
-  for time in poll_times(14s, 26s) { expect film.at(time).statuses() == ["1 confirmed"] }
+  with_server(hill_alone, () => {
+    film = stage(plots, :live).film(26s)
+    for time in poll_times(2s, 12s) { expect film.at(time).statuses() == ["1 tentative"] }
+    for time in poll_times(14s, 26s) { expect film.at(time).statuses() == ["1 confirmed"] }
+  })
 }
 
 test "a false echo beside an aircraft that crosses north gets a track of its own, which fades" {
-  film = watch(westward + [(20.01s, "30300 0.9")], 40s)
-  for time in poll_times(14s, 40s) { expect film.at(time).statuses().first() == "1 confirmed" }
-  for time in [22s, 26s] {
-    expect film.at(time).statuses() == ["1 confirmed", "2 tentative"]
-  }
+  with_server(hill_alone, () => {
+    film = stage(westward + cues_from("hill", [(20.01s, "30300 0.9")]), :live).film(40s)
+    for time in poll_times(14s, 40s) { expect film.at(time).statuses().first() == "1 confirmed" }
+    for time in [22s, 26s] {
+      expect film.at(time).statuses() == ["1 confirmed", "2 tentative"]
+    }
 
-  for time in poll_times(28s, 40s) { expect film.at(time).statuses() == ["1 confirmed"] }
-  expect film.numbers() == [1, 2]
+    for time in poll_times(28s, 40s) { expect film.at(time).statuses() == ["1 confirmed"] }
+    expect film.numbers() == [1, 2]
+  })
 }
 
 test "two plots in one turn are from two sweeps if they're nine tenths of a period apart" {
-  film = watch([(0.1s, "9000 45"), (3.7s, "9000 45")], 6s)
-  expect film.at(6s).statuses() == ["1 tentative"] and film.at(6s).track(1).speed == 0
+  plots = cues_from("hill", [(0.1s, "9000 45"), (3.7s, "9000 45")])
+  with_server(hill_alone, () => {
+    film = stage(plots, :live).film(6s)
+    expect film.at(6s).statuses() == ["1 tentative"] and film.at(6s).track(1).speed == 0
+  })
 }
 
 test "two plots in one turn are from one sweep if they're any closer" {
-  film = watch([(0.1s, "9000 45"), (3.699s, "9000 45")], 6s)
-  expect film.at(6s).lines()
-    == ["track 1 tentative 6364 6364 - -", "track 2 tentative 6364 6364 - -"]
+  plots = cues_from("hill", [(0.1s, "9000 45"), (3.699s, "9000 45")])
+  with_server(hill_alone, () => {
+    film = stage(plots, :live).film(6s)
+    expect film.at(6s).lines()
+      == ["track 1 tentative 6364 6364 - -", "track 2 tentative 6364 6364 - -"]
+  })
 }
 
 test "an echo that's split across north gives two tentative tracks, which fade" {
-  film = watch([(3.99s, "9000 359.1"), (4.01s, "9000 0.9")], 12s)
-  expect film.at(6s).statuses() == ["1 tentative", "2 tentative"]
-  expect film.at(12s).is_empty()
+  plots = cues_from("hill", [(3.99s, "9000 359.1"), (4.01s, "9000 0.9")])
+  with_server(hill_alone, () => {
+    film = stage(plots, :live).film(12s)
+    expect film.at(6s).statuses() == ["1 tentative", "2 tentative"]
+    expect film.at(12s).is_empty()
+  })
 }
 
 // The far radar's bearings are 0.15° off, which is its usual error, and 800 m at that range.
@@ -299,63 +225,47 @@ const three_radars = """
   ]}
   """
 
-// Each plot is a radar, a time since the exercise was frozen, and a range and a bearing. It's sent
-// half a minute ahead. The film begins when the exercise resumes.
-fn play(plots: [(Str, Duration, Text)], until: Duration) -> Film {
-  var polls = List<Poll>()
-  with_server(three_radars, () => {
-    t = header(ask("freeze")).time
-    resumed = Clock.now()
-    _ = ask("resume")
-    for now in poll_times(0s, until) {
-      wait(resumed + now - Clock.now())
-      polls.push(poll())
-      for (radar, time, place) in plots {
-        if max(time - 30s, 0s).round_up(poll_interval) != now { continue }
-        send_datagram("{radar} {picture.unix_time(t + time)} {place}")
-      }
-    }
-  })
-
-  Film { polls }
-}
-
 // The far radar's bearings are 4° off, which is 1.3 standard deviations.
 test "a coarse radar doesn't double an aircraft that a good one follows" {
-  good = List.filled_by(15, i => ("hill"[..], 1s + i * 4s, "{20_000 + 800 * i} 90"))
-  coarse = List.filled_by(11, i => ("far"[..], 19s + i * 4s, "{196_400 - 800 * i} 274"))
-  film = play(good + coarse, 60s)
-  expect film.numbers() == [1]
-  for time in poll_times(15s, 60s) {
-    expect film.at(time).statuses() == ["1 confirmed"]
-    east = 20_000.0 + 200.0 * (time - 1s).float_seconds()
-    expect film.at(time).track(1).distance_from(east) <= 500.0
-  }
+  good = cues_from("hill", List.filled_by(15, i => (1s + i * 4s, "{20_000 + 800 * i} 90")))
+  coarse = cues_from("far", List.filled_by(11, i => (19s + i * 4s, "{196_400 - 800 * i} 274")))
+  with_server(three_radars, () => {
+    film = stage(good + coarse).film(60s)
+    expect film.numbers() == [1]
+    for time in poll_times(15s, 60s) {
+      expect film.at(time).statuses() == ["1 confirmed"]
+      east = 20_000.0 + 200.0 * (time - 1s).float_seconds()
+      expect film.at(time).track(1).distance_from(east) <= 500.0
+    }
+  })
 }
 
 test "an aircraft that flies straight at a distant, coarse radar is confirmed at its speed" {
-  film = play(List.filled_by(10, i => ("far"[..], 1s + i * 4s, "{200_000 - 800 * i} 270")), 39s)
-  for time in [15s, 39s] {
-    expect film.at(time).statuses() == ["1 confirmed"]
-    track = film.at(time).track(1)
-    expect track.is_heading(90.0) and track.speed is some(speed) and 180 <= speed <= 220
-  }
+  plots = cues_from("far", List.filled_by(10, i => (1s + i * 4s, "{200_000 - 800 * i} 270")))
+  with_server(three_radars, () => {
+    film = stage(plots).film(39s)
+    for time in [15s, 39s] {
+      expect film.at(time).statuses() == ["1 confirmed"]
+      track = film.at(time).track(1)
+      expect track.is_heading(90.0) and track.speed is some(speed) and 180 <= speed <= 220
+    }
+  })
 }
 
 test "an aircraft that's turning when a slow radar first sees it is confirmed by its fourth plot" {
-  film = play(
-    [
-      ("slow", 3s, "20389 90.09"),
-      ("slow", 15.1s, "21774 91.93"),
-      ("slow", 27.2s, "22555 95.39"),
-      ("slow", 39.3s, "22491 99.33"),
-      ("slow", 51.4s, "21600 102.62"),
-    ],
-    54s,
-  )
+  plots = cues_from("slow", [
+    (3s, "20389 90.09"),
+    (15.1s, "21774 91.93"),
+    (27.2s, "22555 95.39"),
+    (39.3s, "22491 99.33"),
+    (51.4s, "21600 102.62"),
+  ])
 
-  expect film.numbers() == [1]
-  for time in [42s, 54s] { expect film.at(time).statuses() == ["1 confirmed"] }
+  with_server(three_radars, () => {
+    film = stage(plots).film(54s)
+    expect film.numbers() == [1]
+    for time in [42s, 54s] { expect film.at(time).statuses() == ["1 confirmed"] }
+  })
 }
 
 // Aircraft fly along bearing 90 from 50 km out, each going `step` meters from one sweep to the
@@ -369,30 +279,33 @@ test "aircraft in line get one confirmed track each by their sixth sweep, which 
 
   plots = List.filled_by(sweeps * count, i => {
     (sweep, aircraft) = (i / count, i % count)
-    (radar[..], first + sweep * period, "{50_000 + spacing * aircraft + step * sweep} 90")
+    range = 50_000 + spacing * aircraft + step * sweep
+    Cue { radar, time: first + sweep * period, place: "{range} 90" }
   })
 
   margin = if period == 4s { 2s } else { 3s }
   times = [5, sweeps - 1].map(sweep => first + sweep * period + margin)
-  film = play(plots, times[1])
-  for track in film.polls.flat_map(each => each.tracks) {
-    expect track.status == "tentative" or track.is_heading(heading)
-  }
+  with_server(three_radars, () => {
+    film = stage(plots).film(times[1])
+    for track in film.polls.flat_map(each => each.tracks) {
+      expect track.status == "tentative" or track.is_heading(heading)
+    }
 
-  owners = times.map(time => {
-    confirmed = film.at(time).tracks.filter(track => track.status == "confirmed")
-    expect confirmed.size == count
-    flown = F64(step) * (time - first).float_seconds() / period.float_seconds()
-    List.filled_by(count, aircraft => {
-      east = F64(50_000 + spacing * aircraft) + flown
-      track = confirmed.first_where(each => each.distance_from(east) <= 200.0)
-        else panic("aircraft {aircraft} has no track")
-      expect track.speed is some(speed) and speeds.0 <= speed <= speeds.1
-      track.number
+    owners = times.map(time => {
+      confirmed = film.at(time).tracks.filter(track => track.status == "confirmed")
+      expect confirmed.size == count
+      flown = F64(step) * (time - first).float_seconds() / period.float_seconds()
+      List.filled_by(count, aircraft => {
+        east = F64(50_000 + spacing * aircraft) + flown
+        track = confirmed.first_where(each => each.distance_from(east) <= 200.0)
+          else panic("aircraft {aircraft} has no track")
+        expect track.speed is some(speed) and speeds.0 <= speed <= speeds.1
+        track.number
+      })
     })
-  })
 
-  expect owners[0] == owners[1] and film.at(times[1]).tracks.size == count
+    expect owners[0] == owners[1] and film.at(times[1]).tracks.size == count
+  })
 }
 
 test "several radars and consoles can act at once" {
@@ -457,10 +370,6 @@ test "small setbacks in quick succession can't keep a track confirmed" {
   })
 }
 
-fn send_from_hill(time: Moment, range: Int) {
-  send_datagram("hill {picture.unix_time(time)} {range} 90")
-}
-
 test "the clock gives the Unix time at first, and not the last picture's" {
   with_server(() => {
     wait(each(10ms, 1.2s))
@@ -517,12 +426,6 @@ test "a poll that comes right behind a freeze gets the frozen time" {
     expect frozen == with_header_of(frozen, ["clock frozen rate 1.00"])
     expect still == with_header_of(frozen, [])
   })
-}
-
-// Waits for this time on a clock that's running at rate 1.
-fn statuses_at(time: Moment) -> List<Text> {
-  wait(time - header(ask("clock")).time)
-  poll().statuses()
 }
 
 test "an instructor freezes an exercise, hurries through it, and talks it over" {
@@ -675,23 +578,13 @@ test "commands that several consoles send at once take effect one at a time" {
 const exercise_is_frozen = "error the exercise is frozen\nend\n"
 const no_such_track = "error no such track\nend\n"
 
-// Begins an exercise, and queues plots for it during a freeze. Each is a time since the freeze, and
-// then a range and a bearing from the hill. Returns the frozen time.
-fn stage(plots: [(Duration, Text)]) -> Moment {
-  _ = ask("new")
-  t = header(ask("freeze")).time
-  for (time, place) in plots { send_datagram("hill {picture.unix_time(t + time)} {place}") }
-  _ = ask("resume")
-  t
-}
-
 // The number and status in the reply to a `confirm` that isn't refused.
 fn confirm(number: Str, connection: Str = "console") -> Text {
   [status] = Poll(ask("confirm {number}", connection)).statuses() else panic("it isn't one track")
   status
 }
 
-const departures: List<(Duration, Text)> = [
+const departures: List<Cue> = cues_from("hill", [
   (1s, "20000 90"),
   (5s, "20800 90"),
   (9s, "21600 90"),
@@ -699,7 +592,7 @@ const departures: List<(Duration, Text)> = [
   (7s, "30800 270"),
   (11s, "31600 270"),
   (15s, "32400 270"),
-]
+])
 
 // Where a reply's track 1 was at this time, if it's flying east at 196 m/s.
 fn east_at(time: Moment, reply: Str) -> Int {
@@ -708,7 +601,7 @@ fn east_at(time: Moment, reply: Str) -> Int {
 
 test "a controller confirms a departure, which then coasts and is dropped as its plots have earned" {
   with_server(hill_alone, () => {
-    t = stage(departures)
+    t = stage(departures).zero
     expect statuses_at(t + 9s) == ["1 tentative", "2 tentative"]
     before = ask("tracks")
     reply = ask("confirm 1")
@@ -738,10 +631,10 @@ test "a controller confirms a departure, which then coasts and is dropped as its
 
 test "a confirmation outlasts its connection and a missed sweep, but not its exercise" {
   with_server(hill_alone, () => {
-    expect statuses_at(stage(departures) + 9s).size == 2
+    expect statuses_at(stage(departures).zero + 9s).size == 2
     expect confirm("1") == "1 confirmed"
 
-    u = stage([(1s, "20000 90"), (5s, "20800 90"), (13s, "22400 90")])
+    u = stage(cues_from("hill", [(1s, "20000 90"), (5s, "20800 90"), (13s, "22400 90")])).zero
     expect statuses_at(u + 8s) == ["1 tentative"]
     expect confirm("1", "controller") == "1 confirmed"
     close("controller")
@@ -753,7 +646,7 @@ test "a confirmation outlasts its connection and a missed sweep, but not its exe
 
 test "`confirm` takes effect at the clock's time, and a poll right behind it agrees" {
   with_server(hill_alone, () => {
-    _ = statuses_at(stage(departures) + 9s + each(0ms, 80ms, 160ms))
+    _ = statuses_at(stage(departures).zero + 9s + each(0ms, 80ms, 160ms))
     [clock, reply, tracks] = ask_together(["clock", "confirm 2", "tracks"])
     expect clock == with_header_of(tracks, ["clock running rate 1.00"])
     expect reply == with_header_of(tracks, [Poll(tracks).track(2).line])
@@ -763,7 +656,7 @@ test "`confirm` takes effect at the clock's time, and a poll right behind it agr
 
 test "a track with no fresh plot coasts as soon as it's confirmed by hand" {
   with_server(hill_alone, () => {
-    t = stage(departures[..2])
+    t = stage(departures[..2]).zero
     expect statuses_at(t + 13s) == ["1 tentative"]
     expect confirm("1") == "1 coasting"
     expect statuses_at(t + 14s) == ["1 coasting"]
@@ -791,7 +684,7 @@ test "a lone echo can't be confirmed by hand, even if both radars see it" {
 
 test "`confirm` changes nothing during a freeze" {
   with_server(hill_alone, () => {
-    _ = statuses_at(stage(departures) + 9s)
+    _ = statuses_at(stage(departures).zero + 9s)
     expect confirm("1") == "1 confirmed"
     _ = ask("freeze")
     still = ask("tracks")
@@ -809,7 +702,7 @@ test "`confirm` changes nothing during a freeze" {
 // The fourth plot is taken up at some point among these, often between two pictures.
 test "no poll shows a track as tentative after `confirm` has found it confirmed by its plots" {
   with_server(hill_alone, () => {
-    t = stage(departures)
+    t = stage(departures).zero
     wait(t + 15.9s + each(0..12) * 40ms - header(ask("clock")).time)
     [reply, tracks] = ask_together(["confirm 2", "tracks"])
     expect Poll(reply).statuses() == ["2 confirmed"]
@@ -820,7 +713,7 @@ test "no poll shows a track as tentative after `confirm` has found it confirmed 
 test "a `confirm` that races with others, a freeze or a new exercise is done whole or not at all" {
   other = each("confirm 2", "freeze", "new")
   with_server(hill_alone, () => {
-    _ = statuses_at(stage(departures) + 9s)
+    _ = statuses_at(stage(departures).zero + 9s)
     simulate(only: [], () => {
       answers = tasks.map_index(3, i => {
         [reply, tracks] =
