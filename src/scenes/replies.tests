@@ -86,9 +86,20 @@ pub data Counts {
 
 // One radar's line in a reply to `radars`.
 pub fn counts_in(reply: Str, radar: Str) -> Counts {
-  [line] = reply.lines().filter_map(each => each.strip_prefix("radar {radar} ")) else panic("{reply}")
-  ["accepted", accepted, "duplicate", duplicate, "late", late, "early", early, "overflow", overflow] =
-    line.words().list() else panic("{line}")
+  [line] =
+    reply.lines().filter_map(each => each.strip_prefix("radar {radar} ")) else panic("{reply}")
+  [
+    "accepted",
+    accepted,
+    "duplicate",
+    duplicate,
+    "late",
+    late,
+    "early",
+    early,
+    "overflow",
+    overflow,
+  ] = line.words().list() else panic("{line}")
   Counts {
     accepted: parse_int(accepted),
     duplicate: parse_int(duplicate),

@@ -72,4 +72,3 @@ pub fn statuses_at(time: Moment) -> List<Text> {
   wait(time - header(ask("clock")).time)
   poll().statuses()
 }
-
