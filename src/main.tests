@@ -3,7 +3,7 @@
 import server/scenarios { checkpoint, kill, run_command, send_sigterm, start, wait, write_bytes }
 import ./scenes/replies { header }
 import ./scenes/server {
-  ask, fly_east, poll, radar_file, send_datagram, stamp, usual_flags, with_server,
+  ask, fly_east, hill_alone, poll, radar_file, send_datagram, stamp, usual_flags, with_server,
 }
 
 with scenarios
@@ -12,6 +12,15 @@ test "a --max-delay that's out of range is refused" {
   scenarios.run(main, autostart: false, files: [("radars.json", radar_file)], () => {
     outcome = run_command("{usual_flags} --max-delay {each("0s", "60001ms", "soon")}")
     expect outcome.exit_code == 2 and outcome.stderr.contains("--max-delay")
+  })
+}
+
+test "a radar whose period is out of range is refused" {
+  radars = hill_alone.replace("4", "61")
+  scenarios.run(main, autostart: false, files: [("radars.json", radars)], () => {
+    outcome = run_command(usual_flags)
+    expect outcome.exit_code == 2 and outcome.stdout.is_empty()
+    expect outcome.stderr.contains("must be 1 to 60 seconds")
   })
 }
 

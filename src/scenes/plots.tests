@@ -1,9 +1,10 @@
 // Which plots the server accepts, and how long they have to arrive.
 import tasks
-import server/scenarios { wait }
+import server/scenarios { checkpoint, wait }
 import /src/picture
 import ./replies { Counts, header }
-import ./server { ask, counts, poll, send_datagram, stamp, with_server }
+import ./server { ask, hill_coast_and_slow, counts, poll, send_datagram, stamp, with_server }
+import ./staging { begin_frozen }
 
 with scenarios
 
@@ -20,6 +21,40 @@ test "a console can see what became of each radar's plots" {
       "unreadable 2",
       "end",
     ]
+  })
+}
+
+test "a plot is a duplicate if it agrees to the millisecond, the meter and the millidegree" {
+  with_server(hill_coast_and_slow, () => {
+    t = begin_frozen()
+    (time, next) = (picture.unix_time(t + 1s), picture.unix_time(t + 1.001s))
+    send_datagram("hill {time} 20000 90")
+    send_datagram("hill {time}4 20000.4 90.0004")
+    send_datagram("hill {next} 20000 90")
+    send_datagram("hill {time} 20001 90")
+    send_datagram("hill {time} 20000 90.001")
+    wait(1s)
+    expect counts("hill") == Counts { accepted: 4, duplicate: 1 }
+  })
+}
+
+test "every problem is counted, but only an exercise's first of each kind and radar is logged" {
+  with_server(hill_coast_and_slow, () => {
+    for _ in 0..2 {
+      t = begin_frozen()
+      since = checkpoint()
+      (late, early) = (picture.unix_time(t - 5s), picture.unix_time(t + 90s))
+      lines = ["hill {late} 9000 90", "hill {early} 9000 90", "coast {late} 9000 90", "nonsense"]
+      for _ in 0..2 {
+        for line in lines { send_datagram(line) }
+      }
+
+      wait(1s)
+      expect counts("hill") == Counts { late: 2, early: 2 }
+        and counts("coast") == Counts { late: 2 }
+      expect ask("radars").lines().has("unreadable 2")
+      expect since.log_lines().count(line => line.contains("ignoring")) == 4
+    }
   })
 }
 

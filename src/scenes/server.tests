@@ -12,6 +12,14 @@ pub const radar_file = """
   ]}
   """
 
+pub const hill_coast_and_slow = """
+  \{"radars": [
+    \{"name": "hill", "east": 0, "north": 0, "period": 4},
+    \{"name": "coast", "east": 60000, "north": 0, "period": 4},
+    \{"name": "slow", "east": 0, "north": 0, "period": 20}
+  ]}
+  """
+
 pub const hill_alone = `{"radars": [{"name": "hill", "east": 0, "north": 0, "period": 4}]}`
 
 pub const usual_flags = "--radars radars.json --plots 127.0.0.1:7000 --listen 127.0.0.1:8090"

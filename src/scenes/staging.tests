@@ -27,6 +27,12 @@ pub type Exercise {
   timing: Timing,
 }
 
+// Begins an exercise and freezes it. Returns the frozen time.
+pub fn begin_frozen() -> Moment {
+  _ = ask("new")
+  header(ask("freeze")).time
+}
+
 // Sends the cues that are dated up to `horizon`, and returns the rest.
 fn send_until(horizon: Duration, cues: [Cue], zero: Moment) -> List<Cue> {
   for cue in cues.filter(each => each.time <= horizon) {
@@ -36,10 +42,9 @@ fn send_until(horizon: Duration, cues: [Cue], zero: Moment) -> List<Cue> {
   cues.filter(each => each.time > horizon)
 }
 
-// Begins an exercise, freezes it, sends the plots that are due and resumes. `film` sends the rest.
+// Begins a frozen exercise, sends the plots that are due and resumes. `film` sends the rest.
 pub fn stage(cues: [Cue], timing: Timing = :beforehand) -> Exercise {
-  _ = ask("new")
-  frozen = header(ask("freeze")).time
+  frozen = begin_frozen()
   zero = if timing is :live { frozen.round_down(4s) + 4s } else { frozen }
   unsent = send_until(timing.lead, cues, zero)
   machine_zero = Clock.now() + (zero - frozen)

@@ -1,7 +1,9 @@
 // The tracks that a console sees of particular flights.
 import server/scenarios { wait }
 import ./replies { Poll, header }
-import ./server { ask, fly_east, hill_alone, poll, send_datagram, stamp, with_server }
+import ./server {
+  ask, fly_east, hill_alone, hill_coast_and_slow, poll, send_datagram, stamp, with_server,
+}
 import ./staging { Cue, cues_from, poll_times, stage }
 
 with scenarios
@@ -13,6 +15,10 @@ const three_radars = """
     \{"name": "far", "east": 220000, "north": 0, "period": 4, "bearing_error": 3}
   ]}
   """
+
+// The hill sees an aircraft fly east at 200 m/s, from 1 s until 29 s.
+const eastbound: List<Cue> =
+  cues_from("hill", List.filled_by(8, i => (1s + i * 4s, "{20_000 + 800 * i} 90")))
 
 test "a console follows an aircraft, which coasts and is dropped when the radars fall silent" {
   with_server(() => {
@@ -32,6 +38,48 @@ test "a console follows an aircraft, which coasts and is dropped when the radars
 
     fly_east(1)
     expect poll().lines() == ["track 2 tentative 20000 0 - -"]
+  })
+}
+
+test "a track's status trails the clock by --max-delay" {
+  with_server(hill_coast_and_slow, "--max-delay 10s", () => {
+    film = stage(eastbound).film(46s)
+    expect film.at(9s).is_empty()
+    expect film.at(21s).statuses() == ["1 tentative"]
+    for time in [24s, 43s] { expect film.at(time).statuses() == ["1 confirmed"] }
+    expect film.at(46s).statuses() == ["1 coasting"]
+  })
+}
+
+test "a coasting track takes any plot that fits, and is confirmed again" {
+  with_server(hill_coast_and_slow, () => {
+    film = stage(eastbound + cues_from("hill", [(53s, "28200 90")])).film(55s)
+    expect film.numbers() == [1] and film.at(51s).statuses() == ["1 coasting"]
+    track = film.at(55s).track(1)
+    expect track.status == "confirmed" and track.heading == 90.0 and track.speed == 64
+  })
+}
+
+test "an aircraft that's seen on every other sweep gets a new track each time" {
+  plots = cues_from("hill", List.filled_by(4, i => (1s + i * 8s, "{20_000 + 1600 * i} 90")))
+  with_server(hill_coast_and_slow, () => {
+    film = stage(plots).film(28s)
+    for i in 0..4 {
+      expect film.at(4s + i * 8s).lines() == ["track {i + 1} tentative {20_000 + 1600 * i} 0 - -"]
+    }
+  })
+}
+
+test "aircraft that are 3 km apart keep their own tracks, though each radar sees only one" {
+  leader = cues_from("coast", List.filled_by(8, i => (1s + i * 4s, "{37_000 - 800 * i} 270")))
+  with_server(hill_coast_and_slow, () => {
+    film = stage(eastbound + leader).film(31s)
+    expect film.numbers() == [1, 2]
+    for time in [16s, 31s] {
+      shown = film.at(time)
+      expect shown.statuses() == ["1 confirmed", "2 confirmed"]
+      expect 2950 <= shown.track(2).east - shown.track(1).east <= 3050
+    }
   })
 }
 
@@ -114,6 +162,22 @@ test "an aircraft that's turning when a slow radar first sees it is confirmed by
     film = stage(plots).film(54s)
     expect film.numbers() == [1]
     for time in [42s, 54s] { expect film.at(time).statuses() == ["1 confirmed"] }
+  })
+}
+
+test "an aircraft keeps one track through a standard turn at 240 m/s, with a 20 s radar" {
+  plots = cues_from("slow", [
+    (5s, "50000 90"),
+    (25.1s, "54036 92.46"),
+    (45.4s, "54367 97.36"),
+    (65.6s, "50697 100.42"),
+    (85.5s, "46473 98.39"),
+  ])
+
+  with_server(hill_coast_and_slow, () => {
+    film = stage(plots).film(88s)
+    expect film.numbers() == [1] and film.at(48s).statuses() == ["1 tentative"]
+    for time in [68s, 88s] { expect film.at(time).statuses() == ["1 confirmed"] }
   })
 }
 
