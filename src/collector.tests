@@ -1,6 +1,18 @@
 import fake_net
 import ./helpers { hill, two_radars }
 
+// Returns the collector's socket, which has room for all that these tests send, and the radars'.
+fn open_sockets(port: net.Port) -> (net.Socket, net.Socket) {
+  fake_net.Network.set_faults(fake_net.Faults { ..fake_net.no_faults, buffer_bytes: 2 << 20 })
+  socket = net.listen_udp("127.0.0.1", port)
+  :ok(radars) = Udp.connect("127.0.0.1", port) else panic("the radars have no socket")
+  (socket, radars)
+}
+
+fn new_exercise(max_delay: Duration = 1s) -> Collector {
+  Collector(two_radars, max_delay, ExerciseClock(Clock.now(), Clock.monotonic()))
+}
+
 type DelayMs = Int where 1 <= it <= 60_000
 type Tenths = Int where 0 <= it <= 100
 
@@ -10,14 +22,12 @@ test "a plot that arrives on time is accepted, however the collector is held up"
   delay: DelayMs,
   pauses: [Tenths; 4],
 ) with fake_net {
-  fake_net.Network.set_faults(fake_net.no_faults)
-  socket = net.listen_udp("127.0.0.1", 7000)
-  :ok(radar) = Udp.connect("127.0.0.1", 7000) else panic("the radar has no socket")
-  var collector = Collector(two_radars, delay * 1ms, ExerciseClock(Clock.now(), Clock.monotonic()))
+  (socket, radars) = open_sockets(7000)
+  var collector = new_exercise(delay * 1ms)
   for pause in pauses {
     for _ in 0..pause {
       time = picture.unix_time(Clock.now() - delay * 1ms + 1ms)
-      expect Udp.write(radar, "hill {time} 9000 90") is :sent
+      expect Udp.write(radars, "hill {time} 9000 90") is :sent
       _ = tasks.sleep(100ms)
     }
 
@@ -29,28 +39,14 @@ test "a plot that arrives on time is accepted, however the collector is held up"
 }
 
 test "a plot that's still in the socket doesn't carry over into a new exercise" with fake_net {
-  fake_net.Network.set_faults(fake_net.no_faults)
-  socket = net.listen_udp("127.0.0.1", 7000)
-  :ok(radar) = Udp.connect("127.0.0.1", 7000) else panic("the radar has no socket")
-  var first = Collector(two_radars, 1s, ExerciseClock(Clock.now(), Clock.monotonic()))
-  expect Udp.write(radar, "hill {picture.unix_time(Clock.now() + 5s)} 9000 90") is :sent
+  (socket, radars) = open_sockets(7000)
+  var first = new_exercise()
+  expect Udp.write(radars, "hill {picture.unix_time(Clock.now() + 5s)} 9000 90") is :sent
   _ = tasks.sleep(100ms)
 
   var second = first.successor(socket) else panic("nothing cancels it")
   second.catch_up(socket)
   expect second.tallies[hill].verdicts.is_empty()
-}
-
-// Returns the collector's socket, which has room for all that these tests send, and the radars'.
-fn open_sockets(port: net.Port) -> (net.Socket, net.Socket) {
-  fake_net.Network.set_faults(fake_net.Faults { ..fake_net.no_faults, buffer_bytes: 2 << 20 })
-  socket = net.listen_udp("127.0.0.1", port)
-  :ok(radars) = Udp.connect("127.0.0.1", port) else panic("the radars have no socket")
-  (socket, radars)
-}
-
-fn new_exercise() -> Collector {
-  Collector(two_radars, 1s, ExerciseClock(Clock.now(), Clock.monotonic()))
 }
 
 // A thousand aircraft fly outward at 100 m/s, and the hill sees one of them every 4 ms.
