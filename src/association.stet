@@ -1,8 +1,8 @@
 // Works out which track each of a radar's plots most likely came from.
 import ./assignment { Link, Position, max_positions }
-import ./filter { Measurement }
 import ./geometry { Disc }
 import ./lines { Move }
+import ./measurement { Measurement }
 import ./plot { Plot }
 import ./track { Track }
 

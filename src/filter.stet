@@ -4,9 +4,10 @@
 // neither. So the filter also keeps how uncertain it is, and works out alpha and beta for each plot
 // from that. On a steady run of sweeps they settle to constants, and in a turn they rise. They
 // differ by direction, since a radar may be hundreds of times surer along its beam than across it.
+part arcs
+
 import ./geometry { Disc, Matrix, Vector }
-import ./plot { Plot }
-import ./radar { Radar }
+import ./measurement { Arc, Measurement, max_deviations }
 
 // The standard deviation of a new track's unknown velocity on each axis, in m/s.
 const initial_speed_error = 130.0
@@ -27,14 +28,8 @@ const drift_memory = 0.6
 const calm_drift = 5.0
 const agility_per_drift = 60.0
 
-// For smoothing, a range is taken to be as poor as its bearing, which gives steadier headings and
-// leaves room for a turn. But beyond this many meters for each second of the radar's period, four
-// plots wouldn't be enough to learn a speed. A quicker radar is padded as one of this period is.
-const max_padding_rate = 75.0
-const min_padding_period = 4s
-
 // A plot fits if it's within this many standard deviations of the prediction.
-const gate_size = 4.0
+const gate_size = max_deviations
 
 // A new track takes its aircraft to be at rest, so its first predictions fall short. A plot also
 // fits if a speed of up to this many m/s explains that, with the track and the plot each off by two
@@ -49,74 +44,6 @@ pub table Gate | min_agility: F64 | max_agility: F64 {
   narrow       | 30.0             | 300.0
   wide         | 500.0            | 600.0
   turning      | 3000.0           | 3000.0
-}
-
-// While a track coasts, a wide gate's standard deviation stops growing at this many meters for
-// each second of the radar's period. Beyond that it would mostly catch false echoes.
-const max_spread = 150.0
-
-// An error in a bearing moves a plot round its radar, and not along a straight line. With a coarse
-// radar, the difference is many times the error in a range.
-data Arc { center: Vector, max_angle: F64 }
-
-// How many times to find where two arcs meet, each time from the last answer.
-const arc_refinements = 3
-
-// Takes the arc through `position`, and unrolls it onto its tangent where it passes `place`.
-// Returns where that puts `position`, and how the arc's direction there differs.
-fn Arc.unrolled(self, position: Vector, place: Vector) -> (Vector, Matrix) {
-  from = position.minus(@center)
-  angle = from.angle_to(place.minus(@center)).clamp(-@max_angle, @max_angle)
-  turn = Matrix.rotation(angle)
-  radius = turn.apply(from)
-  (@center.plus(radius).minus(radius.to_right().times(angle)), turn)
-}
-
-// A plot in the shared coordinates. Its error is an ellipse, which far from the radar is much wider
-// across the beam than along it.
-pub type Measurement {
-  pub readonly time: Moment,
-  pub readonly period: Duration,  // the radar's
-  pub readonly position: Vector,
-  pub readonly variance: Matrix,
-  padded_variance: Matrix,  // for smoothing
-  arc: Arc?,                // none if it bends by less than the error in a range
-}
-
-pub fn Measurement.new(radar: Radar, plot: Plot) -> Measurement {
-  site = Vector { east: radar.east, north: radar.north }
-  beam = Vector.toward(F64(plot.bearing) / 1000.0)
-  range = F64(plot.range)
-
-  // Close to the radar, a bearing is no more exact than a range.
-  across_error = max(range * radar.bearing_error.to_radians(), radar.range_error)
-  max_padding = max_padding_rate * max(plot.period, min_padding_period).float_seconds()
-  padded_error = max(min(across_error, max_padding), radar.range_error)
-  max_angle = gate_size * radar.bearing_error.to_radians()
-  bend = range * (1.0 - max_angle.cos())
-  Measurement {
-    time: plot.time,
-    period: plot.period,
-    position: site.plus(beam.times(range)),
-    variance: Matrix.oval(beam, radar.range_error.powi(2), across_error.powi(2)),
-    padded_variance: Matrix.oval(beam, padded_error.powi(2), across_error.powi(2)),
-    arc: if bend > radar.range_error { Arc { center: site, max_angle } } else { none },
-  }
-}
-
-// Where the wide gate stops growing, for a track that lives on such plots.
-pub fn Measurement.max_variance(self) -> F64 {
-  (max_spread * @period.float_seconds()).powi(2) + @variance.largest()
-}
-
-fn Measurement.straightened_at(self, place: Vector) -> Measurement {
-  (position, turn) = (@arc else return self).unrolled(@position, place)
-  Measurement {
-    ..self,
-    position,
-    variance: turn.carry(@variance),
-    padded_variance: turn.carry(@padded_variance),
-  }
 }
 
 pub type Estimate {
@@ -174,35 +101,6 @@ fn Estimate.predicted(self, time: Moment, agility: F64) -> Estimate {
     velocity_variance: @velocity_variance.plus(noise),
     position_lag: @position_lag_at(time),
   }
-}
-
-fn Estimate.straightened_at(self, place: Vector) -> Estimate {
-  (position, turn) = (@arc else return self).unrolled(@position, place)
-  Estimate {
-    ..self,
-    position,
-    position_variance: turn.carry(@position_variance),
-    covariance: turn.carry(@covariance),
-    velocity_variance: turn.carry(@velocity_variance),
-    position_lag: turn.carry(@position_lag),
-    velocity_lag: turn.carry(@velocity_lag),
-  }
-}
-
-// The filter takes errors to be straight. So this straightens the track's and the plot's, each at
-// the place on its arc that best agrees with the other.
-fn Estimate.straightened_with(self, measurement: Measurement) -> (Estimate, Measurement) {
-  var track = self, plot = measurement
-  if @arc is none and measurement.arc is none { return (track, plot) }
-  seconds = (plot.time - @time).float_seconds()
-  for _ in 0..arc_refinements {
-    pull = track.residual_variance(plot, agility_for(@drift)).inverse().apply(track.residual(plot))
-    give = track.position_variance.plus(track.covariance.transposed().times(seconds))
-    track = @straightened_at(track.position.plus(give.apply(pull)))
-    plot = measurement.straightened_at(plot.position.minus(plot.variance.apply(pull)))
-  }
-
-  (track, plot)
 }
 
 fn agility_for(drift: Vector) -> F64 {
@@ -327,8 +225,4 @@ fn Estimate.gate_radius(self, time: Moment, gate: Gate, max_variance: F64) -> F6
   if gate is not :narrow { return radius }
   (lag, errors) = @lag_and_errors(time)
   max(radius, lag.largest().sqrt() + lag_margin * errors.largest().sqrt())
-}
-
-pub fn Measurement.reach(self) -> Disc {
-  Disc { center: @position, radius: gate_size * @variance.largest().sqrt() }
 }

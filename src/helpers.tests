@@ -1,6 +1,6 @@
 // What several modules' tests share.
-import ./filter { Measurement }
 import ./geometry { Vector }
+import ./measurement { Measurement }
 import ./plot { Plot }
 import ./radar { Network, Radar }
 

@@ -6,8 +6,8 @@
 // plot.
 import graph { UnionFind }
 import ./assignment { Link }
-import ./filter { Measurement }
 import ./geometry { Matrix, Vector }
+import ./measurement { Measurement }
 import ./turn { Leg }
 
 // How far aircraft in line may differ. The errors are standard deviations, besides the radar's.

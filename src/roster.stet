@@ -1,5 +1,5 @@
 // The live tracks. Only this module numbers a track, or hands it a plot.
-import ./filter { Measurement }
+import ./measurement { Measurement }
 import ./plot { Plot, periods_agree }
 import ./track { Track }
 

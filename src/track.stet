@@ -1,6 +1,7 @@
 // The life of one track: which plots it may take, when it's confirmed, and when it's lost.
-import ./filter { Estimate, Gate, Measurement }
+import ./filter { Estimate, Gate }
 import ./geometry { Disc }
+import ./measurement { Measurement }
 import ./plot { Plot, in_order, periods_agree, same_sweep }
 import ./turn { Leg }
 

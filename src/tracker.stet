@@ -1,8 +1,8 @@
 // Takes plots in any order, and turns them into tracks, one short slice of time after another.
 import ./assignment { max_positions }
 import ./association { Sighting }
-import ./filter { Measurement }
 import ./inbox { Inbox, Verdict }
+import ./measurement { Measurement }
 import ./picture { TrackReport }
 import ./plot { Plot, periods_agree }
 import ./radar { Network, Radar, max_period }

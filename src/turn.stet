@@ -2,8 +2,8 @@
 //
 // A slow radar's plots of a turn fall far outside a new track's gate, and widening that all round
 // would catch many more false echoes. But a turn keeps its speed, so it can only end on a thin arc.
-import ./filter { Measurement }
 import ./geometry { Matrix }
+import ./measurement { Measurement }
 
 const standard_rate = 3.0  // in degrees a second
 const max_degrees = 60.0   // from one leg to the next
