@@ -38,12 +38,12 @@ fn Estimate.straightened_at(self, place: Vector) -> Estimate {
 }
 
 // Straightens the track's arc and the plot's, each at the place that best agrees with the other.
-fn Estimate.straightened_with(self, measurement: Measurement) -> (Estimate, Measurement) {
+pub fn Estimate.straightened_with(self, measurement: Measurement) -> (Estimate, Measurement) {
   var track = self, plot = measurement
   if @arc is none and measurement.arc is none { return (track, plot) }
   seconds = (plot.time - @time).float_seconds()
   for _ in 0..arc_refinements {
-    pull = track.residual_variance(plot, agility_for(@drift)).inverse().apply(track.residual(plot))
+    pull = track.residual_variance(plot, @agility()).inverse().apply(track.residual(plot))
     give = track.position_variance.plus(track.covariance.transposed().times(seconds))
     track = @straightened_at(track.position.plus(give.apply(pull)))
     plot = straighten_plot(measurement, plot.position.minus(plot.variance.apply(pull)))

@@ -1,19 +1,17 @@
 // Works out which track each of a radar's plots most likely came from.
 import ./assignment { Link, Position, max_positions }
+import ./gate { Batch }
 import ./geometry { Disc }
 import ./lines { Move }
 import ./measurement { Measurement }
 import ./plot { Plot }
+import ./score
 import ./track { Track }
 
 // These bound the work that a flood can cause. A plot is compared with only so many of the tracks
 // that are near it, oldest first, and competes for the few that it fits best.
 const max_nearby_tracks = 64
 const max_links_per_plot = 8
-
-// A plot with this misfit is as likely to be a false echo as the track's own. It's for radars that
-// see nine aircraft in ten, with a false echo for each 100 km² on each sweep.
-const even_misfit = 37.5
 
 pub data Sighting { plot: Plot, measurement: Measurement }
 
@@ -72,7 +70,7 @@ fn pair_up(edit owners: [Size?], tracks: [Track], sightings: [Sighting], is_esta
     if track.is_established() == is_established {
       rivals.push(Rival {
         track: index,
-        reach: track.reach(sightings[0].plot.radar, from, to, max_variance),
+        reach: track.reach(sightings[0].plot.radar, Batch { from, to, max_variance }),
       })
     }
   }
@@ -157,7 +155,7 @@ fn links_for(index: Position, sighting: Sighting, tracks: [Track], rivals: [Riva
     track = tracks[rival.track]
     if not track.can_take(sighting.plot) { continue }
     if track.misfit(sighting.measurement) is some(misfit) {
-      links.push(Link { plot: index, track: rival.track, gain: gain(misfit) })
+      links.push(Link { plot: index, track: rival.track, gain: score.gain(misfit) })
     } else if track.fits_afresh(sighting.plot, sighting.measurement) {
       links.push(Link { plot: index, track: rival.track, gain: 0 })
     }
@@ -166,11 +164,4 @@ fn links_for(index: Position, sighting: Sighting, tracks: [Track], rivals: [Riva
   links.sort_by_int(link => -Int(link.gain))
   links.truncate(max_links_per_plot)
   links
-}
-
-// The log of the odds that a plot is the track's, in millionths. It's bent to stay above zero, so
-// that even an inaccurate radar's plot is taken if nothing fits better.
-fn gain(misfit: F64) -> u32 {
-  odds = ((even_misfit - misfit) / 2.0).exp()
-  u32((odds.log1p() * 1e6).to_int_clamped(1, u32.max_value()))
 }

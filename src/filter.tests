@@ -6,7 +6,7 @@ fn is_within(meters: F64, found: Vector, east: F64, north: F64) -> Bool {
 }
 
 // An aircraft that has flown east at 200 m/s for a minute, and is now at (12000, 80000).
-fn settled() -> Estimate {
+pub fn settled() -> Estimate {
   var estimate = Estimate(measure(plot_of(0.0, 80_000.0, 0s)))
   for sweep in 1..=15 {
     estimate = estimate.updated(measure(plot_of(800.0 * F64(sweep), 80_000.0, sweep * 4s)))
@@ -59,47 +59,4 @@ test "a second radar's plot of nearly the same moment doesn't jolt the velocity"
     200.0,
     0.0,
   )
-}
-
-test "the gate is wider across the beam than along it, and grows while a track coasts" {
-  expect settled().misfit(measure(plot_of(13_800.0, 80_000.0, 64s)), :narrow) is not none
-  expect settled().misfit(measure(plot_of(12_800.0, 81_000.0, 64s)), :narrow) is none
-  expect settled().misfit(measure(plot_of(15_200.0, 81_000.0, 76s)), :narrow) is not none
-}
-
-test "the wide gate allows for a sudden turn, but stops growing" {
-  swerved = measure(plot_of(13_600.0, 81_300.0, 68s))
-  expect settled().misfit(swerved, :narrow) is none and settled().misfit(swerved, :wide) is not none
-  expect settled().misfit(measure(plot_of(16_800.0, 83_000.0, 84s)), :wide) is none
-}
-
-test "a plot that fits is always within reach" {
-  gate = each(Gate.all)
-  from = each(59.75s, 64s, 80s)
-  time = from + each(0ms, 250ms, 500ms)
-  estimate = settled()
-  for east in 0..200 {
-    for north in 0..100 {
-      measurement = measure(plot_of(50.0 * F64(east + 200), 50.0 * F64(north + 1550), time))
-      reach = estimate.reach(at(from), at(from + 500ms), gate, measurement.max_variance())
-      expect estimate.misfit(measurement, gate) is none or reach.touches(measurement.reach())
-    }
-  }
-}
-
-test "a second plot that fits is within reach, even if the first was from a far poorer radar" {
-  first = Measurement {
-    ..measure(plot_of(0.0, 0.0, 0s)),
-    padded_variance: Matrix.round(each(2500.0, 1e5, 1e7)),
-  }
-
-  estimate =
-    each(Estimate(first), Estimate(first).updated(measure(plot_of(-50.0, 0.0, 200ms, coast))))
-  from = each(-250ms, 1s, 4s, 12s)
-  time = from + each(0ms, 500ms)
-  for east in 0..2000 {
-    measurement = measure(plot_of(10.0 * F64(east), 0.0, time))
-    reach = estimate.reach(at(from), at(from + 500ms), :narrow, measurement.max_variance())
-    expect estimate.misfit(measurement, :narrow) is none or reach.touches(measurement.reach())
-  }
 }

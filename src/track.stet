@@ -1,8 +1,10 @@
 // The life of one track: which plots it may take, when it's confirmed, and when it's lost.
-import ./filter { Estimate, Gate }
+import ./filter { Estimate }
+import ./gate { Batch, Gate }
 import ./geometry { Disc }
 import ./measurement { Measurement }
 import ./plot { Plot, in_order, periods_agree, same_sweep }
+import ./score
 import ./turn { Leg }
 
 const sweeps_to_confirm = 4
@@ -155,17 +157,17 @@ fn Track.has_both_gates(self) -> Bool {
 
 pub fn Track.misfit(self, measurement: Measurement) -> F64? {
   misfit = try (@usual_misfit(measurement) else @turning_misfit(measurement))
-  if @has_velocity() { misfit } else { @estimate.leveled(misfit, measurement) }
+  if @has_velocity() { misfit } else { score.leveled(misfit, @estimate, measurement) }
 }
 
 fn Track.usual_misfit(self, measurement: Measurement) -> F64? {
-  if not @has_both_gates() { return @estimate.misfit(measurement, @gate()) }
-  [Gate.narrow, :wide].filter_map(gate => @estimate.misfit(measurement, gate)).min()
+  if not @has_both_gates() { return @gate().misfit(@estimate, measurement) }
+  [Gate.narrow, :wide].filter_map(gate => gate.misfit(@estimate, measurement)).min()
 }
 
 fn Track.turning_misfit(self, measurement: Measurement) -> F64? {
   is_on_turn = @trails.any((_, trail) => trail.leg is some(leg) and leg.could_turn_to(measurement))
-  if is_on_turn { @estimate.misfit(measurement, :turning) } else { none }
+  if is_on_turn { Gate.turning.misfit(@estimate, measurement) } else { none }
 }
 
 // A tentative track may have taken a neighbor's plot, and be going the wrong way. This is how it
@@ -178,7 +180,7 @@ fn Track.afresh(self, radar: Size, now: Moment) -> Estimate? {
 
 pub fn Track.fits_afresh(self, plot: Plot, measurement: Measurement) -> Bool {
   @afresh(plot.radar, plot.time) is some(estimate)
-    and estimate.misfit(measurement, :narrow) is not none
+    and Gate.narrow.misfit(estimate, measurement) is not none
 }
 
 // Returns the leg to a plot from its radar's last one.
@@ -187,12 +189,12 @@ pub fn Track.leg_to(self, plot: Plot, measurement: Measurement) -> Leg? {
 }
 
 // It holds every plot of this radar that fits, even afresh. The gate for a turn holds the wide one.
-pub fn Track.reach(self, radar: Size, from: Moment, to: Moment, max_variance: F64) -> Disc {
-  if not @has_velocity() { return @estimate.reach(from, to, :narrow, max_variance) }
-  turning = @estimate.reach(from, to, :turning, max_variance)
+pub fn Track.reach(self, radar: Size, batch: Batch) -> Disc {
+  if not @has_velocity() { return Gate.narrow.reach(@estimate, batch) }
+  turning = Gate.turning.reach(@estimate, batch)
   if @was_seen_on(sweeps_to_confirm) { return turning }
-  reach = turning.around(@estimate.reach(from, to, :narrow, max_variance))
-  reach.around((@afresh(radar, from) else return reach).reach(from, to, :narrow, max_variance))
+  reach = turning.around(Gate.narrow.reach(@estimate, batch))
+  reach.around(Gate.narrow.reach(@afresh(radar, batch.from) else return reach, batch))
 }
 
 pub fn Track.feed(edit self, plot: Plot, measurement: Measurement) {
