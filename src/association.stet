@@ -122,7 +122,7 @@ fn best_in_lines(links: [Link], tracks: [Track], sightings: [Sighting]) -> List<
     Move(
       link,
       leg,
-      if link.gain == 0 { :afresh } else if track.has_velocity() { :onward } else { :first },
+      if link.gain == 0 { :afresh } else if track.was_seen_twice() { :onward } else { :first },
     )
   })
 

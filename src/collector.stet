@@ -210,7 +210,7 @@ fn Collector.confirm_track(edit self, number: Int) -> Answer {
     else return :refused(:no_such_track)
 
   if not @tracker.roster.tracks[index].is_established() {
-    if @tracker.roster.tracks[index].may_be_lone_echo() { return :refused(:lone_echo) }
+    if not @tracker.roster.tracks[index].was_seen_twice() { return :refused(:lone_echo) }
     if @clock.is_frozen { return :refused(:frozen) }  // A frozen picture never changes.
     @tracker.confirm(index)
   }

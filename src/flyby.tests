@@ -216,9 +216,7 @@ fn numbers_shown(network: Network, plots: [Plot], by_hand: Bool = false) -> List
   plots.map(plot => {
     expect tracker.add(plot, plot.time) == :accepted
     tracker.advance(plot.time + poll_interval)
-    if by_hand and tracker.roster.tracks is [only] and not only.may_be_lone_echo() {
-      tracker.confirm(0)
-    }
+    if by_hand and tracker.roster.tracks is [only] and only.was_seen_twice() { tracker.confirm(0) }
 
     tracker.roster.tracks.map(track => track.number)
   })

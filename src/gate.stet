@@ -20,6 +20,11 @@ pub table Gate | min_agility: F64 | max_agility: F64 | stops_growing: Bool | all
   turning      | 3000.0           | 3000.0           | true                | false
 }
 
+// True if its reach is sure to hold the other's, for any track.
+pub fn Gate.outreaches(self, other: Gate) -> Bool {
+  @min_agility >= other.max_agility and other.stops_growing and not other.allows_lag
+}
+
 // Says how badly a plot fits, or none if it's outside the gate.
 pub fn Gate.misfit(self, estimate: Estimate, measurement: Measurement) -> F64? {
   (track, plot) = estimate.straightened_with(measurement)

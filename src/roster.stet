@@ -116,7 +116,7 @@ pub spec fn only_confirms(before: [Track], after: [Track], number: Int) -> Bool 
 }
 
 pub fn Roster.confirm(edit self, index: Size) {
-  proved require index < @tracks.size and not @tracks[index].may_be_lone_echo()
+  proved require index < @tracks.size and @tracks[index].was_seen_twice()
   claim only_confirms(old @tracks, @tracks, (old @tracks)[index].number)
 
   @tracks[index].confirm()

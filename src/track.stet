@@ -1,4 +1,6 @@
 // The life of one track: which plots it may take, when it's confirmed, and when it's lost.
+part fitting
+
 import ./filter { Estimate }
 import ./gate { Batch, Gate }
 import ./geometry { Disc }
@@ -145,56 +147,9 @@ pub fn Track.can_take(self, plot: Plot) -> Bool {
   plot.turn > contact.latest.turn and gap * 2 >= plot.period
 }
 
-fn Track.gate(self) -> Gate {
-  if @is_established() { :wide } else { :narrow }
-}
-
-// Only the narrow gate allows for how far a new track can lag behind a fast aircraft. So one that's
-// confirmed by hand keeps that gate too, for as long as it would have been tentative.
-fn Track.has_both_gates(self) -> Bool {
-  @is_confirmed_by_hand and not @was_seen_on(sweeps_to_confirm)
-}
-
-pub fn Track.misfit(self, measurement: Measurement) -> F64? {
-  misfit = try (@usual_misfit(measurement) else @turning_misfit(measurement))
-  if @has_velocity() { misfit } else { score.leveled(misfit, @estimate, measurement) }
-}
-
-fn Track.usual_misfit(self, measurement: Measurement) -> F64? {
-  if not @has_both_gates() { return @gate().misfit(@estimate, measurement) }
-  [Gate.narrow, :wide].filter_map(gate => gate.misfit(@estimate, measurement)).min()
-}
-
-fn Track.turning_misfit(self, measurement: Measurement) -> F64? {
-  is_on_turn = @trails.any((_, trail) => trail.leg is some(leg) and leg.could_turn_to(measurement))
-  if is_on_turn { Gate.turning.misfit(@estimate, measurement) } else { none }
-}
-
-// A tentative track may have taken a neighbor's plot, and be going the wrong way. This is how it
-// would stand if this radar's last plot were its first, so long as no sweep has been missed since.
-fn Track.afresh(self, radar: Size, now: Moment) -> Estimate? {
-  if (try @contacts.get(radar)).missed(now) > 0 { return none }
-  if @is_established() or not @has_velocity() { return none }
-  Estimate((try @trails.get(radar)).end)
-}
-
-pub fn Track.fits_afresh(self, plot: Plot, measurement: Measurement) -> Bool {
-  @afresh(plot.radar, plot.time) is some(estimate)
-    and Gate.narrow.misfit(estimate, measurement) is not none
-}
-
 // Returns the leg to a plot from its radar's last one.
 pub fn Track.leg_to(self, plot: Plot, measurement: Measurement) -> Leg? {
   Leg { from: (try @trails.get(plot.radar)).end, to: measurement }
-}
-
-// It holds every plot of this radar that fits, even afresh. The gate for a turn holds the wide one.
-pub fn Track.reach(self, radar: Size, batch: Batch) -> Disc {
-  if not @has_velocity() { return Gate.narrow.reach(@estimate, batch) }
-  turning = Gate.turning.reach(@estimate, batch)
-  if @was_seen_on(sweeps_to_confirm) { return turning }
-  reach = turning.around(Gate.narrow.reach(@estimate, batch))
-  reach.around(Gate.narrow.reach(@afresh(radar, batch.from) else return reach, batch))
 }
 
 pub fn Track.feed(edit self, plot: Plot, measurement: Measurement) {
@@ -223,12 +178,11 @@ pub fn Track.is_established(self) -> Bool {
   @is_confirmed_by_hand or @was_seen_on(sweeps_to_confirm)
 }
 
-pub fn Track.has_velocity(self) -> Bool { @was_seen_on(2) }
+// Until one radar has seen it twice, it has no velocity and may be a lone echo.
+pub fn Track.was_seen_twice(self) -> Bool {
+  claim result == has_sweeps(@plots, 2)
 
-pub fn Track.may_be_lone_echo(self) -> Bool {
-  claim result == not has_sweeps(@plots, 2)
-
-  not @was_seen_on(2)
+  @was_seen_on(2)
 }
 
 // It's the other track in every way, except that it has been confirmed by hand.
@@ -237,7 +191,7 @@ pub spec fn Track.is_confirmation_of(self, other: Track) -> Bool {
 }
 
 pub fn Track.confirm(edit self) {
-  proved require not @may_be_lone_echo()
+  proved require @was_seen_twice()
   claim @is_confirmation_of(old self)
 
   @is_confirmed_by_hand = true

@@ -82,11 +82,11 @@ test "one plot after a long coast doesn't earn another as long" {
 
 test "a track may be a lone echo until one radar has seen it twice" {
   var track = seen_at([0s])
-  expect track.may_be_lone_echo()
+  expect not track.was_seen_twice()
   track.see(echo(each(0s, 3s), coast))
-  expect track.may_be_lone_echo()
+  expect not track.was_seen_twice()
   track.see(echo(4s))
-  expect not track.may_be_lone_echo()
+  expect track.was_seen_twice()
 }
 
 fn confirmed_by_hand(times: [Duration]) -> Track {
@@ -110,5 +110,29 @@ test "being confirmed by hand earns a track no missed sweeps" {
   for (time, end) in [(8s, 18s), (12s, 30s), (16s, 42s)] {
     track.see(echo(time))
     expect track.is_lost_at(end)
+  }
+}
+
+// The aircraft flies east at 240 m/s. The plots that are tried cover 10 km square around it.
+test "a plot that fits a track in any way is within its reach, at every stage" {
+  (sweeps, by_hand) = each((1, false), (2, false), (3, false), (2, true), (3, true), (4, false))
+  own = List.filled_by(sweeps, i => plot_of(960.0 * F64(i), 30_000.0, i * 4s))
+  var track = Track(1, own[0], measure(own[0]))
+  for plot in own[1..] { track.see(plot) }
+  if by_hand { track.confirm() }
+
+  time = (sweeps + each(0, 1)) * 4s
+  fitting = List
+    .filled_by(10_000, i => {
+      plot_of(100.0 * F64(i / 100 - 30), 25_000.0 + 100.0 * F64(i % 100), time)
+    })
+    .filter(
+      plot => track.misfit(measure(plot)) is not none or track.fits_afresh(plot, measure(plot))
+    )
+
+  expect not fitting.is_empty()
+  for plot in fitting {
+    batch = Batch { from: at(time), to: at(time), max_variance: measure(plot).max_variance() }
+    expect track.reach(hill, batch).touches(measure(plot).reach())
   }
 }

@@ -84,12 +84,12 @@ pub fn Tracker.report(self, track: Track, now: Moment) -> TrackReport {
     number: track.number,
     status: track.status(@time()),
     position: track.estimate.position_at(now),
-    velocity: if track.has_velocity() { track.estimate.velocity } else { none },
+    velocity: if track.was_seen_twice() { track.estimate.velocity } else { none },
   }
 }
 
 pub fn Tracker.confirm(edit self, index: Size) {
-  proved require index < @roster.tracks.size and not @roster.tracks[index].may_be_lone_echo()
+  proved require index < @roster.tracks.size and @roster.tracks[index].was_seen_twice()
   claim only_confirms(old @roster.tracks, @roster.tracks, (old @roster.tracks)[index].number)
 
   @roster.confirm(index)

@@ -1,0 +1,73 @@
+// Which gates a track has, and how a plot fits them.
+part of track
+
+// A plot is scored by the best of a track's `gates`. If it's outside them, it may still fit the
+// gate `on_turn`, if a standard turn explains it, or else the gate that the track would have
+// `afresh`.
+//
+// Only the narrow gate allows for how far a new track can lag behind a fast aircraft. So one that's
+// confirmed by hand keeps that gate too, for as long as it would have been tentative.
+table Stage          | gates: [Gate]    | on_turn: Gate? | afresh: Gate? {
+  seen_once          | [:narrow]        | none           | none
+  tentative          | [:narrow]        | :turning       | :narrow
+  confirmed_by_hand  | [:narrow, :wide] | :turning       | none
+  confirmed_by_plots | [:wide]          | :turning       | none
+}
+
+fn Track.stage(self) -> Stage {
+  if @was_seen_on(sweeps_to_confirm) { return :confirmed_by_plots }
+  if @is_confirmed_by_hand { return :confirmed_by_hand }
+  if @was_seen_twice() { :tentative } else { :seen_once }
+}
+
+pub fn Track.misfit(self, measurement: Measurement) -> F64? {
+  stage = @stage()
+  misfit = try (@best_misfit(stage.gates, measurement) else @misfit_on_turn(stage, measurement))
+  if stage is :seen_once { score.leveled(misfit, @estimate, measurement) } else { misfit }
+}
+
+fn Track.best_misfit(self, gates: [Gate], measurement: Measurement) -> F64? {
+  var best: F64? = none
+  for gate in gates {
+    misfit = gate.misfit(@estimate, measurement) else continue
+    best = min(misfit, best else misfit)
+  }
+
+  best
+}
+
+fn Track.misfit_on_turn(self, stage: Stage, measurement: Measurement) -> F64? {
+  gate = try stage.on_turn
+  is_on_turn = @trails.any((_, trail) => trail.leg is some(leg) and leg.could_turn_to(measurement))
+  if is_on_turn { gate.misfit(@estimate, measurement) } else { none }
+}
+
+pub fn Track.fits_afresh(self, plot: Plot, measurement: Measurement) -> Bool {
+  @stage().afresh is some(gate)
+    and @estimate_afresh(plot.radar, plot.time) is some(estimate)
+    and gate.misfit(estimate, measurement) is not none
+}
+
+// A track may have taken a neighbor's plot, and be going the wrong way. This is how it would stand
+// if this radar's last plot were its first, so long as no sweep has been missed since.
+fn Track.estimate_afresh(self, radar: Size, now: Moment) -> Estimate? {
+  if (try @contacts.get(radar)).missed(now) > 0 { return none }
+  Estimate((try @trails.get(radar)).end)
+}
+
+// It holds all the gates of the track's stage, for a batch of this radar's plots.
+pub fn Track.reach(self, radar: Size, batch: Batch) -> Disc {
+  stage = @stage()
+  var reach = Disc { center: @estimate.position_at(batch.from), radius: 0.0 }
+  for gate in stage.gates {
+    if stage.on_turn is some(wider) and wider.outreaches(gate) { continue }  // to save time
+    reach = reach.around(gate.reach(@estimate, batch))
+  }
+
+  if stage.on_turn is some(gate) { reach = reach.around(gate.reach(@estimate, batch)) }
+  if stage.afresh is some(gate) and @estimate_afresh(radar, batch.from) is some(estimate) {
+    reach = reach.around(gate.reach(estimate, batch))
+  }
+
+  reach
+}
