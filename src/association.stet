@@ -5,18 +5,20 @@ import ./geometry { Disc }
 import ./lines { Move }
 import ./measurement { Measurement }
 import ./plot { Plot }
-import ./score
-import ./track { Track }
+import ./track { Fit, Track }
 
 // These bound the work that a flood can cause. A plot is compared with only so many of the tracks
 // that are near it, oldest first, and competes for the few that it fits best.
 const max_nearby_tracks = 64
-const max_links_per_plot = 8
+const max_candidates_per_plot = 8
 
 pub data Sighting { plot: Plot, measurement: Measurement }
 
 // A track that competes for plots, by its position in the list.
-type Rival { track: Position, reach: Disc }
+type Contender { track: Position, reach: Disc }
+
+// A plot that fits a track, by their positions in the lists.
+type Candidate { plot: Position, track: Position, fit: Fit }
 
 // Returns a position in `tracks` for each sighting, or none if it belongs to no track. No position
 // is given twice, so the sightings should span less than half a period. They're in order of time.
@@ -59,40 +61,36 @@ fn pair_up(edit owners: [Size?], tracks: [Track], sightings: [Sighting], is_esta
   }
 
   max_variance = sightings.map(each => each.measurement.max_variance()).max() else return
-  from = sightings[0].plot.time
-  to = sightings[sightings.size - 1].plot.time
-  var rivals = List<Rival>(), links = List<Link>()
+  (first, last) = (sightings[0].plot, sightings[sightings.size - 1].plot)
+  batch = Batch { from: first.time, to: last.time, max_variance }
+  var contenders = List<Contender>(), candidates = List<Candidate>()
   for index, track in tracks {
-    invariant every rival in rivals {
-      rival.track < tracks.size and tracks[rival.track].is_established() == is_established
+    invariant every contender in contenders {
+      contender.track < tracks.size and tracks[contender.track].is_established() == is_established
     }
 
     if track.is_established() == is_established {
-      rivals.push(Rival {
-        track: index,
-        reach: track.reach(sightings[0].plot.radar, Batch { from, to, max_variance }),
-      })
+      contenders.push(Contender { track: index, reach: track.reach(first.radar, batch) })
     }
   }
 
   for index, sighting in sightings {
-    invariant links.size <= index * max_links_per_plot
-    invariant every link in links {
-      link.plot < sightings.size
-        and link.track < tracks.size
-        and tracks[link.track].is_established() == is_established
-        and tracks[link.track].can_take(sightings[link.plot].plot)
+    invariant candidates.size <= index * max_candidates_per_plot
+    invariant every each in candidates {
+      each.plot < sightings.size
+        and each.track < tracks.size
+        and tracks[each.track].is_established() == is_established
+        and tracks[each.track].can_take(sightings[each.plot].plot)
     }
 
-    if owners[index] is none { links.append(links_for(index, sighting, tracks, rivals)) }
+    if owners[index] is none {
+      candidates.append(candidates_for(index, sighting, tracks, contenders))
+    }
   }
 
-  chosen = if is_established {
-    assignment.best_links(links)
-  } else {
-    best_in_lines(links, tracks, sightings)
-  }
-
+  // An established track is never turned round by its line.
+  moves = if is_established { List<Move>() } else { moves_of(candidates, tracks, sightings) }
+  chosen = lines.best_links(links_of(candidates), moves)
   for at, link in chosen {
     invariant every later in at..chosen.size {
       every owner in owners { owner != chosen[later].track }
@@ -102,66 +100,60 @@ fn pair_up(edit owners: [Size?], tracks: [Track], sightings: [Sighting], is_esta
   }
 }
 
-// If a line flies another way than a track does, the track gets no plot, and its aircraft's starts
-// another. So a track that's going backward is never confirmed, and soon dropped.
-fn best_in_lines(links: [Link], tracks: [Track], sightings: [Sighting]) -> List<Link> {
-  proved require every link in links { link.plot < sightings.size and link.track < tracks.size }
-  proved require links.size <= lines.max_moves
+fn links_of(candidates: [Candidate]) -> List<Link> {
   claim every link in result {
-    any each in links { each.plot == link.plot and each.track == link.track }
+    any each in candidates { each.plot == link.plot and each.track == link.track }
   }
 
-  claim assignment.are_apart(result)
-
-  fitting = links.filter(link => link.gain > 0)
-  usual = assignment.best_links(fitting)
-  moves = links.filter_map(link => {
-    track = tracks[link.track]
-    sighting = sightings[link.plot]
-    leg = try track.leg_to(sighting.plot, sighting.measurement)
-    Move(
-      link,
-      leg,
-      if link.gain == 0 { :afresh } else if track.was_seen_twice() { :onward } else { :first },
-    )
+  candidates.filter_map(each => Link {
+    plot: each.plot,
+    track: each.track,
+    gain: try each.fit.gain(),
   })
-
-  found = lines.find(moves, usual)
-  if found.links.is_empty() { return usual }
-
-  // Where a radar's errors blur two motions into one line, this pairs as many of it as it can.
-  in_lines = fitting
-    .filter(link => found.links.has(link))
-    .map(link => Link { ..link, gain: link.gain / 2 + (1 << 31) })
-  assignment.best_links(in_lines + fitting.filter(link => not found.touch(link)))
 }
 
-// A link with no gain is to a plot that fits its track only afresh.
-fn links_for(index: Position, sighting: Sighting, tracks: [Track], rivals: [Rival]) -> List<Link> {
-  proved require every rival in rivals { rival.track < tracks.size }
-  claim result.size <= max_links_per_plot
-  claim every link in result {
-    link.plot == index
-      and rivals.any(rival => rival.track == link.track)
-      and tracks[link.track].can_take(sighting.plot)
+fn moves_of(candidates: [Candidate], tracks: [Track], sightings: [Sighting]) -> List<Move> {
+  proved require every each in candidates {
+    each.plot < sightings.size and each.track < tracks.size
+  }
+
+  claim result.size <= candidates.size
+
+  candidates.filter_map(each => {
+    sighting = sightings[each.plot]
+    leg = try tracks[each.track].leg_to(sighting.plot, sighting.measurement)
+    Move(each.plot, each.track, each.fit, leg)
+  })
+}
+
+fn candidates_for(
+  index: Position,
+  sighting: Sighting,
+  tracks: [Track],
+  contenders: [Contender],
+) -> List<Candidate> {
+  proved require every contender in contenders { contender.track < tracks.size }
+  claim result.size <= max_candidates_per_plot
+  claim every each in result {
+    each.plot == index
+      and contenders.any(contender => contender.track == each.track)
+      and tracks[each.track].can_take(sighting.plot)
   }
 
   reach = sighting.measurement.reach()
-  var links = List<Link>(), nearby = 0
-  for rival in rivals {
-    if not rival.reach.touches(reach) { continue }
+  var candidates = List<Candidate>(), nearby = 0
+  for contender in contenders {
+    if not contender.reach.touches(reach) { continue }
     nearby += 1
     if nearby > max_nearby_tracks { break }
-    track = tracks[rival.track]
+    track = tracks[contender.track]
     if not track.can_take(sighting.plot) { continue }
-    if track.misfit(sighting.measurement) is some(misfit) {
-      links.push(Link { plot: index, track: rival.track, gain: score.gain(misfit) })
-    } else if track.fits_afresh(sighting.plot, sighting.measurement) {
-      links.push(Link { plot: index, track: rival.track, gain: 0 })
-    }
+    fit = track.fit(sighting.plot, sighting.measurement) else continue
+    candidates.push(Candidate { plot: index, track: contender.track, fit })
   }
 
-  links.sort_by_int(link => -Int(link.gain))
-  links.truncate(max_links_per_plot)
-  links
+  // The greatest gains come first, and those that have none come last.
+  candidates.sort_by_int(each => each.fit.gain().map(gain => -Int(gain)) else Int.max_value())
+  candidates.truncate(max_candidates_per_plot)
+  candidates
 }

@@ -20,10 +20,28 @@ fn Track.stage(self) -> Stage {
   if @was_seen_twice() { :tentative } else { :seen_once }
 }
 
-pub fn Track.misfit(self, measurement: Measurement) -> F64? {
+// A plot may be the first to show how a track moves, or carry it onward the way that it's going.
+// One that fits only afresh has no gain, since it's never given to the track. It can only show that
+// the track's line flies another way.
+pub type Fit = first(gain: u32) | onward(gain: u32) | afresh
+
+pub fn Fit.gain(self) -> u32? {
+  match self {
+    :first(gain) | :onward(gain) => gain
+    :afresh => none
+  }
+}
+
+pub fn Track.fit(self, plot: Plot, measurement: Measurement) -> Fit? {
   stage = @stage()
-  misfit = try (@best_misfit(stage.gates, measurement) else @misfit_on_turn(stage, measurement))
-  if stage is :seen_once { score.leveled(misfit, @estimate, measurement) } else { misfit }
+  misfit = (@best_misfit(stage.gates, measurement) else @misfit_on_turn(stage, measurement))
+    else return if @fits_afresh(stage, plot, measurement) { :afresh } else { none }
+
+  if stage is :seen_once {
+    :first(score.gain(score.leveled(misfit, @estimate, measurement)))
+  } else {
+    :onward(score.gain(misfit))
+  }
 }
 
 fn Track.best_misfit(self, gates: [Gate], measurement: Measurement) -> F64? {
@@ -42,8 +60,8 @@ fn Track.misfit_on_turn(self, stage: Stage, measurement: Measurement) -> F64? {
   if is_on_turn { gate.misfit(@estimate, measurement) } else { none }
 }
 
-pub fn Track.fits_afresh(self, plot: Plot, measurement: Measurement) -> Bool {
-  @stage().afresh is some(gate)
+fn Track.fits_afresh(self, stage: Stage, plot: Plot, measurement: Measurement) -> Bool {
+  stage.afresh is some(gate)
     and @estimate_afresh(plot.radar, plot.time) is some(estimate)
     and gate.misfit(estimate, measurement) is not none
 }

@@ -5,9 +5,10 @@
 // end, and a track at the other. So a line takes the one motion that gives the most of its tracks a
 // plot.
 import graph { UnionFind }
-import ./assignment { Link }
+import ./assignment { Link, Position }
 import ./geometry { Matrix, Vector }
 import ./measurement { Measurement }
+import ./track { Fit }
 import ./turn { Leg }
 
 // How far aircraft in line may differ. The errors are standard deviations, besides the radar's.
@@ -24,31 +25,34 @@ pub const max_moves = 1 << 32
 const max_neighbors = 64
 
 // Where the plots leave doubt, the motion that's nearest to this speed wins.
-const usual_speed = 250.0
+const cruising_speed = 250.0
 
 // With the default delay, the plots for this long after the first have arrived.
 const foresight = 500ms
 
-// A move is a track's first, or goes the way that the track is going, or fits it only afresh.
-pub type Kind = first | onward | afresh
+// A link in a line gets this much more gain, which outweighs how well any plot fits. So where a
+// radar's errors blur two motions into one line, the one that makes more pairs wins.
+const line_bonus = 1 << 31
 
 // A plot that a tentative track's aircraft could have flown to.
 pub type Move {
-  link: Link,
+  plot: Position,
+  track: Position,
+  fit: Fit,
   leg: Leg,
-  kind: Kind,
   seconds: F64,
   velocity: Vector,
   variance: Matrix,  // of the velocity
 }
 
-pub fn Move.new(link: Link, leg: Leg, kind: Kind) -> Move {
+pub fn Move.new(plot: Position, track: Position, fit: Fit, leg: Leg) -> Move {
   seconds = (leg.to.time - leg.from.time).float_seconds()
   errors = leg.to.variance.plus(leg.from.variance).times(1.0 / seconds.powi(2))
   Move {
-    link,
+    plot,
+    track,
+    fit,
     leg,
-    kind,
     seconds,
     velocity: leg.to.position.minus(leg.from.position).times(1.0 / seconds),
     variance: errors.plus(Matrix.round(speed_error.powi(2))),
@@ -68,8 +72,8 @@ fn are_in_line(a: Measurement, b: Measurement, c: Measurement) -> Bool {
 
 // They're two aircraft that fly the same way, one behind the other.
 fn Move.follows(self, other: Move) -> Bool {
-  @link.plot != other.link.plot
-    and @link.track != other.link.track
+  @plot != other.plot
+    and @track != other.track
     and @leg.from.position.minus(other.leg.from.position).length() <= max_gap * @seconds
     and @variance.plus(other.variance).inverse().along(@velocity.minus(other.velocity))
       <= margin.powi(2)
@@ -77,25 +81,25 @@ fn Move.follows(self, other: Move) -> Bool {
 }
 
 // They compete for a plot or a track, and are two ways along one line.
-fn Move.rivals(self, other: Move) -> Bool {
-  if @link.plot == other.link.plot { return are_in_line(@leg.from, other.leg.from, @leg.to) }
-  @link.track == other.link.track and are_in_line(@leg.from, other.leg.to, @leg.to)
+fn Move.is_alternative_to(self, other: Move) -> Bool {
+  if @plot == other.plot { return are_in_line(@leg.from, other.leg.from, @leg.to) }
+  @track == other.track and are_in_line(@leg.from, other.leg.to, @leg.to)
 }
 
 // A line that's coming into view shows only as a track with two plots to choose from. One that the
 // beam is slow to cross shows as a plot with two tracks.
 fn Move.is_in_doubt_with(self, other: Move) -> Bool {
-  (own, rival) = if @link.plot == other.link.plot {
+  (own, others) = if @plot == other.plot {
     (@leg.from, other.leg.from)
   } else {
     (@leg.to, other.leg.to)
   }
 
-  @kind is :first
-    and other.kind is :first
-    and (@link.track == other.link.track or (own.time - rival.time).abs() >= foresight)
-    and @rivals(other)
-    and own.position.minus(rival.position).length() >= min_spacing
+  @fit is :first(_)
+    and other.fit is :first(_)
+    and (@track == other.track or (own.time - others.time).abs() >= foresight)
+    and @is_alternative_to(other)
+    and own.position.minus(others.position).length() >= min_spacing
 }
 
 // Each line is one motion that its tracks might share. A move that's in doubt may be one by itself.
@@ -121,7 +125,7 @@ fn possible_lines(moves: [Move]) -> List<List<Move>> {
 
 // How many tracks it can give a plot. A radar's errors can blur two motions into one line.
 fn length_of(line: [Move]) -> Int {
-  min(Set.of(line.map(move => move.link.plot)).size, Set.of(line.map(move => move.link.track)).size)
+  min(Set.of(line.map(move => move.plot)).size, Set.of(line.map(move => move.track)).size)
 }
 
 // The lowest rank wins. Of two lines that are as long, that's the way that the tracks are going.
@@ -129,59 +133,98 @@ fn length_of(line: [Move]) -> Int {
 fn rank(line: [Move], horizon: Moment) -> (Int, Int, Int, F64) {
   (
     -length_of(line),
-    -line.count(move => move.kind is :onward),
+    -line.count(move => move.fit is :onward(_)),
     -line.count(move => move.leg.from.time + move.leg.from.period <= horizon),
-    line.sum(move => (move.velocity.length() - usual_speed).abs()) / F64(line.size),
+    line.sum(move => (move.velocity.length() - cruising_speed).abs()) / F64(line.size),
   )
 }
 
-// The pairing that there would be without lines.
-type Usual { by_plot: Map<Size, Link>, by_track: Map<Size, Link>, moves: Map<Link, Move> }
+// The pairing that there would be without lines. Its moves are by plot and track.
+type Baseline {
+  by_plot: Map<Size, Link>,
+  by_track: Map<Size, Link>,
+  moves: Map<(Size, Size), Move>,
+}
 
 // In a crowd, a few moves often line up by chance. So a line may break no more pairs than it makes,
-// and nearly all of those have to be its rivals.
-fn Usual.yields_to(self, line: [Move]) -> Bool {
+// and nearly all of those have to be other ways along the same line.
+fn Baseline.yields_to(self, line: [Move]) -> Bool {
   var broken = Set<Link>(), unrelated = Set<Link>()
   for move in line {
-    for pair in [@by_plot.get(move.link.plot), @by_track.get(move.link.track)] {
+    for pair in [@by_plot.get(move.plot), @by_track.get(move.track)] {
       link = pair else continue
       broken.add(link)
-      if not (@moves.get(link) is some(other) and move.rivals(other)) { unrelated.add(link) }
+      if not (@moves.get((link.plot, link.track)) is some(other)
+          and move.is_alternative_to(other)) {
+        unrelated.add(link)
+      }
     }
   }
 
   broken.size <= length_of(line) and unrelated.size <= length_of(line) / 3
 }
 
-// The links of the lines that won, with their plots and tracks.
-pub type Lines {
-  pub readonly links: Set<Link> = Set(),
+// Better lines may have taken some of a line's plots and tracks. What's left has to pair two
+// tracks, or it's no longer a line. But a move that's in doubt by itself needs only to be left.
+fn is_still_a_line(left: [Move], whole: [Move]) -> Bool {
+  if whole.size == 1 { left.size == 1 } else { length_of(left) >= 2 }
+}
+
+// The moves of the lines that won, as pairs of a plot and a track.
+type Winners {
+  pairs: Set<(Size, Size)> = Set(),
   plots: Set<Size> = Set(),
   tracks: Set<Size> = Set(),
 }
 
-pub fn Lines.touch(self, link: Link) -> Bool { @plots.has(link.plot) or @tracks.has(link.track) }
+fn Winners.use_either(self, plot: Size, track: Size) -> Bool {
+  @plots.has(plot) or @tracks.has(track)
+}
 
-pub fn find(moves: [Move], usual_pairs: [Link]) -> Lines {
+fn find_winners(moves: [Move], without_lines: [Link]) -> Winners {
   proved require moves.size <= max_moves
 
-  horizon = (moves.first() else return Lines {}).leg.to.time + foresight
-  usual = Usual {
-    by_plot: Map.of(usual_pairs, link => (link.plot, link)),
-    by_track: Map.of(usual_pairs, link => (link.track, link)),
-    moves: Map.of(moves, move => (move.link, move)),
+  horizon = (moves.first() else return Winners {}).leg.to.time + foresight
+  baseline = Baseline {
+    by_plot: Map.of(without_lines, link => (link.plot, link)),
+    by_track: Map.of(without_lines, link => (link.track, link)),
+    moves: Map.of(moves, move => ((move.plot, move.track), move)),
   }
 
-  var found = Lines {}
+  var winners = Winners {}
   for whole in possible_lines(moves).sorted_by(line => rank(line, horizon)) {
-    line = whole.filter(move => not found.touch(move.link))
-    if length_of(line) < min(whole.size, 2) or not usual.yields_to(line) { continue }
-    for move in line {
-      found.links.add(move.link)
-      found.plots.add(move.link.plot)
-      found.tracks.add(move.link.track)
+    left = whole.filter(move => not winners.use_either(move.plot, move.track))
+    if not (is_still_a_line(left, whole) and baseline.yields_to(left)) { continue }
+    for move in left {
+      winners.pairs.add((move.plot, move.track))
+      winners.plots.add(move.plot)
+      winners.tracks.add(move.track)
     }
   }
 
-  found
+  winners
+}
+
+// Chooses the best links, except that the tracks and plots of a line among the moves can only be
+// paired its way. So a track that's going against its line gets no plot, and its aircraft's starts
+// another. It's never confirmed, and soon dropped.
+pub fn best_links(links: [Link], moves: [Move]) -> List<Link> {
+  proved require moves.size <= max_moves
+  claim every link in result {
+    any each in links { each.plot == link.plot and each.track == link.track }
+  }
+
+  claim assignment.are_apart(result)
+
+  without_lines = assignment.best_links(links)
+  winners = find_winners(moves, without_lines)
+  if winners.pairs.is_empty() { return without_lines }
+
+  // Halving a gain leaves room for the bonus in a u32.
+  in_lines = links
+    .filter(link => winners.pairs.has((link.plot, link.track)))
+    .map(link => Link { ..link, gain: link.gain / 2 + line_bonus })
+  assignment.best_links(
+    in_lines + links.filter(link => not winners.use_either(link.plot, link.track))
+  )
 }

@@ -122,14 +122,11 @@ test "a plot that fits a track in any way is within its reach, at every stage" {
   if by_hand { track.confirm() }
 
   time = (sweeps + each(0, 1)) * 4s
-  fitting = List
-    .filled_by(10_000, i => {
-      plot_of(100.0 * F64(i / 100 - 30), 25_000.0 + 100.0 * F64(i % 100), time)
-    })
-    .filter(
-      plot => track.misfit(measure(plot)) is not none or track.fits_afresh(plot, measure(plot))
-    )
+  tried = List.filled_by(10_000, i => {
+    plot_of(100.0 * F64(i / 100 - 30), 25_000.0 + 100.0 * F64(i % 100), time)
+  })
 
+  fitting = tried.filter(plot => track.fit(plot, measure(plot)) is not none)
   expect not fitting.is_empty()
   for plot in fitting {
     batch = Batch { from: at(time), to: at(time), max_variance: measure(plot).max_variance() }
