@@ -95,6 +95,7 @@ fn Link.track_node(self) -> Size { 2 * @track + 1 }
 fn solve(cluster: [Link]) -> List<Link> {
   claim every link in result { cluster.has(link) }
 
+  if cluster is [only] { return [only] }  // Most links compete with no other.
   plots = Set.of(cluster.map(link => link.plot)).keys()
   tracks = Set.of(cluster.map(link => link.track)).keys()
   proof pigeonhole_in_range(plots, plot => plot, 0, max_positions)

@@ -64,6 +64,8 @@ fn pair_up(edit owners: [Size?], tracks: [Track], sightings: [Sighting], is_esta
   (first, last) = (sightings[0].plot, sightings[sightings.size - 1].plot)
   batch = Batch { from: first.time, to: last.time, max_variance }
   var contenders = List<Contender>(), candidates = List<Candidate>()
+  contenders.reserve(tracks.size)
+  candidates.reserve(sightings.size)
   for index, track in tracks {
     invariant every contender in contenders {
       contender.track < tracks.size and tracks[contender.track].is_established() == is_established
@@ -140,20 +142,29 @@ fn candidates_for(
       and tracks[each.track].can_take(sighting.plot)
   }
 
-  reach = sighting.measurement.reach()
-  var candidates = List<Candidate>(), nearby = 0
-  for contender in contenders {
-    if not contender.reach.touches(reach) { continue }
-    nearby += 1
-    if nearby > max_nearby_tracks { break }
-    track = tracks[contender.track]
+  var candidates = List<Candidate>()
+  for position in nearby_tracks(contenders, sighting.measurement.reach()) {
+    track = tracks[position]
     if not track.can_take(sighting.plot) { continue }
     fit = track.fit(sighting.plot, sighting.measurement) else continue
-    candidates.push(Candidate { plot: index, track: contender.track, fit })
+    candidates.push(Candidate { plot: index, track: position, fit })
   }
 
   // The greatest gains come first, and those that have none come last.
   candidates.sort_by_int(each => each.fit.gain().map(gain => -Int(gain)) else Int.max_value())
   candidates.truncate(max_candidates_per_plot)
   candidates
+}
+
+fn nearby_tracks(contenders: [Contender], reach: Disc) -> List<Position> {
+  claim every track in result { contenders.any(contender => contender.track == track) }
+
+  var nearby = List<Position>()
+  for contender in contenders {
+    if not contender.reach.touches(reach) { continue }
+    nearby.push(contender.track)
+    if nearby.size == max_nearby_tracks { break }
+  }
+
+  nearby
 }

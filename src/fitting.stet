@@ -15,9 +15,9 @@ table Stage          | gates: [Gate]    | on_turn: Gate? | afresh: Gate? {
 }
 
 fn Track.stage(self) -> Stage {
+  if not @was_seen_twice() { return :seen_once }
   if @was_seen_on(sweeps_to_confirm) { return :confirmed_by_plots }
-  if @is_confirmed_by_hand { return :confirmed_by_hand }
-  if @was_seen_twice() { :tentative } else { :seen_once }
+  if @is_confirmed_by_hand { :confirmed_by_hand } else { :tentative }
 }
 
 // A plot may be the first to show how a track moves, or carry it onward the way that it's going.
@@ -76,16 +76,14 @@ fn Track.estimate_afresh(self, radar: Size, now: Moment) -> Estimate? {
 // It holds all the gates of the track's stage, for a batch of this radar's plots.
 pub fn Track.reach(self, radar: Size, batch: Batch) -> Disc {
   stage = @stage()
-  var reach = Disc { center: @estimate.position_at(batch.from), radius: 0.0 }
+  var radius = stage.on_turn?.radius(@estimate, batch) else 0.0
   for gate in stage.gates {
     if stage.on_turn is some(wider) and wider.outreaches(gate) { continue }  // to save time
-    reach = reach.around(gate.reach(@estimate, batch))
+    radius = max(radius, gate.radius(@estimate, batch))
   }
 
-  if stage.on_turn is some(gate) { reach = reach.around(gate.reach(@estimate, batch)) }
-  if stage.afresh is some(gate) and @estimate_afresh(radar, batch.from) is some(estimate) {
-    reach = reach.around(gate.reach(estimate, batch))
-  }
-
-  reach
+  reach = batch.reach(@estimate, radius)
+  gate = stage.afresh else return reach
+  estimate = @estimate_afresh(radar, batch.from) else return reach
+  reach.around(batch.reach(estimate, gate.radius(estimate, batch)))
 }

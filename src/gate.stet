@@ -1,4 +1,5 @@
 // A gate is the region around a track's prediction in which a plot may be its own.
+import hint
 import ./filter { Estimate }
 import ./geometry { Disc, Matrix }
 import ./measurement { Measurement, max_deviations }
@@ -20,7 +21,7 @@ pub table Gate | min_agility: F64 | max_agility: F64 | stops_growing: Bool | all
   turning      | 3000.0           | 3000.0           | true                | false
 }
 
-// True if its reach is sure to hold the other's, for any track.
+// True if its radius is sure to be at least the other's, for any track.
 pub fn Gate.outreaches(self, other: Gate) -> Bool {
   @min_agility >= other.max_agility and other.stops_growing and not other.allows_lag
 }
@@ -58,17 +59,21 @@ fn could_fly_to(track: Estimate, plot: Measurement) -> Bool {
 // The bounds of a batch of plots: their first and last times, and their largest `max_variance`.
 pub data Batch { from: Moment, to: Moment, max_variance: F64 }
 
-// One of the batch's plots can only fit if its own reach touches this, which is far quicker to
-// test.
-pub fn Gate.reach(self, track: Estimate, batch: Batch) -> Disc {
-  center = track.position_at(batch.from)
-  flown = track.position_at(batch.to).minus(center).length()
-  first = @radius(track, batch.from, batch.max_variance)
-  last = @radius(track, batch.to, batch.max_variance)
-  Disc { center, radius: flown + max(first, last) }
+// One of the batch's plots can only fit a gate of up to this radius if its own reach touches this,
+// which is far quicker to test.
+pub fn Batch.reach(self, track: Estimate, radius: F64) -> Disc {
+  center = track.position_at(@from)
+  Disc { center, radius: track.position_at(@to).minus(center).length() + radius }
 }
 
-fn Gate.radius(self, track: Estimate, time: Moment, max_variance: F64) -> F64 {
+// The furthest that it extends from the prediction during a batch.
+pub fn Gate.radius(self, track: Estimate, batch: Batch) -> F64 {
+  hint.no_inline()  // If it's inlined into the pairing's loop, tracking is 4% slower.
+  first = @radius_at(track, batch.from, batch.max_variance)
+  max(first, @radius_at(track, batch.to, batch.max_variance))
+}
+
+fn Gate.radius_at(self, track: Estimate, time: Moment, max_variance: F64) -> F64 {
   radius = max_deviations * @variance(track, time, max_variance).largest().sqrt()
   if not @allows_lag { return radius }
   (lag, errors) = track.lag_and_errors(time, max_speed)
