@@ -26,7 +26,7 @@ test "a plot that arrives on time is accepted, however the collector is held up"
   var collector = new_exercise(delay * 1ms)
   for pause in pauses {
     for _ in 0..pause {
-      time = picture.unix_time(Clock.now() - delay * 1ms + 1ms)
+      time = picture.time_text(Clock.now() - delay * 1ms + 1ms)
       expect Udp.write(radars, "hill {time} 9000 90") is :sent
       _ = tasks.sleep(100ms)
     }
@@ -41,7 +41,7 @@ test "a plot that arrives on time is accepted, however the collector is held up"
 test "a plot that's still in the socket doesn't carry over into a new exercise" with fake_net {
   (socket, radars) = open_sockets(7000)
   var first = new_exercise()
-  expect Udp.write(radars, "hill {picture.unix_time(Clock.now() + 5s)} 9000 90") is :sent
+  expect Udp.write(radars, "hill {picture.time_text(Clock.now() + 5s)} 9000 90") is :sent
   _ = tasks.sleep(100ms)
 
   var second = first.successor(socket) else panic("nothing cancels it")
@@ -53,7 +53,7 @@ test "a plot that's still in the socket doesn't carry over into a new exercise" 
 fn busy_line(start: Moment, count: Int) -> Text {
   (aircraft, elapsed) = (count % 1000, count * 4ms)
   range = 30_000 + 4000 * (37 * aircraft % 50) + elapsed.ms() / 10
-  "hill {picture.unix_time(start + elapsed)} {range} {(0.36 * F64(aircraft)).to_fixed(2)}"
+  "hill {picture.time_text(start + elapsed)} {range} {(0.36 * F64(aircraft)).to_fixed(2)}"
 }
 
 test "a busy radar loses no plot or track to a pause of four real seconds at rate 8" with fake_net {
@@ -81,7 +81,7 @@ test "a pause doesn't lift the quota for plots of one moment, even once that has
   (socket, radars) = open_sockets(7000)
   var collector = new_exercise()
   if is_frozen { collector.clock.adjust(:freeze) }
-  time = picture.unix_time(collector.clock.time() + 10s)
+  time = picture.time_text(collector.clock.time() + 10s)
   for chunk in List.filled_by(2001, i => "hill {time} {20_000 + 100 * i} 90").chunks(1000) {
     expect Udp.write(radars, chunk.join("\n")) is :sent
   }
@@ -124,7 +124,7 @@ test "a collector that's held up accepts all that a prompt one does, and makes t
       + bursts {
     _ = tasks.sleep(burst.wait * 100ms)
     radar = if burst.from_coast { "coast" } else { "hill" }
-    time = picture.unix_time(Clock.now() + burst.lead * 100ms)
+    time = picture.time_text(Clock.now() + burst.lead * 100ms)
     lines =
       List.filled_by(burst_size, n => "{radar} {time} {100_000 + 1799 * n} {20 * i}").join("\n")
     if prompt.takes_at_once(socket, radars, lines) {

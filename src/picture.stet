@@ -40,7 +40,7 @@ pub fn Picture.radars_reply(self) -> Text {
 }
 
 pub fn exercise_line(start: Moment, time: Moment) -> Text {
-  "exercise {unix_time(start)} time {unix_time(time)}"
+  "exercise {time_text(start)} time {time_text(time)}"
 }
 
 pub fn TrackReport.line(self) -> Text {
@@ -59,7 +59,8 @@ fn heading(velocity: Vector) -> Text { velocity.bearing().round_to(1).floor_mod(
 // Adding zero turns -0 into 0.
 fn whole(number: F64) -> Text { (number.round() + 0.0).to_fixed(0) }
 
-pub fn unix_time(time: Moment) -> Text { (F64(time.ms()) / 1000.0).to_fixed(3) }
+// Writes a time on the exercise clock in seconds, as replies and plots give it.
+pub fn time_text(time: Moment) -> Text { (F64(time.ms()) / 1000.0).to_fixed(3) }
 
 test "a track's line has its number, status, position, heading and speed" {
   var report = TrackReport {

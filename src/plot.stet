@@ -70,7 +70,7 @@ pub fn parse(network: Network, line: [u8]) -> Plot? {
   Plot.of(network, index, try parse_time(time), try range.to_float(), try bearing.to_float())
 }
 
-// Reads Unix time in seconds, to the nearest millisecond.
+// Reads a time on the exercise clock, in seconds, to the nearest millisecond.
 fn parse_time(text: Str) -> Moment? {
   Moment.checked_from_ms(try ((try text.to_float()) * 1000.0).round().to_int())
 }

@@ -46,7 +46,7 @@ test "setting the machine's clock moves neither the exercise's time nor its trac
       wait(steady + time - Clock.monotonic())
       if time % 4s == 0s {
         place = "{20_000 + 200 * time.seconds()} {phase * 360 / 4s}"
-        echo = "hill {picture.unix_time(departure + time)} {place}"
+        echo = "hill {picture.time_text(departure + time)} {place}"
         send_datagram(echo)
       }
 

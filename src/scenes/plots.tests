@@ -27,7 +27,7 @@ test "a console can see what became of each radar's plots" {
 test "a plot is a duplicate if it agrees to the millisecond, the meter and the millidegree" {
   with_server(hill_coast_and_slow, () => {
     t = begin_frozen()
-    (time, next) = (picture.unix_time(t + 1s), picture.unix_time(t + 1.001s))
+    (time, next) = (picture.time_text(t + 1s), picture.time_text(t + 1.001s))
     send_datagram("hill {time} 20000 90")
     send_datagram("hill {time}4 20000.4 90.0004")
     send_datagram("hill {next} 20000 90")
@@ -43,7 +43,7 @@ test "every problem is counted, but only an exercise's first of each kind and ra
     for _ in 0..2 {
       t = begin_frozen()
       since = checkpoint()
-      (late, early) = (picture.unix_time(t - 5s), picture.unix_time(t + 90s))
+      (late, early) = (picture.time_text(t - 5s), picture.time_text(t + 90s))
       lines = ["hill {late} 9000 90", "hill {early} 9000 90", "coast {late} 9000 90", "nonsense"]
       for _ in 0..2 {
         for line in lines { send_datagram(line) }
@@ -85,7 +85,7 @@ test "with a longer --max-delay, a radar can send a whole turn at once and no tr
       wait(north + (turn + 1) * 4s - Clock.now())
       lines = [9, 351].map(bearing => {
         time = north + turn * 4s + 4s * bearing / 360
-        "hill {picture.unix_time(time)} {40_000 + 800 * turn} {bearing}"
+        "hill {picture.time_text(time)} {40_000 + 800 * turn} {bearing}"
       })
 
       send_datagram(lines.join("\n"))
@@ -106,8 +106,8 @@ test "at any rate, a plot has --max-delay on the exercise clock to arrive" {
 
       // `ask` returns 100 ms after the reply.
       now = header(ask("clock")).time + 100ms * percent / 100
-      on_time = picture.unix_time(now - 950ms)
-      send_datagram("hill {on_time} 9000 0\nhill {picture.unix_time(now - 1.52s)} 9000 180")
+      on_time = picture.time_text(now - 950ms)
+      send_datagram("hill {on_time} 9000 0\nhill {picture.time_text(now - 1.52s)} 9000 180")
     }
 
     wait(1s)

@@ -44,8 +44,9 @@ pub fn send_datagram(bytes: [u8], sender: Str = "radar") {
   expect write_bytes(sender, bytes, 10ms).bytes().is_empty()
 }
 
-// The time on the server's clock, after `later` more has passed, as a plot gives it.
-pub fn stamp(later: Duration = 0s) -> Text { picture.unix_time(Clock.now() + later) }
+// The time on the machine's clock, after `later` more has passed, as a plot gives it. That's the
+// exercise's time too, until it's frozen, its rate is changed or the machine's clock is set.
+pub fn stamp(later: Duration = 0s) -> Text { picture.time_text(Clock.now() + later) }
 
 pub fn poll(connection: Str = "console") -> Poll { Poll(ask("tracks", connection)) }
 pub fn counts(radar: Str) -> Counts { counts_in(ask("radars"), radar) }
@@ -64,7 +65,7 @@ pub fn fly_east(sweeps: Int) {
     time = departure + sweep * 4s
     wait(time - Clock.now())
     for _ in 0..2 {
-      send_datagram("hill {picture.unix_time(time)} {20_000 + 800 * sweep} 90")
+      send_datagram("hill {picture.time_text(time)} {20_000 + 800 * sweep} 90")
     }
   }
 
@@ -72,7 +73,7 @@ pub fn fly_east(sweeps: Int) {
 }
 
 pub fn send_from_hill(time: Moment, range: Int) {
-  send_datagram("hill {picture.unix_time(time)} {range} 90")
+  send_datagram("hill {picture.time_text(time)} {range} 90")
 }
 
 // Waits for this time on a clock that's running at rate 1.

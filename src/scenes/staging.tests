@@ -36,7 +36,7 @@ pub fn begin_frozen() -> Moment {
 // Sends the cues that are dated up to `horizon`, and returns the rest.
 fn send_until(horizon: Duration, cues: [Cue], zero: Moment) -> List<Cue> {
   for cue in cues.filter(each => each.time <= horizon) {
-    send_datagram("{cue.radar} {picture.unix_time(zero + cue.time)} {cue.place}")
+    send_datagram("{cue.radar} {picture.time_text(zero + cue.time)} {cue.place}")
   }
 
   cues.filter(each => each.time > horizon)
