@@ -2,7 +2,7 @@
 import random
 import ./flights { Aircraft, Conditions, plots_of, watch }
 import ./geometry { Vector }
-import ./helpers { at }
+import ./helpers { Degrees, alone, at, hill_radar }
 import ./radar { Network, Radar }
 
 fn Radar.moved(self, range: F64, edit rng: random.Rng) -> Radar {
@@ -10,14 +10,15 @@ fn Radar.moved(self, range: F64, edit rng: random.Rng) -> Radar {
   Radar { ..self, east: site.east, north: site.north }
 }
 
-const good: Radar = Radar { name: "hill", east: 0.0, north: 0.0, period: 4s }
-
 // Of 300 flights of two minutes past the origin, counts those that got a second track. The coarse
 // radar sees all of each, and the good one joins in at the given time, if there is one.
 fn doubled(coarse: Radar, range: F64, good_from: Duration?) -> Int {
   var rng = random.new(1), count = 0
   for _ in 0..300 {
-    network = Network { radars: [coarse.moved(range, edit rng), good.moved(40_000.0, edit rng)] }
+    network = Network {
+      radars: [coarse.moved(range, edit rng), hill_radar().moved(40_000.0, edit rng)],
+    }
+
     heading = 360.0 * rng.float()
     aircraft = Aircraft { position: Vector.toward(heading).times(-15_000.0), heading, speed: 250.0 }
     plots = plots_of(network, [aircraft], 120.0, Conditions { errors: 1.0 }, edit rng)
@@ -41,14 +42,13 @@ test "a radar's ordinary errors seldom give a second track, alone or beside a go
     (0.15, 2000.0, 4s, 200_000.0),
   )
 
-  coarse = Radar { ..good, name: "far", period, range_error, bearing_error }
+  coarse = Radar { ..hill_radar(period), name: "far", range_error, bearing_error }
   expect doubled(coarse, range, each<Duration?>(none, 0s, 60s)) <= 3
 }
 
 type PeriodMs = Int where 4000 <= it <= 60_000
 type Hundredths = Int where 0 <= it <= 300
 type Kilometers = Int where 1 <= it <= 750
-type Degrees = Int where 0 <= it < 360
 type Speed = Int where 10 <= it <= 500
 
 // The flight lasts eight sweeps, and is at `range` at its nearer end.
@@ -59,8 +59,8 @@ test "a flight straight toward or away from a radar shows its speed once it's co
   bearing: Degrees,
   speed: Speed,
 ) {
-  radar = Radar { ..good, period: period * 1ms, bearing_error: F64(bearing_error) / 100.0 }
-  network = Network { radars: [radar] }
+  radar = Radar { ..hill_radar(period * 1ms), bearing_error: F64(bearing_error) / 100.0 }
+  network = alone(radar)
   until = 8.0 * radar.period.float_seconds()
   position = Vector.toward(F64(bearing)).times(1000.0 * F64(range))
   outbound = Aircraft { position, heading: F64(bearing), speed: F64(speed) }

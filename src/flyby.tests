@@ -1,19 +1,22 @@
 // Flies a lone aircraft past radars that see it on every pass. Each plot is dated when the beam
 // met the aircraft, so plots come sooner than a period apart if it flies against the beam.
+//
+// It has its own beam, since that of flights.tests is only rough near the radar. This one is exact
+// even right overhead, but only for a straight path. It also takes each plot's errors as given, so
+// that a test can choose them, and a failing one can be shrunk.
 import random
+import ./flights { Aircraft, Playback, duration, echo, step }
 import ./geometry { Vector }
-import ./helpers { at }
+import ./helpers { Degrees, alone, hill_radar }
 import ./plot { Plot }
 import ./radar { Network, Radar }
 import ./track { Status }
 import ./tracker { Tracker }
 
 const passes = 12
-const poll_interval = 250ms
 
 type PeriodMs = Int where 1000 <= it <= 60_000
 type Meters = Int where 100 <= it <= 300_000
-type Degrees = Int where 0 <= it < 360
 type Speed = Int where 0 <= it <= 500
 
 // How far off a plot is, in hundredths of the radar's standard deviations.
@@ -25,35 +28,44 @@ type SmallError = Int where -110 <= it <= 110
 
 const no_errors = [Error {}; passes]
 
-fn lone_radar(period: Duration, sweep_offset: Duration = 0s) -> Network {
-  Network { radars: [Radar { name: "hill", east: 0.0, north: 0.0, period, sweep_offset }] }
+fn normal_error(edit rng: random.Rng) -> Int {
+  (100.0 * rng.normal()).round().to_int() else panic("it's finite")
+}
+
+fn full_errors(edit rng: random.Rng) -> List<Error> {
+  List.filled_by(passes, _ => {
+    Error { range: normal_error(edit rng), bearing: normal_error(edit rng) }
+  })
 }
 
 // Halfway through its flight, the aircraft is at this range and bearing from the radar.
 data Flight { range: Meters, bearing: Degrees, heading: Degrees, speed: Speed }
 
-fn Flight.velocity(self) -> Vector { Vector.toward(F64(@heading)).times(F64(@speed)) }
-
-fn Flight.position(self, since_halfway: Duration) -> Vector {
-  flown = @velocity().times(since_halfway.float_seconds())
-  Vector.toward(F64(@bearing)).times(F64(@range)).plus(flown)
+// Its time 0 is halfway, and its origin is the radar.
+fn Flight.aircraft(self) -> Aircraft {
+  position = Vector.toward(F64(@bearing)).times(F64(@range))
+  Aircraft { position, heading: F64(@heading), speed: F64(@speed), turn_end: 0.0 }
 }
 
 // How many degrees clockwise it is from its halfway point. The side comes from the velocity, so
 // that rounding can't flip it from one moment to the next on a path right over the radar.
-fn Flight.swing(self, since_halfway: Duration) -> F64 {
-  halfway = @position(0s)
-  across = @velocity().cross(halfway) * since_halfway.float_seconds()
-  across.atan2(@position(since_halfway).dot(halfway)).to_degrees()
+fn swing(aircraft: Aircraft, time: F64) -> F64 {
+  across = aircraft.velocity_at(0.0).cross(aircraft.position) * time
+  across.atan2(aircraft.position_at(time).dot(aircraft.position)).to_degrees()
 }
 
 // Finds when the beam meets the aircraft on this pass, counted from the turn that's halfway.
 fn Flight.meeting(self, period: Duration, pass: Int) -> Duration {
+  aircraft = @aircraft()
   var low = period * (pass - 1), high = period * (pass + 2)
   while high - low > 1us {
     time = low + (high - low) / 2
     beam = 360.0 * (time.float_seconds() / period.float_seconds() - F64(pass))
-    if beam < F64(@bearing) + @swing(time) { low = time } else { high = time }
+    if beam < F64(@bearing) + swing(aircraft, time.float_seconds()) {
+      low = time
+    } else {
+      high = time
+    }
   }
 
   high
@@ -64,18 +76,16 @@ fn Flight.plots(self, network: Network, errors: [Error], index: Size = 0) -> Lis
   radar = network.radars[index]
   List.filled_by(passes, i => {
     time = @meeting(radar.period, i - passes / 2)
-    position = @position(time)
+    position = @aircraft().position_at(time.float_seconds())
     range = max(position.length() + radar.range_error * F64(errors[i].range) / 100.0, 0.0)
     degrees = radar.bearing_error * F64(errors[i].bearing) / 100.0
-    delay = Duration.from_float_seconds(radar.period.float_seconds() * degrees / 360.0)
-      else panic("it's under a period")
-    dated = at(radar.sweep_offset + time + delay).round_down(1ms)
-    bearing = (position.bearing() + degrees).floor_mod(360.0)
-    Plot.of(network, index, dated, range, bearing) else panic("out of bounds")
+    delay = duration(radar.period.float_seconds() * degrees / 360.0)
+    dated = (radar.sweep_offset + time + delay).round_down(1ms)
+    echo(network, index, dated, range, position.bearing() + degrees)
   })
 }
 
-// Near the radar, the rules can mistake what the beam did. NOTES.md names these exceptions.
+// Near the radar, the rules can mistake what the beam did. README.md names these exceptions.
 // Two passes count as one sweep if the aircraft darts across north against the beam. Right
 // overhead its bearing flips, so the next pass may look like the same sweep, or like a missed one.
 fn has_mistaken_pass(plots: [Plot]) -> Bool {
@@ -98,20 +108,16 @@ fn expect_one_track(network: Network, plots: [Plot]) {
 }
 
 fn expect_confirmed_after(needed: Int, network: Network, plots: [Plot]) {
-  var tracker = Tracker(network, plots[0].time), seen = 0
-  while seen < plots.size {
-    now = tracker.time() + poll_interval
-    while seen < plots.size and plots[seen].time < now {
-      expect tracker.add(plots[seen], now) == :accepted
-      seen += 1
-    }
-
-    tracker.advance(now)
-    sweeps = plots[..seen].group_by(plot => plot.radar)
+  var playback = Playback(network, plots, plots[0].time, max_delay: 0s)
+  while playback.tracker.time() <= plots[plots.size - 1].time {
+    now = playback.tracker.time() + step
+    playback.run_to(now)
+    sweeps = plots.filter(plot => plot.time < now).group_by(plot => plot.radar)
     is_due = sweeps.any((_, each) => each.size >= needed)
-    if is_due and needed < 4 { tracker.confirm(0) }
+    if is_due and needed < 4 { playback.tracker.confirm(0) }
     status: Status = if is_due { :confirmed } else { :tentative }
-    expect tracker.reports(now).map(report => (report.number, report.status)) == [(1, status)]
+    shown = playback.tracker.reports(now)
+    expect shown.map(report => (report.number, report.status)) == [(1, status)]
   }
 }
 
@@ -121,7 +127,7 @@ test "a lone aircraft has one track that never coasts, on any side of any radar"
   flight: Flight,
   errors: [(SmallError, SmallError); passes],
 ) {
-  network = lone_radar(period * 1ms, offset * 1ms)
+  network = alone(hill_radar(period * 1ms, offset * 1ms))
   for side in [0, 90, 180, 270, flight.bearing] {
     path = Flight { ..flight, bearing: side }
     plots = path.plots(network, errors.map(((range, bearing)) => Error { range, bearing }))
@@ -151,7 +157,7 @@ fn expect_handover(watchers: [Watcher; 2], heading: Degrees, speed: Speed) {
     path = Flight { range: watcher.range, bearing: watcher.bearing, heading, speed }
     errors = watcher.errors.map(((range, bearing)) => Error { range, bearing })
     own = path.plots(network, errors, index)
-    if has_mistaken_pass(own) and path.is_near(lone_radar(watcher.period * 1ms)) { return }
+    if has_mistaken_pass(own) and path.is_near(alone(hill_radar(watcher.period * 1ms))) { return }
     plots.extend(own)
   }
 
@@ -179,27 +185,26 @@ test "a track takes its own plot over an echo that the beam meets up to a quarte
   period: PeriodMs,
   flight: Flight,
 ) {
-  network = lone_radar(period * 1ms)
+  network = alone(hill_radar(period * 1ms))
   own = Flight { ..flight, speed: 0 }.plots(network, no_errors)
   last = own[passes - 1]
-  place = flight.position(last.period)
-  degrees = flight.swing(last.period)
+  place = flight.aircraft().position_at(last.period.float_seconds())
+  degrees = swing(flight.aircraft(), last.period.float_seconds())
   if flight.speed < 150 or degrees.abs() >= 90.0 { return }
-  lead = Duration.from_float_seconds(last.period.float_seconds() * degrees / 360.0)
-    else panic("it's under a period")
-  echo = Plot.of(network, 0, last.time + lead, place.length(), place.bearing())
+  lead = duration(last.period.float_seconds() * degrees / 360.0)
+  false_echo = Plot.of(network, 0, last.time + lead, place.length(), place.bearing())
     else panic("out of bounds")
 
   var tracker = Tracker(network, own[0].time)
-  for plot in own + [echo] { expect tracker.add(plot, plot.time) == :accepted }
+  for plot in own + [false_echo] { expect tracker.add(plot, plot.time) == :accepted }
   tracker.advance(last.time + last.period / 2)
   [aircraft, stray] = tracker.reports(last.time) else panic("there aren't two tracks")
-  expect aircraft.position.minus(flight.position(0s)).length() < 1.0
+  expect aircraft.position.minus(flight.aircraft().position).length() < 1.0
   expect aircraft.status == :confirmed and stray.status == :tentative
 }
 
 test "a new track follows 500 m/s, even if the errors of its first two plots add to that" {
-  network = lone_radar(each(1s, 2s, 4s, 12s, 60s))
+  network = alone(hill_radar(each(1s, 2s, 4s, 12s, 60s)))
   (heading, ahead) = each((180, Error { range: 195 }), (270, Error { bearing: 195 }))
   var errors = no_errors
   errors[0] = Error { range: -ahead.range, bearing: -ahead.bearing }
@@ -212,10 +217,10 @@ test "a new track follows 500 m/s, even if the errors of its first two plots add
 // Returns the numbers of the tracks that there are after each plot. `by_hand` confirms a lone track
 // as soon as it can be.
 fn numbers_shown(network: Network, plots: [Plot], by_hand: Bool = false) -> List<List<Int>> {
-  var tracker = Tracker(network, plots[0].time)
+  var playback = Playback(network, plots, plots[0].time, max_delay: 0s)
   plots.map(plot => {
-    expect tracker.add(plot, plot.time) == :accepted
-    tracker.advance(plot.time + poll_interval)
+    playback.run_to(plot.time + step)
+    edit tracker = playback.tracker
     if by_hand and tracker.roster.tracks is [only] and only.was_seen_twice() { tracker.confirm(0) }
 
     tracker.roster.tracks.map(track => track.number)
@@ -223,7 +228,7 @@ fn numbers_shown(network: Network, plots: [Plot], by_hand: Bool = false) -> List
 }
 
 test "a new track doesn't reach for a plot that would take much over 500 m/s" {
-  network = lone_radar(4s)
+  network = alone(hill_radar(4s))
   var errors = no_errors
   errors[1] = Error { range: 500 }
   plots = Flight { range: 30_000, bearing: 180, heading: 180, speed: 500 }.plots(network, errors)
@@ -235,16 +240,12 @@ test "errors of a radar's full size seldom give a lone aircraft a second track" 
   by_hand = each(false, true)
   (range_error, bearing_error, max_fast_strays) =
     each((50.0, 0.15, 10), (5.0, 0.02, 10), (200.0, 0.3, 20))
-  usual = lone_radar(each(1s, 4s, 12s, 60s)).radars[0]
-  network = Network { radars: [Radar { ..usual, range_error, bearing_error }] }
+  network = alone(Radar { ..hill_radar(each(1s, 4s, 12s, 60s)), range_error, bearing_error })
   var rng = random.new(1), strays = 0
   for _ in 0..1000 {
     range = 100 + rng.below(200_000)
     flight = Flight { range, bearing: rng.below(360), heading: rng.below(360), speed }
-    errors = List.filled_by(passes, _ => {
-      Error { range: normal_error(edit rng), bearing: normal_error(edit rng) }
-    })
-
+    errors = full_errors(edit rng)
     plots = flight.plots(network, errors)
     if has_mistaken_pass(plots) and flight.is_near(network) { continue }
     if numbers_shown(network, plots, by_hand).any(numbers => numbers != [1]) { strays += 1 }
@@ -254,16 +255,13 @@ test "errors of a radar's full size seldom give a lone aircraft a second track" 
 }
 
 test "confirming a fast aircraft by hand doesn't lose it, even if a sweep is then missed" {
-  network = lone_radar(each(1s, 2s, 4s, 12s))
+  network = alone(hill_radar(each(1s, 2s, 4s, 12s)))
   missed = each(0, 1)
   var rng = random.new(1)
   for _ in 0..500 {
     range = 50_000 + rng.below(250_000)
     flight = Flight { range, bearing: rng.below(360), heading: rng.below(360), speed: 500 }
-    errors = List.filled_by(passes, _ => {
-      Error { range: normal_error(edit rng), bearing: normal_error(edit rng) }
-    })
-
+    errors = full_errors(edit rng)
     own = flight.plots(network, errors)
     plots = own[..2] + own[2 + missed..4 + missed]
     if numbers_shown(network, plots).all(numbers => numbers == [1]) {
@@ -272,17 +270,13 @@ test "confirming a fast aircraft by hand doesn't lose it, even if a sweep is the
   }
 }
 
-fn normal_error(edit rng: random.Rng) -> Int {
-  (100.0 * rng.normal()).round().to_int() else panic("it's finite")
-}
-
 test "where two passes count as one sweep, the second starts another track" {
   (period, flight) = each(
     (4s, Flight { range: 1000, bearing: 30, heading: 270, speed: 250 }),    // darts across north
     (16.275s, Flight { range: 100, bearing: 270, heading: 90, speed: 2 }),  // right overhead
   )
 
-  network = lone_radar(period)
+  network = alone(hill_radar(period))
   plots = flight.plots(network, no_errors)
   expect has_mistaken_pass(plots)
   expect numbers_shown(network, plots).first_where(numbers => numbers.size > 1) == [1, 2]

@@ -7,9 +7,17 @@ import ./radar { Network, Radar }
 pub const hill = 0
 pub const coast = 1
 
+pub type Degrees = Int where 0 <= it < 360
+
+pub fn hill_radar(period: Duration = 4s, sweep_offset: Duration = 0s) -> Radar {
+  Radar { name: "hill", east: 0.0, north: 0.0, period, sweep_offset }
+}
+
+pub fn alone(radar: Radar) -> Network { Network { radars: [radar] } }
+
 pub const two_radars: Network = Network {
   radars: [
-    Radar { name: "hill", east: 0.0, north: 0.0, period: 4s },
+    hill_radar(),
     Radar { name: "coast", east: 60_000.0, north: 0.0, period: 6s, sweep_offset: 1s },
   ],
 }

@@ -2,7 +2,8 @@
 import random
 import ./flights { Aircraft, Conditions, plots_of, watch }
 import ./geometry { Vector }
-import ./radar { Network, Radar }
+import ./helpers { alone, hill_radar }
+import ./radar { Radar }
 
 const sweeps = 12.0
 
@@ -33,7 +34,7 @@ fn Route.fleet(self) -> List<Aircraft> {
 fn Route.radar(self) -> Radar {
   middle = @fleet()[@count / 2].position.bearing().round().to_int() else panic("it's finite")
   sweep_offset = @period * (180 - middle) / 360
-  Radar { name: "hill", east: 0.0, north: 0.0, period: @period, sweep_offset }
+  hill_radar(@period, sweep_offset)
 }
 
 fn Route.duration(self) -> F64 {
@@ -52,7 +53,7 @@ data Outcome { settled: Bool, backward: Bool }
 
 fn Route.fly(self, conditions: Conditions, edit rng: random.Rng) -> Outcome {
   (radar, fleet, until) = (@radar(), @fleet(), @duration())
-  network = Network { radars: [radar] }
+  network = alone(radar)
   polls = watch(network, plots_of(network, fleet, until, conditions, edit rng), until)
     .map(poll => poll.filter(report => report.status is not :tentative))
   settled = fleet.all(aircraft => {
@@ -162,7 +163,7 @@ test "a line that's longer than the plots that have arrived flies its way, with 
 test "tracks that set off backward are never confirmed, and their aircraft get others" {
   front = Vector { east: 70_000.0 }
   route = Route { period: 12s, count: 5, spacing: 4600.0, front, heading: 90.0 }
-  network = Network { radars: [route.radar()] }
+  network = alone(route.radar())
   var rng = random.new(1), plots = plots_of(network, route.fleet(), 120.0, Conditions {}, edit rng)
   for missed in [5, 4] { _ = plots.remove(missed) }
 

@@ -1,5 +1,4 @@
-import ./helpers { at, coast, hill, measure, plot_of }
-import ./radar { Network, Radar }
+import ./helpers { alone, at, coast, hill, hill_radar, measure, plot_of }
 
 fn echo(time: Duration, radar: Size = hill) -> Plot { plot_of(9000.0, 9000.0, time, radar) }
 
@@ -47,7 +46,7 @@ test "a sweep goes by the radar's own period and offset" {
 }
 
 test "half a period isn't rounded down" {
-  network = Network { radars: [Radar { name: "hill", east: 0.0, north: 0.0, period: 2_000_001us }] }
+  network = alone(hill_radar(2_000_001us))
   plots = [1.5s, 2.5s, 2.501s].filter_map(time => Plot.of(network, hill, at(time), 9000.0, 0.0))
   track = Track(1, plots[0], measure(plots[0]))
   expect not track.can_take(plots[1]) and track.can_take(plots[2])

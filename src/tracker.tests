@@ -1,5 +1,5 @@
 import ./geometry { Vector }
-import ./helpers { at, coast, hill, plot_of, polar_plot, two_radars }
+import ./helpers { alone, at, coast, hill, hill_radar, plot_of, polar_plot, two_radars }
 import ./track { Status }
 
 // Delivers the plots, and then lets the tracker catch up to `until`.
@@ -123,7 +123,7 @@ test "confirming a track by hand changes only its status" {
 // A square of 225 aircraft hovers east of a radar, which sees them on six sweeps, misses some, and
 // sees them again. Returns the numbers of the confirmed tracks.
 fn after_outage(period: Duration, spacing: F64, missed: Int) -> List<Int> {
-  network = Network { radars: [Radar { name: "hill", east: 0.0, north: 0.0, period }] }
+  network = alone(hill_radar(period))
   var tracker = Tracker(network, at(0s))
   for sweep in [0, 1, 2, 3, 4, 5, 6 + missed] {
     plots = List.filled_by(225, i => {
@@ -203,7 +203,7 @@ test "the tracks don't depend on the order of arrival, on repeats or on the refr
 
 // The ranges and bearings go right up to their limits, and the radars are any that a file may have.
 test "any radar's plots give finite tracks" (radar: Radar, echoes: List<(u8, Near, Near)>) {
-  network = Network { radars: [radar] }
+  network = alone(radar)
   var tracker = Tracker(network, at(0s)), now = at(0s)
   for (gap, range, bearing) in echoes {
     now += radar.period * gap / 100

@@ -1,14 +1,15 @@
 // Flies aircraft past imperfect radars, and compares the tracks with where they really were.
+//
+// It moves the aircraft and the beam a step at a time, unlike flights.tests. That lets an aircraft
+// turn twice. It also sets the order of the random draws, and the limits below are for those draws.
 import random
+import ./flights { Aircraft, coverage, duration, echo, site_of, step, watch }
 import ./geometry { Vector }
-import ./helpers { at, two_radars }
+import ./helpers { alone, hill_radar, two_radars }
 import ./picture { TrackReport }
 import ./plot { Plot }
 import ./radar { Network, Radar }
-import ./tracker { Tracker }
 
-const step = 250ms
-const coverage = 150_000.0
 const chance_of_detection = 0.9
 const usual_clutter = 50.0  // false echoes on each sweep
 
@@ -24,7 +25,7 @@ const end_time = 5m
 const max_track_error = 3000.0
 const margin = 1000.0
 
-const one_radar: Network = Network { radars: [two_radars.radars[0]] }
+const one_radar: Network = alone(hill_radar())
 
 // The usual one or two radars, with other periods.
 fn turning_in(periods: [Duration]) -> Network {
@@ -35,27 +36,26 @@ fn turning_in(periods: [Duration]) -> Network {
 
 const quick_radars: List<Network> = [one_radar, two_radars, turning_in([1s]), turning_in([2.5s])]
 
-data Aircraft {
-  position: Vector,
-  heading: F64,
-  speed: F64,
-  turn_rate: F64,  // in degrees a second, during the first minute and the third
+// Moves its time 0 on by a step. It turns only during the first minute and the third.
+fn fly(edit aircraft: Aircraft, now: Duration) {
+  seconds = step.float_seconds()
+  aircraft.position = aircraft.position.plus(aircraft.velocity_at(0.0).times(seconds))
+  if 0s <= now < 1m or 2m <= now < 3m { aircraft.heading += aircraft.turn_rate * seconds }
 }
 
-fn Aircraft.velocity(self) -> Vector { Vector.toward(@heading).times(@speed) }
-
-fn Aircraft.fly(edit self, now: Duration) {
-  @position = @position.plus(@velocity().times(step.float_seconds()))
-  if 0s <= now < 1m or 2m <= now < 3m { @heading += @turn_rate * step.float_seconds() }
+fn set_back(aircraft: Aircraft, time: Duration) -> Aircraft {
+  Aircraft { ..aircraft, position: aircraft.position_at(-time.float_seconds()) }
 }
 
-fn Aircraft.distance(self, report: TrackReport) -> F64 { report.position.minus(@position).length() }
+fn distance(aircraft: Aircraft, report: TrackReport) -> F64 {
+  report.position.minus(aircraft.position).length()
+}
 
 // True if the track with this number is near it, and no other is clearly nearer.
-fn Aircraft.has_track(self, number: Int?, reports: [TrackReport]) -> Bool {
+fn has_track(aircraft: Aircraft, number: Int?, reports: [TrackReport]) -> Bool {
   own = reports.first_where(report => report.number == number) else return false
-  @distance(own) < max_track_error
-    and reports.all(other => @distance(own) < @distance(other) + margin)
+  distance(aircraft, own) < max_track_error
+    and reports.all(other => distance(aircraft, own) < distance(aircraft, other) + margin)
 }
 
 // Returns the plots that one radar makes in the step that begins now.
@@ -73,10 +73,10 @@ fn scan(
   arc = step.float_seconds() * degrees_per_second
   var echoes = List<(F64, F64, F64)>()  // how far ahead of the beam, the range and the bearing
   for aircraft in fleet {
-    offset = aircraft.position.minus(Vector { east: radar.east, north: radar.north })
+    offset = aircraft.position.minus(site_of(radar))
     ahead = (offset.bearing() - beam).floor_mod(360.0)
     if ahead >= arc or not rng.chance(chance_of_detection) { continue }
-    seen = offset.plus(aircraft.velocity().times(ahead / degrees_per_second))
+    seen = offset.plus(aircraft.velocity_at(0.0).times(ahead / degrees_per_second))
     range = (seen.length() + radar.range_error * rng.normal()).abs()
     echoes.push((ahead, range, seen.bearing() + radar.bearing_error * rng.normal()))
   }
@@ -88,10 +88,35 @@ fn scan(
   }
 
   echoes.map(((ahead, range, bearing)) => {
-    delay = Duration.from_float_seconds(ahead / degrees_per_second) else panic("it's under a step")
-    Plot.of(network, index, at(now + delay), range, bearing.floor_mod(360.0))
-      else panic("out of bounds")
+    echo(network, index, now + duration(ahead / degrees_per_second), range, bearing)
   })
+}
+
+// The radars' plots in order of time, and where the aircraft really were in each second.
+data Recording { plots: List<Plot> = [], fleets: List<List<Aircraft>> = [] }
+
+fn record(
+  network: Network,
+  take fleet: List<Aircraft>,
+  clutter: F64,
+  from: Duration,
+  until: Duration,
+  seed: Int,
+) -> Recording {
+  var rng = random.new(seed), recording = Recording {}
+  for tick in from / step..=until / step {
+    now = step * tick
+    if now == landing_time { fleet.clear() }
+    if now.round_down(1s) == now { recording.fleets.push(fleet) }
+    for index in 0..network.radars.size {
+      recording.plots.append(scan(network, index, fleet, clutter, now, edit rng))
+    }
+
+    for edit aircraft in fleet { fly(edit aircraft, now) }
+  }
+
+  recording.plots.sort_by(plot => plot.time)
+  recording
 }
 
 data Score {
@@ -110,14 +135,14 @@ fn Score.heading_error(self) -> F64 { @heading_errors / F64(@looks - @absences) 
 // Returns the number of the aircraft's track.
 fn Score.look(edit self, aircraft: Aircraft, reports: [TrackReport]) -> Int? {
   @looks += 1
-  near = reports.filter(report => aircraft.distance(report) < max_track_error)
-  report = near.min_by(each => aircraft.distance(each)) else {
+  near = reports.filter(report => distance(aircraft, report) < max_track_error)
+  report = near.min_by(each => distance(aircraft, each)) else {
     @absences += 1
     return none
   }
 
   heading = (report.velocity else panic("an established track has a velocity")).bearing()
-  @position_errors += aircraft.distance(report)
+  @position_errors += distance(aircraft, report)
   @heading_errors += ((heading - aircraft.heading + 180.0).floor_mod(360.0) - 180.0).abs()
   report.number
 }
@@ -126,43 +151,31 @@ fn Score.look(edit self, aircraft: Aircraft, reports: [TrackReport]) -> Int? {
 fn Score.run(
   edit self,
   network: Network,
-  take fleet: List<Aircraft>,
+  fleet: [Aircraft],
   clutter: F64,
   max_delay: Duration,
   seed: Int,
 ) {
   slowest = network.radars.map(radar => radar.period).max() else panic("there's a radar")
   extra_time = max(slowest * settling_sweeps - settling_time, 0s)
-  for edit each in fleet {
-    each.position = each.position.minus(each.velocity().times(extra_time.float_seconds()))
-  }
-
-  var rng = random.new(seed), tracker = Tracker(network, at(-extra_time)), established = Set<Int>()
-  var first = List<Int?>(), latest = List<Int?>(), strayed = Set<Int>()
-  for tick in -extra_time / step..=(end_time + extra_time) / step {
-    now = step * tick
-    tracker.advance(at(now - max_delay))
-    if now == landing_time { fleet.clear() }
-    if now.round_down(1s) == now {
-      reports = tracker.reports(at(now)).filter(report => report.status is not :tentative)
-      for report in reports { established.add(report.number) }
-      if settling_time <= now < landing_time {
-        latest = fleet.map(each => @look(each, reports))
-        if now == settling_time { first = latest }
-        for i, aircraft in fleet {
-          if not aircraft.has_track(first[i], reports) { strayed.add(i) }
-        }
+  (from, until) = (-extra_time, end_time + extra_time)
+  recording =
+    record(network, fleet.map(each => set_back(each, extra_time)), clutter, from, until, seed)
+  twice = recording.plots.flat_map(plot => [plot, plot])
+  var first = List<Int?>(), latest = List<Int?>(), strayed = Set<Int>(), established = Set<Int>()
+  for second, poll in watch(network, twice, until.float_seconds(), from, max_delay) {
+    now = from + second * 1s
+    reports = poll.filter(report => report.status is not :tentative)
+    for report in reports { established.add(report.number) }
+    if settling_time <= now < landing_time {
+      latest = recording.fleets[second].map(each => @look(each, reports))
+      if now == settling_time { first = latest }
+      for i, aircraft in recording.fleets[second] {
+        if not has_track(aircraft, first[i], reports) { strayed.add(i) }
       }
-
-      if now == end_time + extra_time { @lingering += reports.size }
     }
 
-    for index in 0..network.radars.size {
-      plots = scan(network, index, fleet, clutter, now, edit rng)
-      for plot in plots + plots { _ = tracker.add(plot, at(now)) }
-    }
-
-    for edit aircraft in fleet { aircraft.fly(now) }
+    if now == until { @lingering += reports.size }
   }
 
   for i, number in first {
@@ -199,7 +212,7 @@ fn scattered(seed: Int, turn_rate: F64 = 0.0, speed: F64 = 240.0) -> List<Aircra
 fn crossing(seed: Int, angle: F64) -> List<Aircraft> {
   scattered(seed)[..10]
     .flat_map(lead => [lead, Aircraft { ..lead, heading: lead.heading + angle }])
-    .map(each => Aircraft { ..each, position: each.position.minus(each.velocity().times(150.0)) })
+    .map(each => set_back(each, 150s))
 }
 
 test "straight flights get steady tracks, which end after the aircraft land" {

@@ -2,15 +2,15 @@
 import random
 import ./flights { Aircraft, Conditions, plots_of, watch }
 import ./geometry { Vector }
-import ./helpers { at }
-import ./radar { Network, Radar }
+import ./helpers { Degrees, alone, at, hill_radar }
+import ./radar { Radar }
 import ./track { Status }
 
 const sweeps = 12.0
 
 // True if every poll shows just track 1, which is confirmed from its fourth plot on.
 fn keeps_one_track(radar: Radar, aircraft: Aircraft, errors: F64, edit rng: random.Rng) -> Bool {
-  network = Network { radars: [radar] }
+  network = alone(radar)
   until = sweeps * radar.period.float_seconds()
   plots = plots_of(network, [aircraft], until, Conditions { errors }, edit rng)
   every second, poll in watch(network, plots, until) {
@@ -22,14 +22,13 @@ fn keeps_one_track(radar: Radar, aircraft: Aircraft, errors: F64, edit rng: rand
 
 type PeriodMs = Int where 1000 <= it <= 12_000
 type Kilometers = Int where 0 <= it <= 300
-type Degrees = Int where 0 <= it < 360
 type Speed = Int where 0 <= it <= 240
 type Rate = Int where -30 <= it <= 30  // in tenths of a degree a second
 type Tenths = Int where 0 <= it <= 50  // of a sweep
 data Turn { speed: Speed, rate: Rate, start: Tenths, length: Tenths? }
 
 // The aircraft begins far enough out that it never passes near the radar.
-fn expect_one_track(
+fn expect_turn_followed(
   radar: Radar,
   range: Kilometers,
   bearing: Degrees,
@@ -61,17 +60,17 @@ test "an aircraft has one track, confirmed by its fourth plot, through any stand
 ) {
   for each_period in [period * 1ms, 6s, 12s] {
     for bearing_error in [0.15, 3.0] {
-      radar = Radar { name: "hill", east: 0.0, north: 0.0, period: each_period, bearing_error }
+      radar = Radar { ..hill_radar(each_period), bearing_error }
       hardest = Turn { ..turn, speed: 240, rate: if turn.rate < 0 { -30 } else { 30 } }
       for each_turn in [turn, hardest, Turn { ..hardest, start: 0, length: none }] {
-        expect_one_track(radar, range, bearing, heading, each_turn)
+        expect_turn_followed(radar, range, bearing, heading, each_turn)
       }
     }
   }
 }
 
 test "errors of a radar's full size seldom cost a circling aircraft its track" {
-  radar = Radar { name: "hill", east: 0.0, north: 0.0, period: each(4s, 6s, 12s) }
+  radar = hill_radar(each(4s, 6s, 12s))
   speed = each(130.0, 240.0)
   var rng = random.new(1), lost = 0
   for _ in 0..500 {
@@ -87,7 +86,7 @@ test "errors of a radar's full size seldom cost a circling aircraft its track" {
 test "heavy clutter confirms only so many tracks in a thousand sweeps" {
   set_time_limit(120s)
   (period, limit) = each((2.5s, 64), (4s, 157), (6s, 423), (12s, 2506))
-  network = Network { radars: [Radar { name: "hill", east: 0.0, north: 0.0, period }] }
+  network = alone(hill_radar(period))
   until = 1000.0 * period.float_seconds()
   var rng = random.new(1)
   plots = plots_of(network, [], until, Conditions { false_echoes: 150.0 }, edit rng)
