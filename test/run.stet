@@ -34,9 +34,8 @@ fn Client.send(self, lines: [Text]) {
 }
 
 fn time_in(reply: Str) -> Moment {
-  Moment.from_ms(
-    reply.words().get(3)?.replace(".", "").to_int() else panic("the reply has no time")
-  )
+  ["exercise", _, "time", time] = reply.cut('\n').0.words().list() else panic("{reply}")
+  Moment.from_ms(time.replace(".", "").to_int() else panic("the reply has no time"))
 }
 
 // Polls until the picture is from this time or later.
