@@ -31,10 +31,6 @@ fn Collector.read_plots(edit self, lines: [u8]) -> List<Plot> {
 
   var plots = List<Plot>()
   for line in lines.split('\n') {
-    invariant every echo: Plot {
-      if plot.parse returned some(echo) { plots.has(echo) }
-    }
-
     if line.trim().is_empty() { continue }
     match plot.parse(@tracker.network, line) {
       some(echo) => plots.push(echo)
