@@ -73,17 +73,20 @@ fn Track.estimate_afresh(self, radar: Size, now: Moment) -> Estimate? {
   Estimate((try @trails.get(radar)).end)
 }
 
+// A stage's `gates` and `on_turn`, less any that add nothing to its reach.
+fn Stage.outer_gates(self) -> List<Gate> {
+  widest = @on_turn else return @gates
+  @gates.filter(gate => not widest.outreaches(gate)) + [widest]
+}
+
+// A reach is needed for every track in every slice, so these are worked out just once.
+const outer_gates_by_stage: List<List<Gate>> = Stage.all.map(stage => stage.outer_gates())
+
 // It holds all the gates of the track's stage, for a batch of this radar's plots.
 pub fn Track.reach(self, radar: Size, batch: Batch) -> Disc {
   stage = @stage()
-  var radius = stage.on_turn?.radius(@estimate, batch) else 0.0
-  for gate in stage.gates {
-    if stage.on_turn is some(wider) and wider.outreaches(gate) { continue }  // to save time
-    radius = max(radius, gate.radius(@estimate, batch))
-  }
-
-  reach = batch.reach(@estimate, radius)
+  reach = batch.reach(@estimate, outer_gates_by_stage[Int(stage)])
   gate = stage.afresh else return reach
   estimate = @estimate_afresh(radar, batch.from) else return reach
-  reach.around(batch.reach(estimate, gate.radius(estimate, batch)))
+  reach.around(batch.reach(estimate, [gate]))
 }

@@ -1,5 +1,4 @@
 // A gate is the region around a track's prediction in which a plot may be its own.
-import hint
 import ./filter { Estimate }
 import ./geometry { Disc, Matrix }
 import ./measurement { Measurement, max_deviations }
@@ -59,23 +58,29 @@ fn could_fly_to(track: Estimate, plot: Measurement) -> Bool {
 // The bounds of a batch of plots: their first and last times, and their largest `max_variance`.
 pub data Batch { from: Moment, to: Moment, max_variance: F64 }
 
-// One of the batch's plots can only fit a gate of up to this radius if its own reach touches this,
-// which is far quicker to test.
-pub fn Batch.reach(self, track: Estimate, radius: F64) -> Disc {
+// One of the batch's plots can only fit these gates if its own reach touches this, which is far
+// quicker to test.
+pub fn Batch.reach(self, track: Estimate, gates: [Gate]) -> Disc {
+  var radius = 0.0
+  for gate in gates {
+    for time in [@from, @to] {
+      radius = max(radius, gate.radius(track, time, @max_variance))
+    }
+  }
+
+  if gates.any(gate => gate.allows_lag) {
+    for time in [@from, @to] { radius = max(radius, lag_radius(track, time)) }
+  }
+
   center = track.position_at(@from)
   Disc { center, radius: track.position_at(@to).minus(center).length() + radius }
 }
 
-// The furthest that it extends from the prediction during a batch.
-pub fn Gate.radius(self, track: Estimate, batch: Batch) -> F64 {
-  hint.no_inline()  // If it's inlined into the pairing's loop, tracking is 4% slower.
-  first = @radius_at(track, batch.from, batch.max_variance)
-  max(first, @radius_at(track, batch.to, batch.max_variance))
+fn Gate.radius(self, track: Estimate, time: Moment, max_variance: F64) -> F64 {
+  max_deviations * @variance(track, time, max_variance).largest().sqrt()
 }
 
-fn Gate.radius_at(self, track: Estimate, time: Moment, max_variance: F64) -> F64 {
-  radius = max_deviations * @variance(track, time, max_variance).largest().sqrt()
-  if not @allows_lag { return radius }
+fn lag_radius(track: Estimate, time: Moment) -> F64 {
   (lag, errors) = track.lag_and_errors(time, max_speed)
-  max(radius, lag.largest().sqrt() + lag_margin * errors.largest().sqrt())
+  lag.largest().sqrt() + lag_margin * errors.largest().sqrt()
 }

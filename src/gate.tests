@@ -17,7 +17,7 @@ test "the wide gate allows for a sudden turn, but stops growing" {
 // The plot is one of a batch that lasts half a second.
 fn expect_within_reach(gate: Gate, estimate: Estimate, from: Duration, plot: Measurement) {
   batch = Batch { from: at(from), to: at(from + 500ms), max_variance: plot.max_variance() }
-  reach = batch.reach(estimate, gate.radius(estimate, batch))
+  reach = batch.reach(estimate, [gate])
   expect gate.misfit(estimate, plot) is none or reach.touches(plot.reach())
 }
 

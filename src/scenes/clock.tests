@@ -117,7 +117,7 @@ test "no plot changes a frozen picture, and those that are accepted are used aft
 test "a poll that comes right behind a freeze gets the frozen time" {
   with_server(() => {
     wait(1.1s)
-    [frozen, still] = ask_together(["freeze", "tracks"])
+    [frozen, still] = ask_together(["freeze", "tracks"]) else panic("a reply is missing")
     expect frozen == with_header_of(frozen, ["clock frozen rate 1.00"])
     expect still == with_header_of(frozen, [])
   })
@@ -248,7 +248,8 @@ test "a new exercise keeps nothing but the consoles, and begins at the Unix time
     move_clock(each(0s, -1h, 1h))
 
     sent = Clock.now()
-    [reply, tracks, radars] = ask_together(["new", "tracks", "radars"])
+    [reply, tracks, radars] =
+      ask_together(["new", "tracks", "radars"]) else panic("a reply is missing")
     expect reply == with_header_of(reply, ["clock running rate 1.00"])
     expect tracks == with_header_of(reply, []) and radars == no_counts
     expect header(reply).start != header(frozen).start and header(reply).time == header(reply).start
@@ -280,7 +281,7 @@ test "commands that several consoles send at once take effect one at a time" {
 
     frozen = header(ask("clock"))
     for i, answer in answers {
-      [rate, freeze, tracks] = answer
+      [rate, freeze, tracks] = answer else panic("a reply is missing")
       expect rate.ends_with(" rate {i + 2}.00\nend\n")
       expect header(freeze) == frozen and header(tracks) == frozen
     }

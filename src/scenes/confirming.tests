@@ -82,7 +82,8 @@ test "a confirmation outlasts its connection and a missed sweep, but not its exe
 test "`confirm` takes effect at the clock's time, and a poll right behind it agrees" {
   with_server(hill_alone, () => {
     _ = statuses_at(stage(departures).zero + 9s + each(0ms, 80ms, 160ms))
-    [clock, reply, tracks] = ask_together(["clock", "confirm 2", "tracks"])
+    [clock, reply, tracks] =
+      ask_together(["clock", "confirm 2", "tracks"]) else panic("a reply is missing")
     expect clock == with_header_of(tracks, ["clock running rate 1.00"])
     expect reply == with_header_of(tracks, [Poll(tracks).track(2).line])
     expect Poll(tracks).statuses() == ["1 tentative", "2 confirmed"]
@@ -139,7 +140,7 @@ test "no poll shows a track as tentative after `confirm` has found it confirmed 
   with_server(hill_alone, () => {
     t = stage(departures).zero
     wait(t + 15.9s + each(0..12) * 40ms - header(ask("clock")).time)
-    [reply, tracks] = ask_together(["confirm 2", "tracks"])
+    [reply, tracks] = ask_together(["confirm 2", "tracks"]) else panic("a reply is missing")
     expect Poll(reply).statuses() == ["2 confirmed"]
       and Poll(tracks).track(2) == Poll(reply).track(2)
   })
@@ -151,8 +152,10 @@ test "a `confirm` that races with others, a freeze or a new exercise is done who
     _ = statuses_at(stage(departures).zero + 9s)
     simulate(only: [], () => {
       answers = tasks.map_index(3, i => {
-        [reply, tracks] =
-          ask_together([if i == 0 { other } else { "confirm 1" }, "tracks"], "console-{i}")
+        [reply, tracks] = ask_together(
+          [if i == 0 { other } else { "confirm 1" }, "tracks"],
+          "console-{i}",
+        ) else panic("a reply is missing")
         (reply, tracks)
       })
 

@@ -1,5 +1,4 @@
 // Runs the real main on a simulated network and clock, and plays its radars and consoles.
-import arrays
 import server/scenarios { udp_connect_to, wait, write_bytes }
 import /src/main
 import /src/picture
@@ -52,10 +51,10 @@ pub fn poll(connection: Str = "console") -> Poll { Poll(ask("tracks", connection
 pub fn counts(radar: Str) -> Counts { counts_in(ask("radars"), radar) }
 
 // Sends the commands in one write, and returns a reply for each.
-pub fn ask_together<n>(commands: [Str; n], connection: Str = "console") -> [Text; n] {
-  var answers = split_replies(ask(commands.join("\n"), connection))
-  expect answers.size == n
-  arrays.map(commands, _ => answers.remove(0))
+pub fn ask_together(commands: [Str], connection: Str = "console") -> List<Text> {
+  answers = split_replies(ask(commands.join("\n"), connection))
+  expect answers.size == commands.size
+  answers
 }
 
 // The hill's radar sees an aircraft fly east from 20 km out, at 200 m/s. Each plot is sent twice.
